@@ -1,0 +1,191 @@
+// The rules of the game. Only `Court.play` can move a drum, and its claims say how.
+import ./drums { Drum, Stone, is_column }
+import ./grid { Line, Spot }
+
+pub type Motion = fall | rise
+
+pub data Move { motion: Motion, line: Line }
+
+// The same move, with time running the other way.
+pub fn Move.rewound(self) -> Move {
+  Move { motion: if @motion == :fall { :rise } else { :fall }, line: @line }
+}
+
+pub type Refusal = wrong_height | no_room(Spot) | broken_line(Spot)
+
+// `stacks` has an entry for each paved tile, which lists its drums from the bottom up.
+pub type Court { pub readonly stacks: Map<Spot, List<Drum>>, pub readonly bases: Map<Spot, Stone> }
+
+pub fn Court.new(take stacks: Map<Spot, List<Drum>>, take bases: Map<Spot, Stone>) -> Court {
+  Court { stacks, bases }
+}
+
+pub fn Court.stack(self, spot: Spot) -> [Drum] {
+  if @stacks.get(spot) is some(stack) { stack } else { [] }
+}
+
+pub fn Court.height(self, spot: Spot) -> Int { @stack(spot).size }
+
+// Returns why a move can't be made, or none if it can.
+pub fn Court.refusal(self, move: Move) -> Refusal? {
+  claim (result is none) == @allows(move)
+
+  line = move.line
+  match move.motion {
+    :fall => {
+      if @height(line.foot) != line.length() { return :wrong_height }
+      for index in 1..line.length() {
+        spot = line.at(index)
+        if not @stacks.has(spot) or @height(spot) > 0 { return :no_room(spot) }
+      }
+    }
+    :rise => for index in 0..line.length() {
+      if @height(line.at(index)) != 1 { return :broken_line(line.at(index)) }
+    }
+  }
+
+  none
+}
+
+pub fn Court.play(edit self, move: Move) {
+  spec line = move.line
+  claim succeeds == old @allows(move)
+  claim if fails { identical(self, old self) }
+
+  // The order is kept, with the drum that's nearest the foot at the bottom.
+  claim if succeeds and move.motion == :fall { @lies_along(line, old @stack(line.foot)) }
+  claim if succeeds and move.motion == :rise {
+    @stands_on(line) and (old self).lies_along(line, @stack(line.foot))
+  }
+
+  // Nothing else changes, and no drum is created or lost.
+  claim @rearranges(old self, line)
+
+  if @refusal(move) is some(refusal) { fail refusal }
+  match move.motion {
+    :fall => @fall(move.line)
+    :rise => @rise(move.line)
+  }
+}
+
+// The court as a move would leave it, which is as it was if the move is refused.
+pub fn Court.after(self, move: Move) -> Court {
+  var court = self
+  court.play(move) catch _ { return self }
+  court
+}
+
+fn Court.fall(edit self, line: Line) {
+  proved require @stands_on(line)
+  claim @lies_along(line, old @stack(line.foot))
+  claim @rearranges(old self, line)
+
+  spec column = @stack(line.foot)
+  for index in reverse 1..line.length() {
+    invariant @rearranges(old self, line)
+    invariant @stack(line.foot) == column[..index]
+    invariant every i in 1..index { @height(line.at(i)) == 0 }
+    invariant every i in index..line.length() { @stack(line.at(i)) == [column[i]] }
+
+    @move_top(line.foot, line.at(index))
+  }
+}
+
+fn Court.rise(edit self, line: Line) {
+  proved require @allows(Move { motion: :rise, line })
+  claim @stands_on(line) and (old self).lies_along(line, @stack(line.foot))
+  claim @rearranges(old self, line)
+
+  for index in 1..line.length() {
+    invariant @rearranges(old self, line)
+    invariant @height(line.foot) == index
+    invariant every i in 0..index { old @stack(line.at(i)) == [@stack(line.foot)[i]] }
+    invariant every i in 1..index { @height(line.at(i)) == 0 }
+    invariant every i in index..line.length() { @stack(line.at(i)) == old @stack(line.at(i)) }
+
+    @move_top(line.at(index), line.foot)
+  }
+}
+
+fn Court.move_top(edit self, from: Spot, to: Spot) {
+  proved require from != to and @height(from) > 0 and @stacks.has(to)
+  spec top = old @height(from) - 1
+  claim @stack(from) == old @stack(from)[..top]
+  claim @stack(to) == old @stack(to) + [old @stack(from)[top]]
+  claim every spot: Spot {
+    spot == from or spot == to or @stack(spot) == old @stack(spot)
+  }
+
+  claim @has_same_parts(old self)
+
+  drum = @stacks[from].pop() else panic("there's no drum to move")
+  @stacks[to].push(drum)
+}
+
+// Whether every column stands on its base, with no drum left over.
+pub fn Court.is_restored(self) -> Bool {
+  claim result
+    == ((every spot, stone in @bases { is_column(@stack(spot), stone) })
+      and every spot: Spot { @bases.has(spot) or @height(spot) == 0 })
+
+  @bases.all((spot, stone) => is_column(@stack(spot), stone))
+    and @stacks.all((spot, stack) => stack.is_empty() or @bases.has(spot))
+}
+
+// No move can spoil a court for good, since its rewinding is allowed and puts every drum back.
+pub proof fn any_move_rewinds(before: Court, move: Move) {
+  require before.allows(move)
+
+  spec middle = before.after(move)
+  spec end = middle.after(move.rewound())
+  claim middle.allows(move.rewound())
+  claim every spot: Spot { end.stack(spot) == before.stack(spot) }
+
+  spec line = move.line
+  prove every index in 0..line.length() {
+    end.stack(line.at(index)) == before.stack(line.at(index))
+  }
+
+  prove every spot: Spot {
+    if line.has(spot) {
+      spot == line.at((spot.x - line.foot.x).abs() + (spot.y - line.foot.y).abs())
+    }
+  }
+}
+
+// The rest of this file is the words that the claims use.
+
+pub spec fn Court.allows(self, move: Move) -> Bool {
+  line = move.line
+  match move.motion {
+    :fall => @stands_on(line)
+    :rise => every index in 0..line.length() { @height(line.at(index)) == 1 }
+  }
+}
+
+// A stack is on the line's foot, and each of its other drums has a clear, paved tile to land on.
+spec fn Court.stands_on(self, line: Line) -> Bool {
+  @height(line.foot) == line.length() and every index in 1..line.length() {
+    @stacks.has(line.at(index)) and @height(line.at(index)) == 0
+  }
+}
+
+// Each of these drums is alone on its own tile of the line, in order from the foot.
+spec fn Court.lies_along(self, line: Line, drums: [Drum]) -> Bool {
+  drums.size == line.length()
+    and every index in 0..line.length() { @stack(line.at(index)) == [drums[index]] }
+}
+
+spec fn Court.rearranges(self, before: Court, line: Line) -> Bool {
+  @has_same_parts(before)
+    and every spot: Spot { line.has(spot) or @stack(spot) == before.stack(spot) }
+}
+
+// The paving and the bases are the same, and there are just as many of every kind of drum.
+pub spec fn Court.has_same_parts(self, other: Court) -> Bool {
+  identical(@bases, other.bases)
+    and (every spot: Spot { @stacks.has(spot) == other.stacks.has(spot) })
+    and every drum: Drum { @count(drum) == other.count(drum) }
+}
+
+spec fn Court.count(self, drum: Drum) -> Int { @stacks.values().sum(stack => stack.count_of(drum)) }

@@ -1,0 +1,20 @@
+import ./court { Court, Move }
+import ./grid { Spot }
+import ./notation
+
+// Here the rows of a court are separated by slashes.
+pub fn ruin_of(rows: Str) -> notation.Ruin {
+  notation.read_ruin(rows.replace("/", "\n")) else panic("that isn't a court")
+}
+
+pub fn court_of(rows: Str) -> Court { ruin_of(rows).court }
+
+pub fn move_of(word: Str) -> Move { notation.read_move(word) else panic("that isn't a move") }
+
+pub fn spot_of(name: Str) -> Spot { notation.read_spot(name) else panic("that isn't a tile") }
+
+pub fn played(court: Court, moves: Str) -> Court {
+  var after = court
+  for word in moves.words() { after.play(move_of(word)) }
+  after
+}

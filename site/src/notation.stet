@@ -1,0 +1,104 @@
+// Courts and moves, written as text.
+//
+// A court has a line for each row, from north to south, and a word for each tile. "." is bare
+// paving, "#" is rubble and "~" is water. W, R or G is the base for that stone. A drum is w, r or
+// g, and then 1 to 4 from the thickest to the thinnest, or c for a capital. So "Wr1wc" is the white
+// base, on which the thickest red drum carries the white capital.
+//
+// A tile is named by its file and its row, as "a1" is in the northwest corner. "a1>c1" is a fall
+// from a1 that reaches c1, and "a1<c1" is that line rising on a1.
+import ./court { Court, Move }
+import ./drums { Cut, Drum, Stone }
+import ./grid { Spot, line_between }
+
+pub type Obstacle = rubble | water
+
+// A court as the player finds it.
+pub data Ruin { files: Int, rows: Int, obstacles: Map<Spot, Obstacle>, court: Court }
+
+pub fn Ruin.has(self, spot: Spot) -> Bool { 0 <= spot.x < @files and 0 <= spot.y < @rows }
+
+// Every tile, from the back of the court to the front.
+pub fn Ruin.spots(self) -> List<Spot> {
+  List.filled_by(@files * @rows, i => Spot { x: i % @files, y: i / @files })
+}
+
+const file_letters = "abcdefgh"
+
+pub fn read_ruin(text: Str) -> Ruin? {
+  rows = text.lines().map(line => line.words().list())
+  files = (try rows.first()).size
+  if files > file_letters.size or rows.any(row => row.size != files) { return none }
+
+  var obstacles = Map<Spot, Obstacle>(), bases = Map<Spot, Stone>()
+  var stacks = Map<Spot, List<Drum>>()
+  for y, row in rows {
+    for x, word in row {
+      spot = Spot { x, y }
+      match word {
+        "#" => obstacles[spot] = :rubble
+        "~" => obstacles[spot] = :water
+        "." => stacks[spot] = []
+        else => {
+          is_base = word[0] is 'A'..='Z'
+          if is_base { bases[spot] = try read_stone(word[0]) }
+          stacks[spot] = try read_stack(word.bytes[Int(is_base)..])
+        }
+      }
+    }
+  }
+
+  Ruin { files, rows: rows.size, obstacles, court: Court(stacks, bases) }
+}
+
+fn read_stack(letters: [u8]) -> List<Drum>? {
+  var stack = List<Drum>()
+  for pair in letters.chunks(2) {
+    stack.push(Drum { stone: try read_stone(pair[0]), cut: try read_cut(try pair.get(1)) })
+  }
+
+  stack
+}
+
+table read_stone(letter: u8) -> Stone? {
+  'w' or 'W' => :white
+  'r' or 'R' => :red
+  'g' or 'G' => :green
+  else       => none
+}
+
+table read_cut(letter: u8) -> Cut? {
+  '1'  => :first
+  '2'  => :second
+  '3'  => :third
+  '4'  => :fourth
+  'c'  => :capital
+  else => none
+}
+
+pub fn spot_name(spot: Spot) -> Text { "{Char(file_letters[spot.x])}{spot.y + 1}" }
+
+pub fn read_spot(name: Str) -> Spot? {
+  [file, row] = name.bytes else return none
+  Spot { x: try file_letters.find(file), y: try "12345678".find(row) }
+}
+
+pub fn write_move(move: Move) -> Text {
+  sign = if move.motion == :fall { ">" } else { "<" }
+  "{spot_name(move.line.foot)}{sign}{spot_name(move.line.tip)}"
+}
+
+pub fn read_move(word: Str) -> Move? {
+  is_fall = word.has('>')
+  (foot, tip) = word.cut(if is_fall { '>' } else { '<' })
+  line = try line_between(try read_spot(foot), try read_spot(try tip))
+  Move { motion: if is_fall { :fall } else { :rise }, line }
+}
+
+pub fn write_moves(moves: [Move]) -> Text { moves.map(write_move).join(" ") }
+
+pub fn read_moves(text: Str) -> List<Move>? {
+  var moves = List<Move>()
+  for word in text.words() { moves.push(try read_move(word)) }
+  moves
+}
