@@ -1,5 +1,5 @@
 import ./court { Court, Move }
-import ./grid { Spot }
+import ./grid { Spot, line_between }
 import ./notation
 
 // Here the rows of a court are separated by slashes.
@@ -17,4 +17,18 @@ pub fn played(court: Court, moves: Str) -> Court {
   var after = court
   for word in moves.words() { after.play(move_of(word)) }
   after
+}
+
+// Asks the rules about every line that starts at a drum.
+pub fn all_moves(court: Court) -> List<Move> {
+  var moves = List<Move>()
+  for foot, stack in court.stacks {
+    if stack.is_empty() { continue }
+    for tip, _ in court.stacks {
+      fall = Move { motion: :fall, line: line_between(foot, tip) else continue }
+      moves.extend([fall, fall.rewound()].filter(move => court.refusal(move) is none))
+    }
+  }
+
+  moves
 }

@@ -1,0 +1,44 @@
+import ./helpers { all_moves, court_of }
+import ./levels { levels }
+
+fn solve(court: Court, limit: Int = 200_000) -> Outcome {
+  var search = Search(court, limit)
+  search.advance(limit)
+}
+
+fn can_restore(court: Court, moves: Int) -> Bool {
+  court.is_restored()
+    or (moves > 0 and all_moves(court).any(move => can_restore(court.after(move), moves - 1)))
+}
+
+test "each level's par is the fewest moves that restore it" {
+  set_time_limit(120s)
+  for level in levels {
+    :found(route) = solve(level.ruin.court) else panic("{level.name} wasn't solved")
+    var court = level.ruin.court
+    for move in route { court.play(move) }
+    expect court.is_restored() and route.size == level.par()
+  }
+}
+
+test "trying every move finds nothing shorter than the search does" (choices: [u8; 5]) {
+  var court = court_of(". Ww1w2wc . Rr1rc / . . . . / . . . #")
+  for choice in choices {
+    moves = all_moves(court)
+    court.play(moves[choice % moves.size])
+  }
+
+  :found(route) = solve(court) else panic("it wasn't solved")
+  expect can_restore(court, route.size)
+  expect route.is_empty() or not can_restore(court, route.size - 1)
+}
+
+test "a search that's done a little at a time finds the same way" {
+  var search = Search(levels[8].ruin.court, 200_000), outcome = Outcome.searching
+  while outcome == :searching { outcome = search.advance(1) }
+  expect outcome == solve(levels[8].ruin.court)
+}
+
+expect solve(court_of("Ww1wc .")) == :found([])
+expect solve(court_of("Ww1 . wc")) == :gave_up
+expect solve(levels[17].ruin.court, limit: 500) == :gave_up
