@@ -1,0 +1,28 @@
+import test_tabs { BrowserTab, css }
+import ./helpers { court_of }
+
+// Whether a layer of the picture has just these drums, each in its place. The places are worked out
+// here, and not by the camera: a step east is (91.35, 25.6), a step south is (-40.67, 57.49), and a
+// drum is 33.42 high.
+pub fn draws(tab: BrowserTab, rows: Str, layer: Str = ".drums") -> Bool {
+  var count = 0
+  for spot, stack in court_of(rows).stacks {
+    for level, drum in stack {
+      (x, y) = position(tab, "{layer} .stone-{drum.stone.name}.cut-{drum.cut.name}")
+      wanted_x = 91.35 * F64(spot.x) - 40.67 * F64(spot.y)
+      wanted_y = 25.6 * F64(spot.x) + 57.49 * F64(spot.y) - 33.42 * F64(level)
+      if (x - wanted_x).abs() > 0.2 or (y - wanted_y).abs() > 0.2 { return false }
+      count += 1
+    }
+  }
+
+  tab.count(css("{layer} .drum")) == count
+}
+
+// Reads a transform that begins "translate(X Y)".
+pub fn position(tab: BrowserTab, selector: Str) -> (F64, F64) {
+  transform = tab.attribute(css(selector), "transform") else panic("{selector} has no transform")
+  (inside, _) = (transform.strip_prefix("translate(") else "").cut(')')
+  [x, y] = inside.words().list().filter_map(word => word.to_float()) else panic("it isn't a place")
+  (x, y)
+}
