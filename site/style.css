@@ -14,3 +14,17 @@
 
 .game { display: grid; grid-template: auto minmax(0, 1fr) auto / minmax(0, 1fr); height: 100dvh; overflow: clip }
 .stage { position: relative; margin: 0.25rem }
+
+/* The day wears on as the temples grow. */
+.columns-1 {
+  --sky-high: #8ec5e0; --sky-low: #f6efd8; --hills: #8fb0bd; --sun-height: -92px;
+  --sea-far: #a9d8d8; --sea-middle: #4aa6b8; --sea-near: #1c6688;
+}
+.columns-2 {
+  --sky-high: #a3c3d4; --sky-low: #fde0a8; --hills: #a79fae; --sun-height: -52px;
+  --sea-far: #d5dcb8; --sea-middle: #4c9fa6; --sea-near: #1b5a74;
+}
+.columns-3 {
+  --sky-high: #b9a8d0; --sky-low: #ffc392; --hills: #967a9f; --sun-height: -16px;
+  --sea-far: #f0b9a0; --sea-middle: #6489a8; --sea-near: #27426e;
+}

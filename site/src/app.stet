@@ -1,9 +1,12 @@
+import ./art/scenery { Scenery }
 import ./board { Board }
 import ./levels { levels }
 
 view Page() {
-  <main class="game">
+  ruin = levels[14].ruin
+
+  <main class="game columns-{ruin.court.bases.size}">
     <header class="masthead"><h1>"Columns That Fall Upward"</h1></header>
-    <div class="stage"><Board ruin={levels[14].ruin}/></div>
+    <div class="stage"><Scenery ruin={ruin}/><Board ruin={ruin}/></div>
   </main>
 }
