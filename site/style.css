@@ -4,6 +4,8 @@
 
 :root {
   color-scheme: light;
+  --ink: #2e2233;
+  --paper: #fdf7ea;
   --font-heading: "Iowan Old Style", "Palatino Linotype", Palatino, Georgia, "Liberation Serif", serif;
 }
 
@@ -12,8 +14,6 @@
 .stone-red { --stone: #cc5a3f; --stone-top: #ea8466; --stone-line: #74291b; --stone-ink: #fff6e8 }
 .stone-green { --stone: #22605a; --stone-top: #3f8a7d; --stone-line: #0d302e; --stone-ink: #f0fbf2 }
 
-.game { display: grid; grid-template: auto minmax(0, 1fr) auto / minmax(0, 1fr); height: 100dvh; overflow: clip }
-.stage { position: relative; margin: 0.25rem }
 
 /* The day wears on as the temples grow. */
 .columns-1 {

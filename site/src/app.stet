@@ -1,12 +1,30 @@
 import ./art/scenery { Scenery }
 import ./board { Board }
-import ./levels { levels }
+import ./commands
+import ./hand
+import ./play
 
 view Page() {
-  ruin = levels[14].ruin
-
-  <main class="game columns-{ruin.court.bases.size}">
-    <header class="masthead"><h1>"Columns That Fall Upward"</h1></header>
-    <div class="stage"><Scenery ruin={ruin}/><Board ruin={ruin}/></div>
+  <main class="game columns-{play.game.court.bases.size}" on.keydown={commands.press(event)}>
+    <Masthead/>
+    <div class="stage"><Scenery ruin={play.level.ruin}/><Board/></div>
+    <footer class="console">
+      <p class="remark" class.refusal={hand.obstruction is not none} role="status">
+        {hand.remark else play.level.advice}
+      </p>
+    </footer>
   </main>
+}
+
+view Masthead() {
+  <header class="masthead">
+    <div class="titles">
+      <h1>"Columns That Fall Upward"</h1>
+      <h2>{play.level.name}</h2>
+    </div>
+    <dl class="score">
+      <div><dt>"Moves"</dt><dd id="moves">{play.game.moves.size}</dd></div>
+      <div><dt>"Par"</dt><dd id="par">{play.level.par()}</dd></div>
+    </dl>
+  </header>
 }

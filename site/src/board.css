@@ -1,2 +1,10 @@
 .board { position: absolute; inset: 0; width: 100%; height: 100%; overflow: visible; user-select: none }
 .shadows { fill: none; stroke: #4a2f4a; stroke-linecap: round; opacity: 0.24 }
+.picture { pointer-events: none }
+.ghosts { opacity: 0.72 }
+
+.tile-button { fill: transparent; outline: none }
+.tile-button.has-drums { cursor: grab }
+.tile-button:focus-visible .floor { stroke: #1440c4; stroke-width: 6 }
+.backdrop { fill: transparent }
+.choice { outline: none }

@@ -11,6 +11,16 @@ pub fn Move.rewound(self) -> Move {
   Move { motion: if @motion == :fall { :rise } else { :fall }, line: @line }
 }
 
+// The tile that the player takes hold of to make a move.
+pub fn Move.grip(self) -> Spot {
+  if @motion == :fall { @line.foot } else { @line.tip }
+}
+
+// The tile where the drum that they hold ends up.
+pub fn Move.landing(self) -> Spot {
+  if @motion == :fall { @line.tip } else { @line.foot }
+}
+
 pub type Refusal = wrong_height | no_room(Spot) | broken_line(Spot)
 
 // `stacks` has an entry for each paved tile, which lists its drums from the bottom up.

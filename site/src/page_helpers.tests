@@ -26,3 +26,19 @@ pub fn position(tab: BrowserTab, selector: Str) -> (F64, F64) {
   [x, y] = inside.words().list().filter_map(word => word.to_float()) else panic("it isn't a place")
   (x, y)
 }
+
+pub fn tile(name: Str) -> Text { css("#tile-{name}") }
+
+// Clicks each of these tiles in turn, or the badge that covers it.
+pub fn click_tiles(tab: BrowserTab, names: Str) {
+  for name in names.words() {
+    badge = css(".choice[data-tile={name}]")
+    tab.click(if tab.count(badge) > 0 { badge } else { tile(name) })
+  }
+}
+
+pub fn text_of(tab: BrowserTab, selector: Str) -> Text { tab.texts(css(selector)).join("|") }
+
+pub fn remark(tab: BrowserTab) -> Text { text_of(tab, ".remark") }
+
+pub fn moves_made(tab: BrowserTab) -> Text { text_of(tab, "#moves") }

@@ -4,6 +4,7 @@ import math { pi }
 import ../camera { Point, unit }
 import ../drums { Cut, Stone }
 import ../poses { Pose, drum_height }
+import ../words { numeral }
 
 table radius(cut: Cut) -> F64 {
   :first   => 38.0
@@ -11,14 +12,6 @@ table radius(cut: Cut) -> F64 {
   :third   => 26.5
   :fourth  => 22.0
   :capital => 19.5
-}
-
-table numeral(cut: Cut) -> Str {
-  :first   => "I"
-  :second  => "II"
-  :third   => "III"
-  :fourth  => "IV"
-  :capital => ""
 }
 
 // How a drum looks from here: its height in the picture, and how much its ends are squashed.

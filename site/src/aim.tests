@@ -1,0 +1,18 @@
+import ./helpers { all_moves }
+import ./levels { levels }
+import ./notation { write_move }
+
+test "every move that the rules allow can be chosen, by just one grip and landing" (
+  level: u8,
+  picks: [u8; 4],
+) {
+  ruin = levels[level % levels.size].ruin
+  var court = ruin.court
+  for pick in picks {
+    offered = ruin.spots().flat_map(spot => choices(ruin, court, spot))
+    expect offered.map(write_move).sorted() == all_moves(court).map(write_move).sorted()
+    move = offered[pick % offered.size]
+    expect intended(court, move.grip(), move.landing()) == move
+    court.play(move)
+  }
+}

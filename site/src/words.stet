@@ -1,0 +1,50 @@
+// What the page says about drums and moves.
+import ./court { Court, Move, Refusal }
+import ./drums { Cut, Drum }
+import ./grid { Spot }
+import ./notation { Ruin, spot_name }
+
+// The number that's carved on a drum.
+pub table numeral(cut: Cut) -> Str {
+  :first   => "I"
+  :second  => "II"
+  :third   => "III"
+  :fourth  => "IV"
+  :capital => ""
+}
+
+fn drum_name(drum: Drum) -> Text {
+  "{drum.stone.name} {if drum.cut == :capital { "top" } else { numeral(drum.cut) }}"
+}
+
+// A tile, for someone who can't see it. Its drums are listed from the bottom up.
+pub fn tile_label(ruin: Ruin, court: Court, spot: Spot) -> Text {
+  var parts = court.stack(spot).map(drum_name)
+  if court.bases.get(spot) is some(stone) { parts.insert(0, "{stone.name} base") }
+  if ruin.obstacles.get(spot) is some(obstacle) { parts.push(obstacle.name) }
+  "{spot_name(spot)}: {if parts.is_empty() { "clear" } else { parts.join(", ") }}"
+}
+
+pub fn explain(refusal: Refusal, move: Move, ruin: Ruin, court: Court) -> Text {
+  match refusal {
+    :wrong_height => "A stack falls whole, or not at all."
+    :no_room(spot) => "No room to fall: {blocker(ruin, spot)}."
+    :broken_line(spot) if court.height(spot) > 1 => "A standing stack breaks that line."
+    :broken_line(spot) if spot == move.line.foot => "A line has to rise on one of its own drums."
+    :broken_line(_) => "That line is broken. It needs a drum on every tile."
+  }
+}
+
+fn blocker(ruin: Ruin, spot: Spot) -> Text {
+  if not ruin.has(spot) { return "it would go over the edge" }
+  if ruin.obstacles.get(spot) is some(obstacle) { return "there's {obstacle.name} in the way" }
+  "there's a drum in the way"
+}
+
+// What to do next with a stack of this height, which has this many moves.
+pub table prompt(height: Int, move_count: Int) -> Str {
+  1 | 0 => "A lone drum can't move by itself. It needs another one lying beside it."
+  1 | _ => "Choose the drum that will be at the bottom, and the line will rise on it."
+  _ | 0 => "This stack has no room to fall in any direction."
+  _ | _ => "Choose which way the stack falls."
+}
