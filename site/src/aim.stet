@@ -1,9 +1,11 @@
 // Works out which move the player means. There's one gesture: take hold of a top drum, and say
 // where it should go. The top of a stack goes outward as it falls, and the far end of a line comes
 // back as it rises.
+import ./camera { Point }
 import ./court { Court, Move }
 import ./grid { Direction, Line, Spot, line_between }
 import ./notation { Ruin }
+import ./poses { drum_height }
 
 // The move may still be refused. It's none unless `toward` is in line with a drum on `held`.
 pub fn intended(court: Court, held: Spot, toward: Spot) -> Move? {
@@ -27,4 +29,37 @@ pub fn choices(ruin: Ruin, court: Court, held: Spot) -> List<Move> {
     move = try intended(court, held, spot)
     if move.landing() == spot and court.refusal(move) is none { move } else { none }
   })
+}
+
+// A shorter drag than this, in the picture's units, is a shaky click or a change of mind.
+const least_drag = 30.0
+
+// The move that's meant by dragging whatever is on `held` from one point to another.
+pub fn dragged(ruin: Ruin, court: Court, held: Spot, from: Point, to: Point) -> Move? {
+  if from.distance_to(to) < least_drag { return none }
+  toward = if court.height(held) > 1 {
+    held.step(fall_direction(held, court.height(held), from, to))
+  } else {
+    try ruin.spots()
+      .filter(spot => spot.x == held.x or spot.y == held.y)
+      .min_by(spot => camera.project(camera.center(spot, z: drum_height / 2.0)).distance_to(to))
+  }
+
+  intended(court, held, toward)
+}
+
+// A stack falls the way that it's pushed. But one that's held by its top is far above the ground,
+// so a pointer that's on the place where the top would land counts for more.
+fn fall_direction(held: Spot, height: Int, from: Point, to: Point) -> Direction {
+  for direction in Direction.all {
+    landing = camera.project(camera.center(held.step(direction, height - 1)))
+    if landing.distance_to(to) < least_drag { return direction }
+  }
+
+  push = camera.ground_at(Point { x: to.x - from.x, y: to.y - from.y })
+  if push.x.abs() > push.y.abs() {
+    if push.x > 0.0 { :east } else { :west }
+  } else {
+    if push.y > 0.0 { :south } else { :north }
+  }
 }

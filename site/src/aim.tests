@@ -16,3 +16,19 @@ test "every move that the rules allow can be chosen, by just one grip and landin
     court.play(move)
   }
 }
+
+test "a drag from a top drum to its badge makes that move, in every court" {
+  for found in levels {
+    var court = found.ruin.court
+    for played in found.solution {
+      for move in all_moves(court) {
+        top = camera.center(move.grip(), z: F64(court.height(move.grip())) * drum_height)
+        badge = camera.center(move.landing(), z: F64(court.height(move.landing())) * drum_height)
+        from = camera.project(top)
+        expect dragged(found.ruin, court, move.grip(), from, camera.project(badge)) == move
+      }
+
+      court.play(played)
+    }
+  }
+}

@@ -1,4 +1,4 @@
-.board { position: absolute; inset: 0; width: 100%; height: 100%; overflow: visible; user-select: none }
+.board { position: absolute; inset: 0; width: 100%; height: 100%; overflow: visible; user-select: none; touch-action: pinch-zoom; -webkit-tap-highlight-color: transparent }
 .shadows { fill: none; stroke: #4a2f4a; stroke-linecap: round; opacity: 0.24 }
 .picture { pointer-events: none }
 .ghosts { opacity: 0.72 }
@@ -7,4 +7,4 @@
 .tile-button.has-drums { cursor: grab }
 .tile-button:focus-visible .floor { stroke: #1440c4; stroke-width: 6 }
 .backdrop { fill: transparent }
-.choice { outline: none }
+.badge-button { outline: none }

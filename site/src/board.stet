@@ -16,7 +16,15 @@ pub view Board() {
   live ruin = play.level.ruin
   live drums = poses.at_rest(play.game.court)
 
-  <svg class="board" viewBox={poses.frame_of(@ruin).view_box()} role="group" aria-label="The court">
+  <svg
+    class="board"
+    viewBox={poses.frame_of(@ruin).view_box()}
+    role="group"
+    aria-label="The court"
+    on.pointermove={hand.drag(event)}
+    on.pointerup={hand.end_press(event)}
+    on.pointercancel={hand.cancel_press(event)}
+  >
     <defs><Shading/></defs>
     <rect
       class="backdrop"
@@ -41,9 +49,7 @@ pub view Board() {
       }
     </g>
     for spot in @ruin.spots() key (spot.x, spot.y) { <TileButton spot={spot}/> }
-    for move in hand.choices key spot_name(move.landing()) {
-      <Handle spot={move.landing()} class="choice" aria-hidden="true"><Badge move={move}/></Handle>
-    }
+    for spot in @ruin.spots() key (spot.x, spot.y) { <BadgeButton spot={spot}/> }
   </svg>
 }
 
@@ -107,13 +113,26 @@ view TileButton(spot: Spot) {
   </Handle>
 }
 
-// Passes what's done to its children on to the hand, as being done to a tile.
+// A badge is above everything, so that no stack can cover it. Its handle stays when it goes, since
+// a drag may have started there.
+view BadgeButton(spot: Spot) {
+  choice = hand.choices.first_where(move => move.landing() == spot)
+
+  <Handle spot={spot} class="badge-button" class.choice={choice is not none} aria-hidden="true">
+    if choice is some(move) { <Badge move={move}/> }
+  </Handle>
+}
+
+// Passes what's done to its children on to the hand, as being done to a tile. The empty handler
+// makes it keep hold of a pointer that's dragged away.
 view Handle(spot: Spot, is_tab_stop: Bool = false, children: view(), ...g) {
   <g
     role="button"
     tabindex={if is_tab_stop { 0 } else { -1 }}
     data-tile={spot_name(spot)}
-    on.click={hand.choose(spot)}
+    on.click={hand.click(spot, event)}
+    on.pointerdown={hand.start_press(spot, event)}
+    on.pointermove={}
     on.keydown.enter.prevent={if not event.repeat { hand.choose(spot) }}
     on.keydown.space.prevent={if not event.repeat { hand.choose(spot) }}
     on.focus={hand.focus_on(spot)}

@@ -71,3 +71,17 @@ pub fn frame_around(places: [Vector]) -> Frame {
 pub fn Frame.view_box(self) -> Text {
   [@left, @top, @width, @height].map(number => number.to_fixed(1)).join(" ")
 }
+
+// An SVG fits its frame into its box, and centers it. This is the number of pixels to a unit.
+pub fn Frame.scale_in(self, width: F64, height: F64) -> F64 {
+  min(width / @width, height / @height)
+}
+
+// The point of the picture that's at a pixel of such a box.
+pub fn Frame.point_at(self, pixel: Point, width: F64, height: F64) -> Point {
+  scale = @scale_in(width, height)
+  Point {
+    x: @left + @width / 2.0 + (pixel.x - width / 2.0) / scale,
+    y: @top + @height / 2.0 + (pixel.y - height / 2.0) / scale,
+  }
+}

@@ -1,20 +1,29 @@
 // What the player is holding and pointing at, between one move and the next.
 import ./aim
+import ./camera { Point }
 import ./court { Move }
 import ./grid { Direction, Spot }
 import ./notation { spot_name }
 import ./play
+import ./poses
 import ./words
+
+// A pointer that went down on some drums, at `start` in the window. `move` is where it's aiming.
+data Press { pointer: Int, spot: Spot, start: Point, move: Move? = none }
 
 pub var held: Spot? = none
 var pointed: Spot? = none
+var press: Press? = none
+
+// Whether the latest press became a drag, so that the click which ends it can be ignored.
+var has_dragged = false
+
+// The move that was just tried in vain, or that the drag is aiming at in vain.
+var refused: Move? = none
 
 // The tile that had the focus last. A smaller court may have been opened since.
 var focused = Spot { x: 0, y: 0 }
 pub live cursor = if play.level.ruin.has(@focused) { @focused } else { Spot { x: 0, y: 0 } }
-
-// The move that was just tried in vain.
-var refused: Move? = none
 
 pub live choices = if @held is some(held) {
   aim.choices(play.level.ruin, play.game.court, held)
@@ -23,15 +32,21 @@ pub live choices = if @held is some(held) {
 }
 
 // The move to show before it's made.
-pub live preview = if @pointed is some(spot) { allowed_move_to(spot) } else { none }
+pub live preview: Move? = if @press is some(press) and @has_dragged {
+  if @refused is none { press.move } else { none }
+} else if @pointed is some(spot) {
+  allowed_move_to(spot)
+} else {
+  none
+}
+
+live refusal = if @refused is some(move) { play.game.court.refusal(move) } else { none }
 
 // The tile that stands in the way of the refused move.
 pub live obstruction: Spot? = match @refusal {
   some(:no_room(spot)) | some(:broken_line(spot)) => spot
   else => none
 }
-
-live refusal = if @refused is some(move) { play.game.court.refusal(move) } else { none }
 
 // What the page has to say about the hand, if anything.
 pub live remark: Text? = if @refused is some(move) and @refusal is some(why) {
@@ -42,13 +57,10 @@ pub live remark: Text? = if @refused is some(move) and @refusal is some(why) {
   none
 }
 
-fn move_to(spot: Spot) -> Move? { aim.intended(play.game.court, try @held, spot) }
-
-// A click on another drum takes hold of it, unless the held line can rise there.
-fn allowed_move_to(spot: Spot) -> Move? {
-  move = try move_to(spot)
-  if move.motion == :fall and play.game.court.height(spot) > 0 { return none }
-  if play.game.court.refusal(move) is none { move } else { none }
+pub fn let_go() {
+  @held = none
+  @press = none
+  @refused = none
 }
 
 pub fn point_at(spot: Spot?) { @pointed = spot }
@@ -63,12 +75,12 @@ pub fn move_cursor(direction: Direction) {
   Window.focus("tile-{spot_name(if play.level.ruin.has(next) { next } else { @cursor })}")
 }
 
-pub fn let_go() {
-  @held = none
-  @refused = none
+// A click that a screen reader makes has no press before it, and a count of 0.
+pub fn click(spot: Spot, event: PointerEvent) {
+  if not @has_dragged or event.click_count == 0 { choose(spot) }
 }
 
-// A click on a tile, or Enter while it has the focus.
+// Takes hold of what's on a tile, or sends what's held there.
 pub fn choose(spot: Spot) {
   if play.is_won { return }
   if play.game.court.height(spot) > 0 and allowed_move_to(spot) is none {
@@ -80,6 +92,59 @@ pub fn choose(spot: Spot) {
   } else {
     let_go()
   }
+}
+
+pub fn start_press(spot: Spot, event: PointerEvent) {
+  is_second_finger = @press is some(press) and press.pointer != event.id
+  if event.button != 0 or is_second_finger { return }
+  @has_dragged = false
+  if play.is_won or play.game.court.height(spot) == 0 { return }
+  @press = Press { pointer: event.id, spot, start: Point { x: event.client_x, y: event.client_y } }
+}
+
+// The event has to be the board's own, since it's measured against the board.
+pub fn drag(event: PointerEvent) {
+  now = @press else return
+  if now.pointer != event.id { return }
+  frame = poses.frame_of(play.level.ruin)
+  start = Point {
+    x: event.x + now.start.x - event.client_x,
+    y: event.y + now.start.y - event.client_y,
+  }
+
+  from = frame.point_at(start, event.width, event.height)
+  to = frame.point_at(Point { x: event.x, y: event.y }, event.width, event.height)
+  move = aim.dragged(play.level.ruin, play.game.court, now.spot, from, to)
+  if move == now.move { return }
+
+  @has_dragged = true
+  @held = now.spot
+  @press = Press { ..now, move }
+  @refused = if move is some(wanted) and play.game.court.refusal(wanted) is not none {
+    move
+  } else {
+    none
+  }
+}
+
+pub fn end_press(event: PointerEvent) {
+  ended = @press else return
+  if ended.pointer != event.id { return }
+  @press = none
+  if ended.move is some(move) { attempt(move) } else if @has_dragged { let_go() }
+}
+
+pub fn cancel_press(event: PointerEvent) {
+  if @press?.pointer == event.id { let_go() }
+}
+
+fn move_to(spot: Spot) -> Move? { aim.intended(play.game.court, try @held, spot) }
+
+// A click on another drum takes hold of it, unless the held line can rise there.
+fn allowed_move_to(spot: Spot) -> Move? {
+  move = try move_to(spot)
+  if move.motion == :fall and play.game.court.height(spot) > 0 { return none }
+  if play.game.court.refusal(move) is none { move } else { none }
 }
 
 fn attempt(move: Move) {

@@ -29,7 +29,7 @@ test "a badge is only where there's room to fall, and a click on it makes that m
   tab = open_tab("/?court=2")
   click_tiles(tab, "e1")
   expect position(tab, ".badge-mark.fall") == (91.4, 25.6)
-  tab.click(css(".badge-mark .disc"))
+  tab.click(css(".badge-mark"))
   wait(2s)
   expect draws(tab, ". w1 w2 w3 wc")
 }
