@@ -1,12 +1,14 @@
 // The court as it stands now, in layers from the paving up to the things that can be clicked.
 import ./aim
 import ./art/drum { DrumShape, Shading, Shadow }
+import ./art/dust { Dust }
 import ./art/marks { Arc, Badge, Cross, TileMark }
 import ./art/paving { Paving }
 import ./camera { Vector, unit }
 import ./court { Move }
 import ./grid { Spot }
 import ./hand
+import ./motion
 import ./notation { spot_name }
 import ./play
 import ./poses { Pose }
@@ -14,7 +16,11 @@ import ./words
 
 pub view Board() {
   live ruin = play.level.ruin
-  live drums = poses.at_rest(play.game.court)
+  live drums = if motion.flight is some(flight) {
+    poses.in_flight(play.game.court, flight)
+  } else {
+    poses.at_rest(play.game.court)
+  }
 
   <svg
     class="board"
@@ -40,6 +46,7 @@ pub view Board() {
       if hand.held is some(spot) { <TileMark spot={spot} tone={:held}/> }
       if hand.obstruction is some(spot) { <TileMark spot={spot} tone={:blocked}/> }
       <Shadows drums={@drums}/>
+      if motion.flight is some(flight) { <Dust flight={flight}/> }
       <g class="drums">
         for pose in @drums key pose.drum { <DrumShape pose={pose}/> }
       </g>

@@ -9,6 +9,13 @@ const board = ".board"
 // The second court has an upside-down column on e1.
 const top_of_e1 = (365.0, -25.0)
 
+// Few frames are needed, and each one is costly in Chromium.
+fn open_slow_tab(address: Str) -> BrowserTab {
+  tab = open_tab(address)
+  tab.set_frame_rate(5)
+  tab
+}
+
 fn pull(tab: BrowserTab, from: (F64, F64), to: (F64, F64)) {
   tab.point_at(css(board), from.0, from.1)
   tab.pointer_down()
@@ -22,7 +29,7 @@ fn drop(tab: BrowserTab) {
 
 test "a push topples a stack, and dragging the far drum back raises it, in a window of any shape" {
   (width, height) = each((1400, 600), (390, 800))
-  tab = open_tab("/?court=2")
+  tab = open_slow_tab("/?court=2")
   tab.resize(width, height)
   pull(tab, top_of_e1, (300.0, -40.0))
   expect draws(tab, ". w1 w2 w3", layer: ".ghosts") and moves_made(tab) == "0"
@@ -35,7 +42,7 @@ test "a push topples a stack, and dragging the far drum back raises it, in a win
 }
 
 test "a drag that comes back, or that Escape interrupts, does nothing" {
-  tab = open_tab("/?court=2")
+  tab = open_slow_tab("/?court=2")
   pull(tab, top_of_e1, (200.0, -40.0))
   if each(true, false) { tab.press("escape") } else { tab.point_at(css(board), 362.0, -22.0) }
   drop(tab)
@@ -46,7 +53,7 @@ test "a drag that comes back, or that Escape interrupts, does nothing" {
 }
 
 test "a stack that's pushed over the edge stays up" {
-  tab = open_tab("/?court=2")
+  tab = open_slow_tab("/?court=2")
   pull(tab, top_of_e1, (430.0, -10.0))
   expect remark(tab) == "No room to fall: it would go over the edge."
   drop(tab)
@@ -54,14 +61,14 @@ test "a stack that's pushed over the edge stays up" {
 }
 
 test "a shaky click is still a click" {
-  tab = open_tab("/?court=2")
+  tab = open_slow_tab("/?court=2")
   pull(tab, top_of_e1, (357.0, -20.0))
   drop(tab)
   expect tab.count(css(".badge-mark")) == 1 and moves_made(tab) == "0"
 }
 
 test "a drag can start on a badge, and end outside the board" {
-  tab = open_tab("/?court=3")
+  tab = open_slow_tab("/?court=3")
   click_tiles(tab, "b3")
   pull(tab, (192.7, 158.0), (10.0, 120.0))
   tab.point_at(css("h1"), 5.0, 5.0)
@@ -72,7 +79,7 @@ test "a drag can start on a badge, and end outside the board" {
 }
 
 test "a finger drags too, and a second finger doesn't take over" {
-  tab = open_tab("/?court=3")
+  tab = open_slow_tab("/?court=3")
   tab.finger_down(css(board), 192.7, 165.0)
   tab.finger_move(css(board), 10.0, 120.0)
   tab.finger_down(css(board), 101.0, 145.0, finger: 2)

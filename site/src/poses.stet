@@ -1,7 +1,9 @@
 // Where each drum is drawn.
+import math { pi }
 import ./camera { Frame, Vector }
-import ./court { Court }
+import ./court { Court, Move }
 import ./drums { Drum }
+import ./grid { Line }
 import ./notation { Ruin }
 
 pub const drum_height = 0.43
@@ -19,6 +21,52 @@ pub fn at_rest(court: Court) -> List<Pose> {
   }
 
   poses.sorted_by(pose => camera.nearness(pose.at))
+}
+
+// A move that's being shown. `progress` goes from 0 to 1.
+pub data Flight { move: Move, progress: F64 }
+
+// The part of a fall that's over when the drums hit the ground. In the rest, they bounce.
+pub const impact = 0.7
+
+// How far on the fall is. A rise is the very same film, run backward.
+pub fn Flight.time(self) -> F64 {
+  if @move.motion == :fall { @progress } else { 1.0 - @progress }
+}
+
+// Every drum, part of the way through the move that left the court as it is.
+pub fn in_flight(court: Court, flight: Flight) -> List<Pose> {
+  line = flight.move.line
+  standing = if flight.move.motion == :fall { court.after(flight.move.rewound()) } else { court }
+  column = standing.stack(line.foot)
+  at_rest(standing)
+    .map(pose => match column.find(pose.drum) {
+      some(level) if level > 0 => falling(pose.drum, line, F64(level), flight.time())
+      else => pose
+    })
+    .sorted_by(pose => camera.nearness(pose.at))
+}
+
+// The column swings about its foot, and comes apart as it gathers speed. Each drum rights itself
+// just before it lands.
+fn falling(drum: Drum, line: Line, level: F64, time: F64) -> Pose {
+  swing = min(time / impact, 1.0).pow(2.2)
+  angle = swing * pi / 2.0
+  reach = level * (drum_height + (1.0 - drum_height) * swing * swing)
+  tilt = angle * (1.0 - swing.pow(5.0))
+  bounce = (max(time - impact, 0.0) / (1.0 - impact) * pi).sin() * (0.04 + 0.03 * level)
+
+  (foot, next) = (camera.center(line.foot), camera.center(line.at(1)))
+  (dx, dy) = (next.x - foot.x, next.y - foot.y)
+  Pose {
+    drum,
+    at: Vector {
+      x: foot.x + dx * reach * angle.sin(),
+      y: foot.y + dy * reach * angle.sin(),
+      z: reach * angle.cos() + bounce,
+    },
+    axis: Vector { x: dx * tilt.sin(), y: dy * tilt.sin(), z: tilt.cos() },
+  }
 }
 
 // The height of the finished columns, on which the roof rests.

@@ -1,0 +1,25 @@
+// Shows a move that has been made. The game never waits for this, so a quick player can move again
+// at once, and the drums that were in the air are then simply where they belong.
+import ./court { Move }
+import ./poses { Flight }
+
+pub var flight: Flight? = none
+
+// How long a move takes to show, in seconds.
+pub fn duration(move: Move) -> F64 { 0.55 + 0.1 * F64(move.line.length()) }
+
+pub action show(move: Move) {
+  restart if running
+
+  if not Window.matches_media("(prefers-reduced-motion: reduce)") {
+    @flight = Flight { move, progress: 0.0 }
+    start = await Window.next_frame()
+    loop {
+      progress = ((await Window.next_frame()) - start) / 1000.0 / duration(move)
+      if progress >= 1.0 { break }
+      @flight = Flight { move, progress }
+    }
+  }
+
+  @flight = none
+}
