@@ -1,18 +1,14 @@
 import ./art/scenery { Scenery }
 import ./board { Board }
 import ./commands
-import ./hand
+import ./toolbar { Toolbar }
 import ./play
 
 view Page() {
   <main class="game columns-{play.game.court.bases.size}" on.keydown={commands.press(event)}>
     <Masthead/>
     <div class="stage"><Scenery ruin={play.level.ruin}/><Board/></div>
-    <footer class="console">
-      <p class="remark" class.refusal={hand.obstruction is not none} role="status">
-        {hand.remark else play.level.advice}
-      </p>
-    </footer>
+    <Toolbar/>
   </main>
 }
 

@@ -1,9 +1,10 @@
-// What the keys do.
+// What the keys and the toolbar do.
 import widgets/shortcuts { Command }
 import ./grid { Direction }
 import ./hand
+import ./play
 
-pub type Action = step(Direction) | let_go
+pub type Action = step(Direction) | let_go | undo | redo | start_over
 
 pub const commands: List<Command<Action>> = [
   Command { id: :step(:north), label: "Go north", keys: "up" },
@@ -11,17 +12,30 @@ pub const commands: List<Command<Action>> = [
   Command { id: :step(:south), label: "Go south", keys: "down" },
   Command { id: :step(:west), label: "Go west", keys: "left" },
   Command { id: :let_go, label: "Let go", keys: "escape" },
+  Command { id: :undo, label: "Undo", keys: "z" },
+  Command { id: :redo, label: "Redo", keys: "y" },
+  Command { id: :start_over, label: "Start over", keys: "r" },
+]
+
+// These work too, for hands that are used to them.
+const habits: List<Command<Action>> = [
+  Command { id: :undo, label: "Undo", keys: "mod+z" },
+  Command { id: :redo, label: "Redo", keys: "mod+shift+z" },
 ]
 
 var listener = shortcuts.Listener()
 
 pub fn press(key: KeyEvent) {
-  if @listener.press(key, commands) is some(wanted) { run(wanted) }
+  if @listener.press(key, commands + habits) is some(wanted) { run(wanted) }
 }
 
 pub fn run(wanted: Action) {
+  if wanted is not :step(_) { hand.let_go() }
   match wanted {
     :step(direction) => hand.move_cursor(direction)
-    :let_go => hand.let_go()
+    :let_go => {}
+    :undo => play.take_back()
+    :redo => play.redo()
+    :start_over => play.start_over()
   }
 }

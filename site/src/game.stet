@@ -19,3 +19,13 @@ pub fn Game.play(edit self, move: Move) {
   @court.play(move)
   @moves.push(move)
 }
+
+// The one move that turns an earlier state of this game into it, if there is one.
+pub fn Game.step_from(self, earlier: Game) -> Move? {
+  if @moves.last() is some(move) and @moves == earlier.moves + [move] { return move }
+  if earlier.moves.last() is some(move) and earlier.moves == @moves + [move] {
+    return move.rewound()
+  }
+
+  none
+}

@@ -23,3 +23,8 @@ pub action show(move: Move) {
 
   @flight = none
 }
+
+pub fn settle() {
+  show.stop()
+  @flight = none
+}

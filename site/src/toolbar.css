@@ -1,0 +1,38 @@
+.toolbar {
+  z-index: 1;
+  display: flex;
+  align-items: center;
+  gap: 0.5rem 1rem;
+  justify-self: center;
+  width: min(60rem, 100% - 1rem);
+  min-height: 4.25rem;
+  margin: 0.5rem 0 1rem;
+  padding: 0.5rem 0.75rem 0.5rem 1.25rem;
+  border-radius: 1rem;
+  background: var(--paper);
+  box-shadow: 0 0.5rem 1.5rem #0b223a55;
+}
+
+.remark { flex: 1; margin: 0; font: 1.1rem / 1.3 var(--font-heading) }
+.remark.refusal { color: #a8190f }
+
+.tools { display: flex; gap: 0.125rem }
+
+.tools button {
+  flex-direction: column;
+  gap: 0.15rem;
+  min-width: 3.5rem;
+  height: 3.25rem;
+  padding: 0 0.4rem;
+  font-size: 0.75rem;
+}
+
+.tools :global(svg) { width: 1.25rem; height: 1.25rem }
+
+@media (max-width: 44rem) {
+  .toolbar { flex-direction: column; align-items: stretch; gap: 0.25rem; margin-bottom: 0.5rem; padding: 0.5rem }
+
+  /* The height is fixed so that the court doesn't shift under a finger when the words change. */
+  .remark { display: grid; flex: none; place-content: center; height: 3.9em; font-size: 1rem; text-align: center }
+  .tools { justify-content: space-evenly }
+}

@@ -1,0 +1,30 @@
+// The bar under the court, which says what's going on and has the buttons.
+import icons { Icon }
+import ./commands { Action }
+import ./hand
+import ./play
+
+pub view Toolbar() {
+  <footer class="toolbar">
+    <p class="remark" class.refusal={hand.obstruction is not none} role="status">
+      {hand.remark else play.level.advice}
+    </p>
+    <div class="tools">
+      <Tool label="Undo" icon={icons.undo_2} does={:undo} is_ready={play.can_undo}/>
+      <Tool label="Redo" icon={icons.redo_2} does={:redo} is_ready={play.can_redo}/>
+      <Tool
+        label="Start over"
+        icon={icons.rotate_ccw}
+        does={:start_over}
+        is_ready={not play.game.moves.is_empty()}
+      />
+    </div>
+  </footer>
+}
+
+view Tool(label: Str, icon: icons.Drawing, does: Action, is_ready: Bool = true) {
+  <button class="ghost" disabled={not is_ready} on.click={commands.run(does)}>
+    <Icon name={icon}/>
+    {label}
+  </button>
+}
