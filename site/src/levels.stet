@@ -2,13 +2,17 @@
 import ./court { Move }
 import ./notation { Ruin }
 
-// `solution` is one of the shortest, so its length is the par.
-pub data Level { name: Text, advice: Text, ruin: Ruin, solution: List<Move> }
+// `id` names a level in its address and in what's saved. `solution` is one of the shortest, so its
+// length is the par.
+pub data Level { key id: Text, name: Text, advice: Text, ruin: Ruin, solution: List<Move> }
 
 pub fn Level.par(self) -> Int { @solution.size }
 
-fn level(name: Str, advice: Str, solution: Str, tiles: Str) -> Level {
+pub fn find(id: Str) -> Level? { levels.first_where(found => found.id == id) }
+
+fn level(number: Int, name: Str, advice: Str, solution: Str, tiles: Str) -> Level {
   Level {
+    id: "{number}",
     name,
     advice,
     ruin: notation.read_ruin(tiles) else panic("a level's court is misspelled"),
@@ -18,6 +22,7 @@ fn level(name: Str, advice: Str, solution: Str, tiles: Str) -> Level {
 
 pub const levels: List<Level> = [
   level(
+    1,
     "Rewind",
     "Drag the carved top back along the line to the base, and the fall runs backward.",
     "c1<c4",
@@ -29,6 +34,7 @@ pub const levels: List<Level> = [
       """,
   ),
   level(
+    2,
     "Headstand",
     "This one is upside down. Drag it toward the base to topple it, then raise it from the other end.",
     "e1>b1 b1<e1",
@@ -40,6 +46,7 @@ pub const levels: List<Level> = [
       """,
   ),
   level(
+    3,
     "Around the Corner",
     "A line that rose one way can fall another. The nearest drum is always the bottom one.",
     "b3<d3 b3>b1 b1<b3",
@@ -51,6 +58,7 @@ pub const levels: List<Level> = [
       """,
   ),
   level(
+    4,
     "The Borrowed Drum",
     "A lone drum can't move by itself, but any two neighbors make a line.",
     "c1<c2 c1>b1 b1<d1",
@@ -62,6 +70,7 @@ pub const levels: List<Level> = [
       """,
   ),
   level(
+    5,
     "Inchworm",
     "Rise on one end, fall, and rise on the other: a pair of drums can walk.",
     "b2<a2 b2>c2 c2<b2 c2>c1 c1<c4",
@@ -74,6 +83,7 @@ pub const levels: List<Level> = [
       """,
   ),
   level(
+    6,
     "Hand to Hand",
     "A stack needs a clear tile for every drum. Rubble and water leave less room.",
     "c4<c5 c4>c3 c3<d3 c3>c2 c2<b2 c2>c1 c1<c4",
@@ -86,6 +96,7 @@ pub const levels: List<Level> = [
       """,
   ),
   level(
+    7,
     "Two Stones",
     "Each column belongs on the base of its own stone.",
     "d1<b1 b2<c2 b2>b1 b1<b3",
@@ -97,6 +108,7 @@ pub const levels: List<Level> = [
       """,
   ),
   level(
+    8,
     "The Stowaway",
     "A stack can carry another column's drum, and drop it where it's needed.",
     "d2>d1 b1<d1 d2<e2 d2>d1 d1<d3",
@@ -108,6 +120,7 @@ pub const levels: List<Level> = [
       """,
   ),
   level(
+    9,
     "Crossroads",
     "Where two lines cross, the one that rises first takes the drum.",
     "b3<d3 b3>b1 e1<b1 b2<a2 b2>b1 b1<b4",
@@ -120,6 +133,7 @@ pub const levels: List<Level> = [
       """,
   ),
   level(
+    10,
     "The Well",
     "Think backward: which line must be the last to rise?",
     "c1>d1 b3<b5 b3>b1 d1<b1 b2<a2 b2>b1 b1<b3",
@@ -132,6 +146,7 @@ pub const levels: List<Level> = [
       """,
   ),
   level(
+    11,
     "Around the Pool",
     "Some drums have to go the long way round.",
     "e2>e1 e4<e2 e4>c4 b4<e4 b4>b1 e1<b1 b2<a2 b2>b1 b1<b4",
@@ -144,6 +159,7 @@ pub const levels: List<Level> = [
       """,
   ),
   level(
+    12,
     "The Giants",
     "Five drums to a column, and a tall stack throws its top a long way.",
     "e2<e4 e2>c2 b2<e2 b2>b5 b1<b4 b1>e1 e1<a1 b5<f5 b5>b1 b1<b5",
@@ -156,6 +172,7 @@ pub const levels: List<Level> = [
       """,
   ),
   level(
+    13,
     "Three Sisters",
     "Each is lying on the next one's base. Who gets up first?",
     "a1<c1 d1<d2 d1>c1 c1<e1 e2>e1 e1<e3",
@@ -167,6 +184,7 @@ pub const levels: List<Level> = [
       """,
   ),
   level(
+    14,
     "The Narrow Gate",
     "Only one line at a time fits between the stones.",
     "c1>e1 a1<c1 c3<c5 c3>c1 e1<c1 c2<d2 c2>c1 c1<c3",
@@ -179,6 +197,7 @@ pub const levels: List<Level> = [
       """,
   ),
   level(
+    15,
     "The Headland",
     "One well-packed stack can serve two columns in a single fall.",
     "d4<e4 d4>c4 c1<c4 c1>f1 b1<e1 f1<f4 d2>d1 d1<d4",
@@ -191,6 +210,7 @@ pub const levels: List<Level> = [
       """,
   ),
   level(
+    16,
     "Procession",
     "A stack may be taller than any column.",
     "b1<b5 b1>f1 f1<d1 d3<f3 d3>d1 b1<d1 d2<c2 d2>d1 d1<d3",
@@ -203,6 +223,7 @@ pub const levels: List<Level> = [
       """,
   ),
   level(
+    17,
     "Twin Springs",
     "A finished column is in the way of anything that has to pass it.",
     "c4<d4 c4>c5 e5<a5 e5>e1 e1<e5 e1>a1 a1<a4 e1<b1 c2>c1 c1<c4",
@@ -215,6 +236,7 @@ pub const levels: List<Level> = [
       """,
   ),
   level(
+    18,
     "The Great Temple",
     "Twelve drums, and not one of them is where it belongs.",
     "e2<e3 e2>e1 d2<e2 d2>c2 d1<d4 d1>a1 a1<a4 e1<b1 c2<b2 c2>c1 c1<c4",

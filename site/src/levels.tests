@@ -22,3 +22,4 @@ test "a temple's columns are the same height, and stand in the back row" {
 }
 
 expect Set.of(levels.map(found => found.name)).size == 18
+expect levels.map(found => found.id) == List.filled_by(18, i => "{i + 1}")

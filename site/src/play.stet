@@ -3,40 +3,65 @@ import router
 import extra/undo
 import ./court { Move }
 import ./game { Game }
-import ./levels { Level, levels }
+import ./levels { Level }
 import ./motion
+import ./notation
+import ./saved
 
-pub var level: Level = levels[(router.query("court")?.to_int() else 1) - 1]
-pub var game = Game(@level.ruin.court)
+pub var level: Level = first_level()
 var history = undo.History<Game>.new()
+pub var game = Game(@level.ruin.court)
 
 pub live is_won = @game.court.is_restored()
 pub live can_undo = @history.can_undo()
 pub live can_redo = @history.can_redo()
 
+// A link's court comes first, and then the one that was played last.
+fn first_level() -> Level {
+  linked = levels.find(router.query("court") else "")
+  linked else levels.find(saved.progress.last) else levels.levels[0]
+}
+
+task open_first_level { open(copy @level) }
+
+// Goes on from where this level was left, by making its saved moves again.
+pub fn open(next: Level) {
+  @level = next
+  @game = Game(next.ruin.court)
+  @history.clear()
+  for move in notation.read_moves(saved.progress.unfinished.get(next.id) else "") else [] {
+    @history.change(edit @game, it => it.play(move)) catch _ { break }
+  }
+
+  motion.settle()
+  saved.note_visit(next.id)
+  router.replace("?court={next.id}")
+}
+
 pub fn make(move: Move) {
   before = copy @game
   @history.change(edit @game, it => it.play(move))
-  show_change(before)
+  changed_from(before)
 }
 
 pub fn take_back() {
   before = copy @game
-  if @history.undo(edit @game) { show_change(before) }
+  if @history.undo(edit @game) { changed_from(before) }
 }
 
 pub fn redo() {
   before = copy @game
-  if @history.redo(edit @game) { show_change(before) }
+  if @history.redo(edit @game) { changed_from(before) }
 }
 
 // Starting over is a step like any other, so a slip of the finger can be undone.
 pub fn start_over() {
   before = copy @game
   @history.change(edit @game, it => it = Game(it.start))
-  show_change(before)
+  changed_from(before)
 }
 
-fn show_change(before: Game) {
+fn changed_from(before: Game) {
+  saved.record(@level.id, @game)
   if @game.step_from(before) is some(move) { motion.show(move) } else { motion.settle() }
 }

@@ -1,0 +1,12 @@
+// Keeps the player's progress in the browser.
+import storage
+import ./game { Game }
+import ./progress { Progress }
+
+live slot = storage.slot("columns-that-fall-upward", Progress {})
+
+pub live progress = @slot.value
+
+pub fn record(id: Str, game: Game) { @slot.change(it => it.record(id, game)) }
+
+pub fn note_visit(id: Str) { @slot.change(it => it.last = id) }
