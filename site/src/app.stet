@@ -2,12 +2,17 @@ import ./art/scenery { Scenery }
 import ./board { Board }
 import ./commands
 import ./toolbar { Toolbar }
+import ./victory { Victory }
 import ./play
 
 view Page() {
   <main class="game columns-{play.game.court.bases.size}" on.keydown={commands.press(event)}>
     <Masthead/>
-    <div class="stage"><Scenery ruin={play.level.ruin}/><Board/></div>
+    <div class="stage">
+      <Scenery ruin={play.level.ruin}/>
+      <Board/>
+      if play.is_crowned { <Victory/> }
+    </div>
     <Toolbar/>
   </main>
 }

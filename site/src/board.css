@@ -8,3 +8,4 @@
 .tile-button:focus-visible .floor { stroke: #1440c4; stroke-width: 6 }
 .backdrop { fill: transparent }
 .badge-button { outline: none }
+.memory { opacity: 0.26 }

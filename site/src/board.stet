@@ -4,12 +4,14 @@ import ./art/drum { DrumShape, Shading, Shadow }
 import ./art/dust { Dust }
 import ./art/marks { Arc, Badge, Cross, TileMark }
 import ./art/paving { Paving }
+import ./art/roof { Roof }
 import ./camera { Vector, unit }
-import ./court { Move }
+import ./court { Court, Move }
 import ./grid { Spot }
 import ./hand
 import ./motion
 import ./notation { spot_name }
+import ./packed { Layout }
 import ./play
 import ./poses { Pose }
 import ./words
@@ -46,10 +48,12 @@ pub view Board() {
       if hand.held is some(spot) { <TileMark spot={spot} tone={:held}/> }
       if hand.obstruction is some(spot) { <TileMark spot={spot} tone={:blocked}/> }
       <Shadows drums={@drums}/>
+      if not play.is_crowned { <Memory court={@ruin.court}/> }
       if motion.flight is some(flight) { <Dust flight={flight}/> }
       <g class="drums">
         for pose in @drums key pose.drum { <DrumShape pose={pose}/> }
       </g>
+      if play.is_crowned { <g class="crown"><Roof court={@ruin.court}/></g> }
       if hand.preview is some(move) { <Preview move={move}/> }
       if hand.obstruction is some(spot) {
         <Cross spot={spot} height={play.game.court.height(spot)}/>
@@ -73,6 +77,18 @@ view Shadows(drums: [Pose]) {
   </clipPath>
   <g class="shadows" transform={camera.flat_at(Vector { x: 0.0, y: 0.0 })} clip-path="url(#paved)">
     for pose in drums key pose.drum { <Shadow pose={pose}/> }
+  </g>
+}
+
+// The temple as it once stood, which shows faintly what's to be built.
+view Memory(court: Court) {
+  layout = Layout(court)
+
+  <g class="memory">
+    for pose in poses.at_rest(layout.unpack(layout.goal())) key pose.drum {
+      <DrumShape pose={pose}/>
+    }
+    <Roof court={court}/>
   </g>
 }
 

@@ -2,6 +2,7 @@
 import widgets/shortcuts { Command }
 import ./grid { Direction }
 import ./hand
+import ./levels { Level }
 import ./play
 
 pub type Action = step(Direction) | let_go | undo | redo | start_over
@@ -38,4 +39,9 @@ pub fn run(wanted: Action) {
     :redo => play.redo()
     :start_over => play.start_over()
   }
+}
+
+pub fn open(level: Level) {
+  hand.let_go()
+  play.open(level)
 }

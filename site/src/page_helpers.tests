@@ -1,5 +1,6 @@
-import test_tabs { BrowserTab, css }
-import ./helpers { court_of }
+import test_tabs { BrowserTab, css, wait }
+import ./helpers { court_of, move_of }
+import ./notation { spot_name }
 
 // Whether a layer of the picture has just these drums, each in its place. The places are worked out
 // here, and not by the camera: a step east is (91.35, 25.6), a step south is (-40.67, 57.49), and a
@@ -42,3 +43,14 @@ pub fn text_of(tab: BrowserTab, selector: Str) -> Text { tab.texts(css(selector)
 pub fn remark(tab: BrowserTab) -> Text { text_of(tab, ".remark") }
 
 pub fn moves_made(tab: BrowserTab) -> Text { text_of(tab, "#moves") }
+
+// Makes moves that are written in the notation, by two clicks each, and waits for the dust to
+// settle.
+pub fn play_moves(tab: BrowserTab, moves: Str) {
+  for word in moves.words() {
+    move = move_of(word)
+    click_tiles(tab, "{spot_name(move.grip())} {spot_name(move.landing())}")
+  }
+
+  wait(2s)
+}

@@ -13,6 +13,10 @@ var history = undo.History<Game>.new()
 pub var game = Game(@level.ruin.court)
 
 pub live is_won = @game.court.is_restored()
+
+// The temple is restored, and its last drum has come to rest.
+pub live is_crowned = @is_won and motion.flight is none
+
 pub live can_undo = @history.can_undo()
 pub live can_redo = @history.can_redo()
 

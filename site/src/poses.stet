@@ -83,6 +83,6 @@ pub fn frame_of(ruin: Ruin) -> Frame {
     Vector { x: east, y: -0.7 },
     Vector { x: east, y: south, z: -0.3 },
     Vector { x: -0.5, y: -0.5, z: 1.5 },
-    Vector { x: F64(first_base), y: -0.5, z: eaves_height(ruin.court) + 1.0 },
+    Vector { x: F64(first_base), y: -0.5, z: eaves_height(ruin.court) + 0.75 },
   ])
 }

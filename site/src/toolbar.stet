@@ -7,7 +7,13 @@ import ./play
 pub view Toolbar() {
   <footer class="toolbar">
     <p class="remark" class.refusal={hand.obstruction is not none} role="status">
-      {hand.remark else play.level.advice}
+      {
+        if play.is_won {
+          "Every column stands on its base again."
+        } else {
+          hand.remark else play.level.advice
+        }
+      }
     </p>
     <div class="tools">
       <Tool label="Undo" icon={icons.undo_2} does={:undo} is_ready={play.can_undo}/>

@@ -1,0 +1,23 @@
+.victory {
+  position: absolute;
+  inset: auto 0 0.5rem;
+  width: fit-content;
+  min-width: min(19rem, 100%);
+  margin: auto;
+  padding: 1rem 1.5rem 1.25rem;
+  border-radius: 1rem;
+  background: var(--paper);
+  box-shadow: 0 0.5rem 1.5rem #0b223a55;
+  text-align: center;
+}
+
+.award { font-size: 2rem; line-height: 1 }
+h3 { margin: 0.25rem 0 0; font: 1.6rem / 1.2 var(--font-heading) }
+p { margin: 0.25rem 0 0.9rem }
+.next-steps { display: flex; flex-wrap: wrap; justify-content: center; gap: 0.5rem }
+
+@media (prefers-reduced-motion: no-preference) {
+  .victory { animation: arrive 0.5s 0.5s ease-out backwards }
+}
+
+@keyframes arrive { from { opacity: 0; translate: 0 1rem } }

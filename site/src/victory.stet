@@ -1,0 +1,29 @@
+// The card that's shown on the empty floor of a restored court.
+import ./commands
+import ./levels { levels }
+import ./play
+import ./rating
+import ./saved
+import ./stars { Stars }
+
+pub view Victory() {
+  (moves, par) = (play.game.moves.size, play.level.par())
+  best = saved.progress.best.get(play.level.id) else moves
+
+  <section class="victory" aria-label="Result">
+    <div class="award"><Stars count={rating.stars(moves, par)}/></div>
+    <h3>"Restored in {moves.with_noun("move", "moves")}"</h3>
+    <p>
+      if moves <= par { "It can't be done in fewer." } else { "It can be done in {par}." }
+      if best < moves { " Your best is {best}." }
+    </p>
+    <div class="next-steps">
+      if moves > par {
+        <button on.click={commands.run(:start_over)}>"Try for {par}"</button>
+      }
+      if levels.get(play.level.id.to_int() else levels.size) is some(next) {
+        <button class="primary" autofocus on.click={commands.open(next)}>"Next court"</button>
+      }
+    </div>
+  </section>
+}

@@ -1,0 +1,60 @@
+import test_tabs { BrowserTab, css, open_tab, wait }
+import ./notation { write_moves }
+import ./page_helpers { click_tiles, draws, moves_made, play_moves, text_of }
+
+with test_tabs
+
+fn award(tab: BrowserTab) -> Text { tab.attribute(css(".victory .stars"), "aria-label") else "" }
+
+test "the roof goes on when the last drum is at rest, and the next court follows" {
+  tab = open_tab("/")
+  expect draws(tab, ". . w1w2w3wc", layer: ".memory")
+  click_tiles(tab, "c4 c1")
+  expect tab.count(css(".crown")) == 0 and tab.count(css(".victory")) == 0
+  wait(2s)
+  expect tab.count(css(".crown")) == 1 and tab.count(css(".memory")) == 0
+  expect text_of(tab, ".victory h3") == "Restored in 1 move" and award(tab) == "3 of 3 stars"
+  expect text_of(tab, ".victory p") == "It can't be done in fewer."
+  tab.press("enter")
+  expect text_of(tab, "h2") == "Headstand" and moves_made(tab) == "0" and tab.is_disabled("Undo")
+}
+
+test "a longer way earns fewer stars, and doesn't spoil the record" {
+  tab = open_tab("/?court=2")
+  play_moves(tab, "e1>b1 b1<c1 b1>c1 b1<e1")
+  expect text_of(tab, ".victory p") == "It can be done in 2." and award(tab) == "2 of 3 stars"
+  expect tab.count(css(".victory .earned")) == 2
+  tab.click("Try for 2")
+  play_moves(tab, "e1>b1 b1<c1 b1>c1 b1<c1 b1>c1 b1<e1")
+  expect text_of(tab, ".victory p") == "It can be done in 2. Your best is 4."
+  expect text_of(tab, ".victory h3") == "Restored in 6 moves" and award(tab) == "1 of 3 stars"
+}
+
+test "a column that's upside down, or off its base, wins nothing" {
+  tab = open_tab("/")
+  play_moves(tab, "c4<c1")
+  expect moves_made(tab) == "1" and tab.count(css(".victory")) == 0
+}
+
+test "a restored temple can't be toppled, but the last move can be undone" {
+  tab = open_tab("/")
+  play_moves(tab, "c1<c4 c1>c4")
+  expect moves_made(tab) == "1"
+  tab.click("Undo")
+  expect tab.count(css(".victory")) == 0 and tab.count(css(".crown")) == 0
+}
+
+test "all eighteen courts can be played through, each at par" {
+  set_time_limit(120s)
+  tab = open_tab("/")
+  tab.set_frame_rate(2)
+  for index, level in levels {
+    expect text_of(tab, "h2") == level.name
+    play_moves(tab, write_moves(level.solution))
+    wait(1s)
+    expect award(tab) == "3 of 3 stars" and moves_made(tab) == text_of(tab, "#par")
+    if index < 17 { tab.click("Next court") }
+  }
+
+  expect not tab.is_visible("Next court")
+}
