@@ -9,16 +9,13 @@ import ./poses { drum_height }
 
 // The move may still be refused. It's none unless `toward` is in line with a drum on `held`.
 pub fn intended(court: Court, held: Spot, toward: Spot) -> Move? {
-  line = try line_between(toward, held)
+  direction = (try line_between(held, toward)).direction()
   match court.height(held) {
     0 => none
-    1 => Move { motion: :rise, line }
-    else => {
-      direction = try Direction.all.first_where(way => held.step(way, line.length() - 1) == toward)
-      Move {
-        motion: :fall,
-        line: Line { foot: held, tip: held.step(direction, court.height(held) - 1) },
-      }
+    1 => Move { motion: :rise, line: Line { foot: toward, tip: held } }
+    height => Move {
+      motion: :fall,
+      line: Line { foot: held, tip: held.step(direction, height - 1) },
     }
   }
 }

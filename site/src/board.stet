@@ -2,13 +2,14 @@
 import ./aim
 import ./art/drum { DrumShape, Shading, Shadow }
 import ./art/dust { Dust }
-import ./art/marks { Arc, Badge, Cross, TileMark }
+import ./art/marks { Arc, Badge, Cross, LineMark, TileMark }
 import ./art/paving { Paving }
 import ./art/roof { Roof }
 import ./camera { Vector, unit }
 import ./court { Court, Move }
 import ./grid { Spot }
 import ./hand
+import ./hints
 import ./motion
 import ./notation { spot_name }
 import ./packed { Layout }
@@ -46,6 +47,7 @@ pub view Board() {
     <g class="picture" aria-hidden="true">
       <Paving ruin={@ruin}/>
       if hand.held is some(spot) { <TileMark spot={spot} tone={:held}/> }
+      if hints.suggestion is some(move) and hand.held is none { <LineMark line={move.line}/> }
       if hand.obstruction is some(spot) { <TileMark spot={spot} tone={:blocked}/> }
       <Shadows drums={@drums}/>
       if not play.is_crowned { <Memory court={@ruin.court}/> }
@@ -54,7 +56,11 @@ pub view Board() {
         for pose in @drums key pose.drum { <DrumShape pose={pose}/> }
       </g>
       if play.is_crowned { <g class="crown"><Roof court={@ruin.court}/></g> }
-      if hand.preview is some(move) { <Preview move={move}/> }
+      if hand.preview is some(move) {
+        <Preview move={move}/>
+      } else if hints.suggestion is some(move) and motion.flight is none {
+        <g class="hint"><Arc move={move}/></g>
+      }
       if hand.obstruction is some(spot) {
         <Cross spot={spot} height={play.game.court.height(spot)}/>
       }

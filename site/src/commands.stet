@@ -2,10 +2,11 @@
 import widgets/shortcuts { Command }
 import ./grid { Direction }
 import ./hand
+import ./hints
 import ./levels { Level }
 import ./play
 
-pub type Action = step(Direction) | let_go | undo | redo | start_over
+pub type Action = step(Direction) | let_go | undo | redo | start_over | hint
 
 pub const commands: List<Command<Action>> = [
   Command { id: :step(:north), label: "Go north", keys: "up" },
@@ -16,6 +17,7 @@ pub const commands: List<Command<Action>> = [
   Command { id: :undo, label: "Undo", keys: "z" },
   Command { id: :redo, label: "Redo", keys: "y" },
   Command { id: :start_over, label: "Start over", keys: "r" },
+  Command { id: :hint, label: "Hint", keys: "h" },
 ]
 
 // These work too, for hands that are used to them.
@@ -38,6 +40,7 @@ pub fn run(wanted: Action) {
     :undo => play.take_back()
     :redo => play.redo()
     :start_over => play.start_over()
+    :hint => hints.ask()
   }
 }
 

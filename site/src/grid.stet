@@ -26,6 +26,15 @@ pub fn line_between(foot: Spot, tip: Spot) -> Line? {
 
 pub fn Line.length(self) -> Int { (@tip.x - @foot.x).abs() + (@tip.y - @foot.y).abs() + 1 }
 
+// The way from the foot to the tip.
+pub fn Line.direction(self) -> Direction {
+  if @tip.x == @foot.x {
+    if @tip.y < @foot.y { :north } else { :south }
+  } else {
+    if @tip.x < @foot.x { :west } else { :east }
+  }
+}
+
 // The tile that's `index` steps from the foot.
 pub fn Line.at(self, index: Int) -> Spot {
   require 0 <= index < @length()

@@ -56,8 +56,8 @@ fn falling(drum: Drum, line: Line, level: F64, time: F64) -> Pose {
   tilt = angle * (1.0 - swing.pow(5.0))
   bounce = (max(time - impact, 0.0) / (1.0 - impact) * pi).sin() * (0.04 + 0.03 * level)
 
-  (foot, next) = (camera.center(line.foot), camera.center(line.at(1)))
-  (dx, dy) = (next.x - foot.x, next.y - foot.y)
+  foot = camera.center(line.foot)
+  (dx, dy) = (F64(line.direction().dx), F64(line.direction().dy))
   Pose {
     drum,
     at: Vector {

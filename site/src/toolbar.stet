@@ -2,6 +2,7 @@
 import icons { Icon }
 import ./commands { Action }
 import ./hand
+import ./hints
 import ./play
 
 pub view Toolbar() {
@@ -11,7 +12,7 @@ pub view Toolbar() {
         if play.is_won {
           "Every column stands on its base again."
         } else {
-          hand.remark else play.level.advice
+          hand.remark else hints.remark else play.level.advice
         }
       }
     </p>
@@ -24,6 +25,7 @@ pub view Toolbar() {
         does={:start_over}
         is_ready={not play.game.moves.is_empty()}
       />
+      <Tool label="Hint" icon={icons.lightbulb} does={:hint} is_ready={not play.is_won}/>
     </div>
   </footer>
 }

@@ -48,3 +48,14 @@ pub table prompt(height: Int, move_count: Int) -> Str {
   _ | 0 => "This stack has no room to fall in any direction."
   _ | _ => "Choose which way the stack falls."
 }
+
+// A hint. `count` is the length of the shortest way, which begins with this move.
+pub fn advise(move: Move, count: Int, court: Court) -> Text {
+  held = drum_name(court.stack(move.grip()).last() else panic("a hint moves no drum"))
+  deed = match move.motion {
+    :fall => "Topple the stack under the {held} to the {move.line.direction().name}."
+    :rise => "Drag the {held} to the {drum_name(court.stack(move.landing())[0])}."
+  }
+
+  "{deed} {if count == 1 { "That's the last move." } else { "From here it takes {count} moves." }}"
+}

@@ -1,5 +1,6 @@
 .tile-mark rect { stroke-width: 5 }
 .held rect { fill: #ffd95e99; stroke: #fff3c4 }
+.hinted rect { fill: #ffe58a77; stroke: #fff3c4 }
 .blocked rect { fill: #d8271d66; stroke: #c21d14 }
 
 .cross { pointer-events: none; animation: appear 0.2s }

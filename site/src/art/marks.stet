@@ -3,15 +3,19 @@ import math
 import ../aim
 import ../camera { Point }
 import ../court { Move }
-import ../grid { Spot }
+import ../grid { Line, Spot }
 import ../poses { drum_height }
 
-pub type Tone = held | blocked
+pub type Tone = held | hinted | blocked
 
 pub view TileMark(spot: Spot, tone: Tone) {
   <g class="tile-mark {tone.name}" transform={camera.flat_at(camera.center(spot))}>
     <rect x="-46" y="-46" width="92" height="92" rx="8"/>
   </g>
+}
+
+pub view LineMark(line: Line) {
+  for index in 0..line.length() { <TileMark spot={line.at(index)} tone={:hinted}/> }
 }
 
 pub view Cross(spot: Spot, height: Int) {
