@@ -5,6 +5,7 @@ import ./hand
 import ./hints
 import ./levels { Level }
 import ./play
+import ./quake
 
 pub type Action = step(Direction) | let_go | undo | redo | start_over | hint
 
@@ -48,3 +49,5 @@ pub fn open(level: Level) {
   hand.let_go()
   play.open(level)
 }
+
+pub fn open_any_quake() { open(quake.numbered(1 + Random.below(quake.quake_count))) }

@@ -6,6 +6,7 @@ import ./game { Game }
 import ./levels { Level }
 import ./motion
 import ./notation
+import ./quake
 import ./saved
 
 pub var level: Level = first_level()
@@ -22,9 +23,10 @@ pub live can_redo = @history.can_redo()
 
 // A link's court comes first, and then the one that was played last.
 fn first_level() -> Level {
-  linked = levels.find(router.query("court") else "")
-  linked else levels.find(saved.progress.last) else levels.levels[0]
+  find(router.query("court") else "") else find(saved.progress.last) else levels.levels[0]
 }
+
+fn find(id: Str) -> Level? { levels.find(id) else quake.find(id) }
 
 task open_first_level { open(copy @level) }
 

@@ -38,6 +38,17 @@ fn Flood.spread(edit self, layout: Layout) -> Bool {
   true
 }
 
+// Spreads until there are `wanted` positions or no more to find, and returns the farthest ones.
+pub fn Flood.outer_ring(edit self, layout: Layout, wanted: Int) -> List<Position> {
+  var ring_start = 0
+  while @size() < wanted and @waiting() > 0 {
+    while not @spread(layout) {}
+    if @waiting() > 0 { ring_start = @next }
+  }
+
+  @visits[ring_start..].map(visit => visit.position)
+}
+
 // The moves that lead from a position that's been reached back to the origin.
 pub fn Flood.way_back(self, position: Position) -> List<Move> {
   var moves = List<Move>(), index = @indexes[position]

@@ -1,6 +1,6 @@
 // The card that's shown on the empty floor of a restored court.
 import ./commands
-import ./levels { levels }
+import ./levels
 import ./play
 import ./rating
 import ./saved
@@ -21,8 +21,12 @@ pub view Victory() {
       if moves > par {
         <button on.click={commands.run(:start_over)}>"Try for {par}"</button>
       }
-      if levels.get(play.level.id.to_int() else levels.size) is some(next) {
+      if levels.after(play.level.id) is some(next) {
         <button class="primary" autofocus on.click={commands.open(next)}>"Next court"</button>
+      } else {
+        <button class="primary" autofocus on.click={commands.open_any_quake()}>
+          "New earthquake"
+        </button>
       }
     </div>
   </section>

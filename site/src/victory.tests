@@ -1,6 +1,8 @@
 import test_tabs { BrowserTab, css, open_tab, wait }
+import ./levels { levels }
 import ./notation { write_moves }
 import ./page_helpers { click_tiles, draws, moves_made, play_moves, text_of }
+import ./quake
 
 with test_tabs
 
@@ -57,4 +59,13 @@ test "all eighteen courts can be played through, each at par" {
   }
 
   expect not tab.is_visible("Next court")
+  tab.click("New earthquake")
+  expect text_of(tab, "h2").starts_with("Earthquake ") and moves_made(tab) == "0"
+}
+
+test "a link to an earthquake opens the same court for everyone, and it can be restored at par" {
+  tab = open_tab("/?court=quake-7")
+  expect text_of(tab, "h2") == "Earthquake 7"
+  play_moves(tab, write_moves(quake.numbered(7).solution))
+  expect award(tab) == "3 of 3 stars"
 }
