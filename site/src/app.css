@@ -18,3 +18,4 @@ h2 { margin: 0; font: 2rem / 1.2 var(--font-heading) }
 .score { display: flex; gap: 1.25rem; margin: 0; text-align: center }
 .score dt { color: inherit; font-size: 0.7rem; font-weight: 700; letter-spacing: 0.14em; text-transform: uppercase }
 .score dd { margin: 0; font: 2rem / 1.2 var(--font-heading); font-variant-numeric: lining-nums tabular-nums }
+.ordinal { opacity: 0.6; font-variant-numeric: lining-nums }

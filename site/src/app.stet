@@ -1,4 +1,5 @@
 import ./art/scenery { Scenery }
+import ./atlas { Atlas }
 import ./board { Board }
 import ./commands
 import ./toolbar { Toolbar }
@@ -14,6 +15,7 @@ view Page() {
       if play.is_crowned { <Victory/> }
     </div>
     <Toolbar/>
+    if commands.panel == :courts { <Atlas/> }
   </main>
 }
 
@@ -21,7 +23,10 @@ view Masthead() {
   <header class="masthead">
     <div class="titles">
       <h1>"Columns That Fall Upward"</h1>
-      <h2>{play.level.name}</h2>
+      <h2>
+        if play.level.id.to_int() is some(number) { <span class="ordinal">"{number} "</span> }
+        {play.level.name}
+      </h2>
     </div>
     <dl class="score">
       <div><dt>"Moves"</dt><dd id="moves">{play.game.moves.size}</dd></div>

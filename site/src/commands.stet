@@ -7,7 +7,9 @@ import ./levels { Level }
 import ./play
 import ./quake
 
-pub type Action = step(Direction) | let_go | undo | redo | start_over | hint
+pub type Panel = courts
+
+pub type Action = step(Direction) | let_go | undo | redo | start_over | hint | show(Panel)
 
 pub const commands: List<Command<Action>> = [
   Command { id: :step(:north), label: "Go north", keys: "up" },
@@ -19,6 +21,7 @@ pub const commands: List<Command<Action>> = [
   Command { id: :redo, label: "Redo", keys: "y" },
   Command { id: :start_over, label: "Start over", keys: "r" },
   Command { id: :hint, label: "Hint", keys: "h" },
+  Command { id: :show(:courts), label: "Choose a court", keys: "c" },
 ]
 
 // These work too, for hands that are used to them.
@@ -27,6 +30,7 @@ const habits: List<Command<Action>> = [
   Command { id: :redo, label: "Redo", keys: "mod+shift+z" },
 ]
 
+pub var panel: Panel? = none
 var listener = shortcuts.Listener()
 
 pub fn press(key: KeyEvent) {
@@ -42,10 +46,14 @@ pub fn run(wanted: Action) {
     :redo => play.redo()
     :start_over => play.start_over()
     :hint => hints.ask()
+    :show(chosen) => @panel = chosen
   }
 }
 
+pub fn close_panel() { @panel = none }
+
 pub fn open(level: Level) {
+  close_panel()
   hand.let_go()
   play.open(level)
 }

@@ -10,7 +10,9 @@ pub fn Level.par(self) -> Int { @solution.size }
 
 pub fn find(id: Str) -> Level? { levels.first_where(found => found.id == id) }
 
-pub fn after(id: Str) -> Level? { levels.get((try levels.find_where(found => found.id == id)) + 1) }
+pub fn after(id: Str) -> Level? {
+  levels.get((try levels.find_where(found => found.id == id)) + 1)
+}
 
 fn level(number: Int, name: Str, advice: Str, solution: Str, tiles: Str) -> Level {
   Level {

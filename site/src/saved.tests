@@ -9,7 +9,7 @@ test "a game goes on after a reload, and its moves can still be undone" {
   tab = open_tab("/?court=3")
   click_tiles(tab, "d3 b3 b3 b2")
   tab.visit("/")
-  expect text_of(tab, "h2") == "Around the Corner" and tab.address().ends_with("?court=3")
+  expect text_of(tab, "h2") == "3 Around the Corner" and tab.address().ends_with("?court=3")
   expect draws(tab, ". w1 / . w2 / . wc") and moves_made(tab) == "2"
   tab.click("Undo")
   wait(1s)
@@ -19,7 +19,7 @@ test "a game goes on after a reload, and its moves can still be undone" {
 
 test "an address that names no court opens the first one" {
   tab = open_tab(each("/", "/?court=0", "/?court=19", "/?court=temple"))
-  expect text_of(tab, "h2") == "Rewind"
+  expect text_of(tab, "h2") == "1 Rewind"
 }
 
 test "saved moves are kept only as far as the rules allow them" {

@@ -26,6 +26,7 @@ pub view Toolbar() {
         is_ready={not play.game.moves.is_empty()}
       />
       <Tool label="Hint" icon={icons.lightbulb} does={:hint} is_ready={not play.is_won}/>
+      <Tool label="Courts" icon={icons.landmark} does={:show(:courts)}/>
     </div>
   </footer>
 }

@@ -18,7 +18,7 @@ test "the roof goes on when the last drum is at rest, and the next court follows
   expect text_of(tab, ".victory h3") == "Restored in 1 move" and award(tab) == "3 of 3 stars"
   expect text_of(tab, ".victory p") == "It can't be done in fewer."
   tab.press("enter")
-  expect text_of(tab, "h2") == "Headstand" and moves_made(tab) == "0" and tab.is_disabled("Undo")
+  expect text_of(tab, "h2") == "2 Headstand" and moves_made(tab) == "0" and tab.is_disabled("Undo")
 }
 
 test "a longer way earns fewer stars, and doesn't spoil the record" {
@@ -51,7 +51,7 @@ test "all eighteen courts can be played through, each at par" {
   tab = open_tab("/")
   tab.set_frame_rate(2)
   for index, level in levels {
-    expect text_of(tab, "h2") == level.name
+    expect text_of(tab, "h2") == "{index + 1} {level.name}"
     play_moves(tab, write_moves(level.solution))
     wait(1s)
     expect award(tab) == "3 of 3 stars" and moves_made(tab) == text_of(tab, "#par")

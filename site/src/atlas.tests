@@ -1,0 +1,65 @@
+import test_tabs { css, open_blank_tab, open_tab }
+import ./notation { write_moves }
+import ./page_helpers { click_tiles, draws, moves_made, play_moves, text_of }
+
+with test_tabs
+
+test "every court is listed with its par, and with the stars and the best score so far" {
+  tab = open_tab("/")
+  tab.click("Courts")
+  expect tab.count(css(".court")) == 18 and text_of(tab, ".detail") == "0 of 54 stars"
+  tab.click("Close")
+  play_moves(tab, "c1<c4")
+  tab.click("Next court")
+  play_moves(tab, "e1>b1 b1<c1 b1>c1 b1<e1")
+  tab.reload()
+  tab.press("c")
+  expect text_of(tab, ".detail") == "5 of 54 stars"
+  expect tab.texts(css(".court small"))[..3] == ["Best 1 · Par 1", "Best 4 · Par 2", "Par 3"]
+  expect [1, 2, 3].map(id => tab.count(css("#court-{id} .earned"))) == [3, 2, 0]
+  expect text_of(tab, "[aria-current] .name") == "2. Headstand"
+}
+
+test "a court that's left in the middle of a move is there to come back to" {
+  tab = open_tab("/?court=3")
+  click_tiles(tab, "d3 b3 b3")
+  tab.click("Courts")
+  tab.click(css("#court-2"))
+  expect draws(tab, ". . . . wcw3w2w1") and moves_made(tab) == "0"
+  expect tab.count(css(".badge-mark")) == 0 and tab.count(css("dialog")) == 0
+  tab.click("Courts")
+  tab.click(css("#court-3"))
+  expect draws(tab, ". . / . . / . wcw2w1") and moves_made(tab) == "1"
+}
+
+test "the game's keys do nothing behind a dialog" {
+  tab = open_tab("/?court=3")
+  play_moves(tab, "b3<d3")
+  tab.click("Courts")
+  tab.press("z")
+  tab.press("escape")
+  expect moves_made(tab) == "1" and tab.count(css("dialog")) == 0
+}
+
+test "today's earthquake goes by the player's own date, and is remembered" {
+  (zone, offset) = each(("Pacific/Kiritimati", 14h), ("Pacific/Honolulu", -10h))
+  today = time.date(Clock.now() + offset)
+  tab = open_blank_tab()
+  tab.set_time_zone(zone)
+  tab.visit("/")
+  tab.click("Courts")
+  tab.click(css("#daily"))
+  expect tab.address().ends_with("?court={today}")
+  solution = quake.of_day(today).solution
+  play_moves(tab, write_moves(solution))
+  tab.click("Courts")
+  expect text_of(tab, "#daily small") == "Restored in {solution.size} moves."
+}
+
+test "any earthquake has an address that opens it again" {
+  tab = open_tab("/")
+  tab.click("Courts")
+  tab.click(css("#any-quake"))
+  friend = open_tab(tab.address(), browser: "friend")
+  expect text_of(friend, "h2").starts_with("Earthquake ") and friend.screen() == tab.screen()
+}
