@@ -4,6 +4,7 @@ import ./board { Board }
 import ./commands
 import ./toolbar { Toolbar }
 import ./victory { Victory }
+import ./help { Help }
 import ./play
 
 view Page() {
@@ -16,6 +17,7 @@ view Page() {
     </div>
     <Toolbar/>
     if commands.panel == :courts { <Atlas/> }
+    if commands.panel == :help { <Help/> }
   </main>
 }
 

@@ -7,7 +7,7 @@ import ./levels { Level }
 import ./play
 import ./quake
 
-pub type Panel = courts
+pub type Panel = courts | help
 
 pub type Action = step(Direction) | let_go | undo | redo | start_over | hint | show(Panel)
 
@@ -22,6 +22,7 @@ pub const commands: List<Command<Action>> = [
   Command { id: :start_over, label: "Start over", keys: "r" },
   Command { id: :hint, label: "Hint", keys: "h" },
   Command { id: :show(:courts), label: "Choose a court", keys: "c" },
+  Command { id: :show(:help), label: "How to play", keys: "?" },
 ]
 
 // These work too, for hands that are used to them.

@@ -63,7 +63,7 @@ pub fn redo() {
 // Starting over is a step like any other, so a slip of the finger can be undone.
 pub fn start_over() {
   before = copy @game
-  @history.change(edit @game, it => it = Game(it.start))
+  @history.change(edit @game, it => it = Game(before.start))
   changed_from(before)
 }
 

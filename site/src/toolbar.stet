@@ -27,6 +27,7 @@ pub view Toolbar() {
       />
       <Tool label="Hint" icon={icons.lightbulb} does={:hint} is_ready={not play.is_won}/>
       <Tool label="Courts" icon={icons.landmark} does={:show(:courts)}/>
+      <Tool label="Help" icon={icons.circle_help} does={:show(:help)}/>
     </div>
   </footer>
 }

@@ -90,7 +90,7 @@ view Tile(spot: Spot) {
   </g>
 }
 
-view Base(stone: Stone) {
+pub view Base(stone: Stone) {
   <g class="base stone-{stone.name}">
     <rect class="plinth" x="-48" y="-48" width="96" height="96" rx="5"/>
     <rect class="fret" x="-42" y="-42" width="84" height="84"/>

@@ -1,0 +1,14 @@
+import test_tabs { css, open_tab }
+import ./page_helpers { draws }
+
+with test_tabs
+
+test "the help shows a fall, a rise and a finished column" {
+  tab = open_tab("/")
+  if each(true, false) { tab.click("Help") } else { tab.press("?") }
+  expect tab.texts(css("dialog h3")) == ["Topple", "Raise", "Restore"]
+  expect draws(tab, "r1 r2 rc", layer: "figure:nth-child(2)") and tab.count(css("dialog .arc")) == 2
+  expect tab.is_visible("Choose a court")
+  tab.click("Close")
+  expect tab.count(css("dialog")) == 0
+}
