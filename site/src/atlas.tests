@@ -47,6 +47,7 @@ test "today's earthquake goes by the player's own date, and is remembered" {
   tab = open_blank_tab()
   tab.set_time_zone(zone)
   tab.visit("/")
+  tab.click("Mute")
   tab.click("Courts")
   tab.click(css("#daily"))
   expect tab.address().ends_with("?court={today}")

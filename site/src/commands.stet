@@ -6,10 +6,19 @@ import ./hints
 import ./levels { Level }
 import ./play
 import ./quake
+import ./saved
 
 pub type Panel = courts | help
 
-pub type Action = step(Direction) | let_go | undo | redo | start_over | hint | show(Panel)
+pub type Action =
+  | step(Direction)
+  | let_go
+  | undo
+  | redo
+  | start_over
+  | hint
+  | toggle_sound
+  | show(Panel)
 
 pub const commands: List<Command<Action>> = [
   Command { id: :step(:north), label: "Go north", keys: "up" },
@@ -22,6 +31,7 @@ pub const commands: List<Command<Action>> = [
   Command { id: :start_over, label: "Start over", keys: "r" },
   Command { id: :hint, label: "Hint", keys: "h" },
   Command { id: :show(:courts), label: "Choose a court", keys: "c" },
+  Command { id: :toggle_sound, label: "Sound on or off", keys: "m" },
   Command { id: :show(:help), label: "How to play", keys: "?" },
 ]
 
@@ -47,6 +57,7 @@ pub fn run(wanted: Action) {
     :redo => play.redo()
     :start_over => play.start_over()
     :hint => hints.ask()
+    :toggle_sound => saved.toggle_sound()
     :show(chosen) => @panel = chosen
   }
 }

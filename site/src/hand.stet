@@ -6,6 +6,7 @@ import ./grid { Direction, Spot }
 import ./notation { spot_name }
 import ./play
 import ./poses
+import ./sound
 import ./words
 
 // A pointer that went down on some drums, at `start` in the window. `move` is where it's aiming.
@@ -150,6 +151,7 @@ fn allowed_move_to(spot: Spot) -> Move? {
 fn attempt(move: Move) {
   play.make(move) catch _ {
     @refused = move
+    sound.of_refusal()
     return
   }
 

@@ -6,16 +6,20 @@ import ./poses { Flight }
 pub var flight: Flight? = none
 
 // How long a move takes to show, in seconds.
-pub fn duration(move: Move) -> F64 { 0.55 + 0.1 * F64(move.line.length()) }
+pub fn duration(move: Move) -> F64 {
+  if Window.matches_media("(prefers-reduced-motion: reduce)") { return 0.0 }
+  0.55 + 0.1 * F64(move.line.length())
+}
 
 pub action show(move: Move) {
   restart if running
 
-  if not Window.matches_media("(prefers-reduced-motion: reduce)") {
+  seconds = duration(move)
+  if seconds > 0.0 {
     @flight = Flight { move, progress: 0.0 }
     start = await Window.next_frame()
     loop {
-      progress = ((await Window.next_frame()) - start) / 1000.0 / duration(move)
+      progress = ((await Window.next_frame()) - start) / 1000.0 / seconds
       if progress >= 1.0 { break }
       @flight = Flight { move, progress }
     }

@@ -8,6 +8,7 @@ import ./motion
 import ./notation
 import ./quake
 import ./saved
+import ./sound
 
 pub var level: Level = first_level()
 var history = undo.History<Game>.new()
@@ -69,5 +70,8 @@ pub fn start_over() {
 
 fn changed_from(before: Game) {
   saved.record(@level.id, @game)
-  if @game.step_from(before) is some(move) { motion.show(move) } else { motion.settle() }
+  move = @game.step_from(before) else return motion.settle()
+  motion.show(move)
+  sound.of_move(move, motion.duration(move))
+  if @is_won { sound.of_victory(motion.duration(move)) }
 }

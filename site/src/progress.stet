@@ -9,6 +9,7 @@ pub data Progress {
   // The moves of each game that was left part of the way through.
   unfinished: Map<Text, Text> = Map(),
   last: Text = "",
+  is_muted: Bool = false,
 }
 
 Progress is Json

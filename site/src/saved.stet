@@ -10,3 +10,5 @@ pub live progress = @slot.value
 pub fn record(id: Str, game: Game) { @slot.change(it => it.record(id, game)) }
 
 pub fn note_visit(id: Str) { @slot.change(it => it.last = id) }
+
+pub fn toggle_sound() { @slot.change(it => it.is_muted = not it.is_muted) }

@@ -4,6 +4,7 @@ import ./commands { Action }
 import ./hand
 import ./hints
 import ./play
+import ./saved
 
 pub view Toolbar() {
   <footer class="toolbar">
@@ -27,6 +28,11 @@ pub view Toolbar() {
       />
       <Tool label="Hint" icon={icons.lightbulb} does={:hint} is_ready={not play.is_won}/>
       <Tool label="Courts" icon={icons.landmark} does={:show(:courts)}/>
+      <Tool
+        label={if saved.progress.is_muted { "Unmute" } else { "Mute" }}
+        icon={if saved.progress.is_muted { icons.volume_x } else { icons.volume_2 }}
+        does={:toggle_sound}
+      />
       <Tool label="Help" icon={icons.circle_help} does={:show(:help)}/>
     </div>
   </footer>

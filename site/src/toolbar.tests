@@ -52,3 +52,12 @@ test "Undo lets go of whatever was held" {
   tab.press("ctrl+z")
   expect tab.count(css(".badge-mark")) == 0 and moves_made(tab) == "0"
 }
+
+test "the choice of silence is remembered" {
+  tab = open_tab("/")
+  tab.click("Mute")
+  tab.reload()
+  expect tab.is_visible("Unmute")
+  tab.press("m")
+  expect tab.is_visible("Mute")
+}

@@ -50,6 +50,9 @@ test "all eighteen courts can be played through, each at par" {
   set_time_limit(120s)
   tab = open_tab("/")
   tab.set_frame_rate(2)
+
+  // Sound would move this test to Chromium, where it takes a minute.
+  tab.click("Mute")
   for index, level in levels {
     expect text_of(tab, "h2") == "{index + 1} {level.name}"
     play_moves(tab, write_moves(level.solution))
