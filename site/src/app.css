@@ -19,3 +19,27 @@ h2 { margin: 0; font: 2rem / 1.2 var(--font-heading) }
 .score dt { color: inherit; font-size: 0.7rem; font-weight: 700; letter-spacing: 0.14em; text-transform: uppercase }
 .score dd { margin: 0; font: 2rem / 1.2 var(--font-heading); font-variant-numeric: lining-nums tabular-nums }
 .ordinal { opacity: 0.6; font-variant-numeric: lining-nums }
+
+@media (max-width: 44rem) {
+  .masthead { gap: 0.75rem; padding: 0.75rem 1rem 0 }
+  h1 { font-size: 0.65rem; letter-spacing: 0.12em }
+  h2, .score dd { font-size: 1.45rem }
+  .score { gap: 0.75rem }
+  .score dt { font-size: 0.65rem }
+}
+
+/* In a wide window the heading sits on the open sky beside the temple, and the court gets its room. */
+@media (min-aspect-ratio: 3 / 2) {
+  .masthead { height: 0.75rem; padding-top: 0; translate: 0 1rem; pointer-events: none }
+}
+
+/* A phone that's on its side has the toolbar beside the court. */
+@media (max-height: 30rem) and (min-aspect-ratio: 3 / 2) {
+  .game { grid-template: auto minmax(0, 1fr) / minmax(0, 1fr) 15.5rem }
+  .masthead { grid-column: 2; flex-wrap: wrap; gap: 0.25rem 1rem; height: auto; padding: 0.5rem 0.75rem 0; translate: none }
+  .stage { grid-area: 1 / 1 / 3; margin: 0.5rem }
+  h1 { font-size: 0.6rem; letter-spacing: 0.1em }
+  h2, .score dd { font-size: 1.25rem }
+  .titles { flex-basis: 100% }
+  .score div { display: flex; align-items: baseline; gap: 0.4rem }
+}

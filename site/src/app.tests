@@ -1,5 +1,5 @@
 import test_tabs { css, open_tab }
-import ./page_helpers { draws }
+import ./page_helpers { draws, play_moves }
 
 with test_tabs
 
@@ -7,4 +7,31 @@ test "every drum is drawn in its place, with the bases and the water" {
   tab = open_tab("/?court=15")
   expect draws(tab, ". w1 w2 . . . / . . w3 r2r1 . g2 / . . wc r3 . g3 / . . . rc g1 gc")
   expect tab.count(css(".base")) == 3 and tab.count(css(".water")) == 6
+}
+
+test "a drum is sheer only while it would hide another" {
+  tab = open_tab("/?court=18")
+  play_moves(tab, "d4<d1")
+  expect tab.count(css(".drums .drum")) == 12 and tab.count(css(".sheer")) == 0
+  play_moves(tab, "d4>d1 c3<c4 c3>c2 d4<d1")
+  expect tab.count(css(".sheer")) == 1 and tab.count(css(".sheer.stone-green.cut-second")) == 1
+}
+
+test "the court and every button fit the window, and don't overlap" {
+  (width, height) = each((320, 568), (390, 800), (800, 360), (820, 1100), (1440, 800))
+  tab = open_tab("/?court=15")
+  tab.resize(width, height)
+  toolbar = tab.bounding_box(css(".toolbar"))
+  tiles = tab.bounding_boxes(css(".tile-button"))
+  expect not tiles.any(box => box.overlaps(toolbar))
+  for box in tiles + tab.bounding_boxes(css(".tools button")) {
+    expect box.x >= 0.0 and box.x + box.width <= F64(width)
+    expect box.y >= 0.0 and box.y + box.height <= F64(height)
+  }
+}
+
+test "no run of clicks, keys and reloads breaks the page" {
+  tab = open_tab("/?court=9")
+  tab.run_random_steps(80)
+  expect tab.count(css(".drums .drum")) >= 3
 }

@@ -53,7 +53,9 @@ pub view Board() {
       if not play.is_crowned { <Memory court={@ruin.court}/> }
       if motion.flight is some(flight) { <Dust flight={flight}/> }
       <g class="drums">
-        for pose in @drums key pose.drum { <DrumShape pose={pose}/> }
+        for pose in @drums key pose.drum {
+          <DrumShape pose={pose} is_sheer={poses.hides_a_drum(play.game.court, pose)}/>
+        }
       </g>
       if play.is_crowned { <g class="crown"><Roof court={@ruin.court}/></g> }
       if hand.preview is some(move) {

@@ -23,6 +23,14 @@ pub fn at_rest(court: Court) -> List<Pose> {
   poses.sorted_by(pose => camera.nearness(pose.at))
 }
 
+// From the fourth drum up, a stack stands right in front of the tile that's one to the west and two
+// to the north. Such a drum is drawn sheer while there's something there to see.
+pub fn hides_a_drum(court: Court, pose: Pose) -> Bool {
+  pose.at.z > 2.5 * drum_height and any spot, stack in court.stacks {
+    F64(spot.x + 1) == pose.at.x and F64(spot.y + 2) == pose.at.y and not stack.is_empty()
+  }
+}
+
 // A move that's being shown. `progress` goes from 0 to 1.
 pub data Flight { move: Move, progress: F64 }
 
@@ -77,12 +85,13 @@ pub fn eaves_height(court: Court) -> F64 {
 // Takes in the paving and its steps, and leaves room for the roof.
 pub fn frame_of(ruin: Ruin) -> Frame {
   (east, south) = (F64(ruin.files) - 0.3, F64(ruin.rows) - 0.3)
+  headroom = if ruin.court.bases.size == 1 { 1.45 } else { 1.0 }
   first_base = ruin.court.bases.keys().map(spot => spot.x).min() else 0
   camera.frame_around([
     Vector { x: -0.7, y: south },
     Vector { x: east, y: -0.7 },
     Vector { x: east, y: south, z: -0.3 },
     Vector { x: -0.5, y: -0.5, z: 1.5 },
-    Vector { x: F64(first_base), y: -0.5, z: eaves_height(ruin.court) + 0.75 },
+    Vector { x: F64(first_base), y: -0.5, z: eaves_height(ruin.court) + headroom },
   ])
 }

@@ -7,3 +7,4 @@
 .socket { fill: var(--stone-line); opacity: 0.7 }
 .petal { fill: #e9b53f; stroke: #8a5d14; stroke-width: 0.9 }
 .numeral { fill: var(--stone-ink); font: 700 19px var(--font-heading); text-anchor: middle }
+.sheer { opacity: 0.6 }

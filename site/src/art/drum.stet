@@ -17,7 +17,7 @@ table radius(cut: Cut) -> F64 {
 // How a drum looks from here: its height in the picture, and how much its ends are squashed.
 data Aspect { height: F64, squash: F64 }
 
-pub view DrumShape(pose: Pose) {
+pub view DrumShape(pose: Pose, is_sheer: Bool = false) {
   axis = camera.project(pose.axis)
   aspect = Aspect {
     height: drum_height * axis.x.hypot(axis.y),
@@ -28,6 +28,7 @@ pub view DrumShape(pose: Pose) {
 
   <g
     class="drum stone-{pose.drum.stone.name} cut-{pose.drum.cut.name}"
+    class.sheer={is_sheer}
     transform="{camera.standing_at(pose.at)} rotate({turn.to_fixed(1)})"
   >
     if pose.drum.cut == :capital {
