@@ -31,15 +31,15 @@ pub fn choices(ruin: Ruin, court: Court, held: Spot) -> List<Move> {
 // A shorter drag than this, in the picture's units, is a shaky click or a change of mind.
 const least_drag = 30.0
 
+const arrowhead_reach = 20.0
+
 // The move that's meant by dragging whatever is on `held` from one point to another.
 pub fn dragged(ruin: Ruin, court: Court, held: Spot, from: Point, to: Point) -> Move? {
   if from.distance_to(to) < least_drag { return none }
   toward = if court.height(held) > 1 {
     held.step(fall_direction(held, court.height(held), from, to))
   } else {
-    try ruin.spots()
-      .filter(spot => spot.x == held.x or spot.y == held.y)
-      .min_by(spot => camera.project(camera.center(spot, z: drum_height / 2.0)).distance_to(to))
+    try rise_foot(ruin, court, held, to)
   }
 
   intended(court, held, toward)
@@ -59,4 +59,17 @@ fn fall_direction(held: Spot, height: Int, from: Point, to: Point) -> Direction 
   } else {
     if push.y > 0.0 { :south } else { :north }
   }
+}
+
+// A line rises on the tile that's nearest the pointer, unless the pointer has followed the arrow up
+// to where the top of the new stack would be.
+fn rise_foot(ruin: Ruin, court: Court, held: Spot, pointer: Point) -> Spot? {
+  for move in choices(ruin, court, held) {
+    top = camera.center(move.line.foot, z: F64(move.line.length()) * drum_height)
+    if camera.project(top).distance_to(pointer) < arrowhead_reach { return move.line.foot }
+  }
+
+  ruin.spots()
+    .filter(spot => spot.x == held.x or spot.y == held.y)
+    .min_by(spot => camera.project(camera.center(spot, z: drum_height / 2.0)).distance_to(pointer))
 }

@@ -17,7 +17,7 @@ test "every move that the rules allow can be chosen, by just one grip and landin
   }
 }
 
-test "a drag from a top drum to its badge makes that move, in every court" {
+test "a drag from a top drum to its badge, or to its arrow's head, makes that move, in every court" {
   for found in levels {
     var court = found.ruin.court
     for played in found.solution {
@@ -26,6 +26,12 @@ test "a drag from a top drum to its badge makes that move, in every court" {
         badge = camera.center(move.landing(), z: F64(court.height(move.landing())) * drum_height)
         from = camera.project(top)
         expect dragged(found.ruin, court, move.grip(), from, camera.project(badge)) == move
+
+        head = camera.center(
+          move.landing(),
+          z: F64(court.after(move).height(move.landing())) * drum_height,
+        )
+        expect dragged(found.ruin, court, move.grip(), from, camera.project(head)) == move
       }
 
       court.play(played)
