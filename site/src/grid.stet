@@ -39,6 +39,7 @@ pub fn Line.direction(self) -> Direction {
 pub fn Line.at(self, index: Int) -> Spot {
   require 0 <= index < @length()
   claim @has(result) and (result.x - @foot.x).abs() + (result.y - @foot.y).abs() == index
+  claim if index == @length() - 1 { result == @tip }
 
   Spot { x: toward(@foot.x, @tip.x, index), y: toward(@foot.y, @tip.y, index) }
 }

@@ -178,7 +178,7 @@ pub const levels: List<Level> = [
   level(
     13,
     "Three Sisters",
-    "Each is lying on the next one's base. Who gets up first?",
+    "Two have left their tops on a neighbor's base. Who gets up first?",
     "a1<c1 d1<d2 d1>c1 c1<e1 e2>e1 e1<e3",
     """
       Ww1 w2  Rwc r2  Grc

@@ -24,11 +24,13 @@ pub fn Ruin.spots(self) -> List<Spot> {
 }
 
 const file_letters = "abcdefgh"
+const row_digits = "12345678"
 
 pub fn read_ruin(text: Str) -> Ruin? {
   rows = text.lines().map(line => line.words().list())
   files = (try rows.first()).size
-  if files > file_letters.size or rows.any(row => row.size != files) { return none }
+  if files > file_letters.size or rows.size > row_digits.size { return none }
+  if rows.any(row => row.size != files) { return none }
 
   var obstacles = Map<Spot, Obstacle>(), bases = Map<Spot, Stone>()
   var stacks = Map<Spot, List<Drum>>()
@@ -80,7 +82,7 @@ pub fn spot_name(spot: Spot) -> Text { "{Char(file_letters[spot.x])}{spot.y + 1}
 
 pub fn read_spot(name: Str) -> Spot? {
   [file, row] = name.bytes else return none
-  Spot { x: try file_letters.find(file), y: try "12345678".find(row) }
+  Spot { x: try file_letters.find(file), y: try row_digits.find(row) }
 }
 
 pub fn write_move(move: Move) -> Text {

@@ -31,3 +31,5 @@ test "every move reads back as it was written" {
     }
   }
 }
+
+expect read_ruin(". ".repeat(9)) is none and read_ruin(".\n".repeat(9)) is none
