@@ -1,11 +1,7 @@
 .board { position: absolute; inset: 0; width: 100%; height: 100%; overflow: visible; user-select: none; touch-action: pinch-zoom; -webkit-tap-highlight-color: transparent }
-.shadows { fill: none; stroke: #4a2f4a; stroke-linecap: round; opacity: 0.24 }
-.picture { pointer-events: none }
-.ghosts { opacity: 0.72 }
 
 .tile-button { fill: transparent; outline: none }
 .tile-button.has-drums { cursor: grab }
 .tile-button:focus-visible .floor { stroke: #1440c4; stroke-width: 6 }
 .backdrop { fill: transparent }
 .badge-button { outline: none }
-.memory { opacity: 0.26 }
