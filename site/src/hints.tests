@@ -1,4 +1,8 @@
+import random
 import test_tabs { becomes_true, css, open_tab, wait }
+import ./helpers { all_moves }
+import ./levels { levels }
+import ./notation { write_moves }
 import ./page_helpers { moves_made, play_moves, remark }
 
 with test_tabs
@@ -49,4 +53,22 @@ test "a search is dropped when a move is made, and doesn't come back with Undo" 
   tab.click("Undo")
   wait(5s)
   expect remark(tab).starts_with("Twelve drums") and tab.count(css(".hint")) == 0
+}
+
+test "a player who has wandered too far is told so" {
+  set_time_limit(120s)
+  var court = copy levels[17].ruin.court, dice = random.new(1), wandering = List<Move>()
+  for _ in 0..300 {
+    move = dice.choice(all_moves(court)) else panic("there's no move")
+    court.play(move)
+    wandering.push(move)
+  }
+
+  tab = open_tab("/")
+  saved_text = `{"unfinished": {"18": "` + write_moves(wandering) + `"}}`
+  tab.store(:local, "columns-that-fall-upward", saved_text)
+  tab.visit("/?court=18")
+  tab.click("Hint")
+  expect becomes_true(60s, () => remark(tab).starts_with("The way back is too long"))
+  expect moves_made(tab) == "300" and tab.count(css(".hint")) == 0
 }
