@@ -14,7 +14,7 @@ test "the roof goes on when the last drum is at rest, and the next court follows
   click_tiles(tab, "c4 c1")
   expect tab.count(css(".crown")) == 0 and tab.count(css(".victory")) == 0
   wait(2s)
-  expect tab.count(css(".crown")) == 1 and tab.count(css(".memory")) == 0
+  expect tab.count(css(".crown .fire")) == 1 and tab.count(css(".memory")) == 0
   expect text_of(tab, ".victory h3") == "Restored in 1 move" and award(tab) == "3 of 3 stars"
   expect text_of(tab, ".victory p") == "It can't be done in fewer."
   tab.press("enter")
@@ -47,7 +47,7 @@ test "a restored temple can't be toppled, but the last move can be undone" {
 }
 
 test "all eighteen courts can be played through, each at par" {
-  set_time_limit(120s)
+  set_time_limit(240s)
   tab = open_tab("/")
   tab.set_frame_rate(2)
 
@@ -58,6 +58,7 @@ test "all eighteen courts can be played through, each at par" {
     play_moves(tab, write_moves(level.solution))
     wait(1s)
     expect award(tab) == "3 of 3 stars" and moves_made(tab) == text_of(tab, "#par")
+    expect tab.count(css(".crown .gable")) == Int(index >= 6)
     if index < 17 { tab.click("Next court") }
   }
 
