@@ -16,6 +16,7 @@ pub view Scenery(ruin: Ruin) {
   <svg class="scenery" viewBox={frame.view_box()} aria-hidden="true">
     <Sky left={frame.left} right={frame.left + frame.width}/>
     <Sea middle={frame.left + frame.width / 2.0}/>
+    <Boat x={frame.left + frame.width + 70.0}/>
     <Island ruin={ruin}/>
     <Plants ruin={ruin}/>
   </svg>
@@ -42,7 +43,7 @@ view Sky(left: F64, right: F64) {
     </g>
     <path class="far-hills" d="M -900 0 l 170 -52 l 70 16 l 110 -44 l 130 46 l 80 -10 l 150 44 Z"/>
     <path class="near-hills" d="M -460 0 l 110 -30 l 60 10 l 70 -16 l 130 36 Z"/>
-    <Cloud x={-260.0} y={-120.0}/>
+    <Cloud x={-130.0} y={-42.0}/>
   </g>
   <g transform="translate({right} {horizon})">
     <path
@@ -50,8 +51,8 @@ view Sky(left: F64, right: F64) {
       d="M -280 0 l 120 -34 l 50 8 l 110 -58 l 60 26 l 50 -10 l 140 44 l 190 -30 l 260 54 Z"
     />
     <path class="near-hills" d="M -60 0 l 110 -28 l 60 8 l 90 -22 l 220 42 Z"/>
-    <Cloud x={-150.0} y={-128.0}/>
-    <Cloud x={190.0} y={-96.0}/>
+    <Cloud x={-110.0} y={-88.0}/>
+    <Cloud x={130.0} y={-30.0}/>
   </g>
 }
 
@@ -78,7 +79,10 @@ view Sea(middle: F64) {
   </linearGradient>
   <rect fill="url(#sea)" x="-5000" y={horizon} width="10000" height="4000"/>
   <path class="waves" d={List.filled_by(110, i => wave(i, middle)).join(" ")}/>
-  <g transform="translate({middle + 290.0} {horizon + 56.0})">
+}
+
+view Boat(x: F64) {
+  <g transform="translate({x} {horizon + 56.0})">
     <path class="hull" d="M -20 0 h 40 l -7 7 h -27 Z"/>
     <path class="sail" d="M 1 -2 v -34 q 16 16 17 34 Z M -2 -2 v -26 l -14 26 Z"/>
   </g>
