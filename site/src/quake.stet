@@ -79,7 +79,14 @@ fn build(edit dice: Rng) -> Ruin {
   notation.read_ruin(text) else panic("a temple is misspelled")
 }
 
-// A good ruin has its drums spread out, and away from the bases.
+// A good ruin has its drums spread out, away from the bases, and next to drums of another stone.
 fn disorder(court: Court) -> Int {
-  court.stacks.count((spot, stack) => not stack.is_empty() and not court.bases.has(spot))
+  var score = 0
+  for spot, stack in court.stacks {
+    drum = stack.first() else continue
+    neighbors = stack + court.stack(spot.step(:east)) + court.stack(spot.step(:south))
+    score += Int(not court.bases.has(spot)) + Int(neighbors.any(other => other.stone != drum.stone))
+  }
+
+  score
 }
