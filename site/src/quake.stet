@@ -1,5 +1,7 @@
 // Makes new courts, by shaking a finished temple. The same id always gives the same court, so a
-// link to one can be shared. Changing how they're made changes the court behind every such link.
+// link to one can be shared. Changing how they're made changes the court behind every such link,
+// and so does changing the order in which packed.stet lists moves. test/addresses.stet notices
+// either.
 import random { Rng }
 import time
 import ./court { Court }

@@ -1,4 +1,39 @@
+import ./helpers { ruin_of }
 import ./solver { Search }
+
+// Links and scores depend on these, so if one differs, mend the code. There's one of each temple
+// here, and test/addresses.stet has the rest.
+test "an address opens the court that it always has" {
+  (id, par, rows) = each(
+    ("quake-1", 7, "Ww1 . Rwc w2 Gg1 / . r1 r2 . g2 / . . rc . gc / . # . . . / . . . . ."),
+    ("quake-2", 8, ". W . R . / r1 w2 w1 r2 . / . wc . rc . / . . . . . / . . . . ."),
+    ("quake-4", 7, ". W r2 Rr1 . / w1 . r3w2 . . / . w3 rc . . / . wc # . ~ / . . . . ."),
+    ("quake-9999", 7, "Ww1 . Rgc g2 Gg1 / w2 . . r1 . / wc r2 rc . . / . # . # . / . # . . ."),
+    (
+      "2027-01-08",
+      7,
+      ". W r3rc . R . / w1 w2 r2 . . # / . w3 r1 . . . / . wc . . . . / . . . . . ~",
+    ),
+    ("2028-02-29", 7, "rc W . R . / r3 . ~ . . / r2 w3w2 . w1 . / r1 wc # . . / . . . . ."),
+    (
+      "2100-03-01",
+      7,
+      ". Ww1 w2 w3 R . / . . . r1 r2wc . / . . . . . . / . . . . rc # / . . . . r3 .",
+    ),
+    ("9999-12-31", 7, ". W . R . / w1 w2 . . . / ~ r1 r2 r3 . / . wcw3 . rc . / . . ~ . #"),
+    (
+      "0000-01-01",
+      7,
+      ". Ww1 w2 Rgc g2 Gg1 . / . . r1 . . . . / ~ wc r2 rc . . . / . . . . # . . / ~ . . . . . .",
+    ),
+  )
+  expect find(id)?.ruin == ruin_of(rows) and find(id)?.par() == par
+}
+
+// Otherwise one court would have its scores under several ids.
+test "another spelling of a number opens the same earthquake, under its usual id" {
+  expect find(each("quake-07", "quake-+7")) == numbered(7) and numbered(7).id == "quake-7"
+}
 
 test "an earthquake can be run backward, in no fewer moves than its par, which isn't trivial" {
   set_time_limit(120s)
