@@ -58,18 +58,8 @@ pub fn Court.refusal(self, move: Move) -> Refusal? {
 }
 
 pub fn Court.play(edit self, move: Move) {
-  spec line = move.line
   claim succeeds == old @allows(move)
-  claim if fails { identical(self, old self) }
-
-  // The order is kept, with the drum that's nearest the foot at the bottom.
-  claim if succeeds and move.motion == :fall { @lies_along(line, old @stack(line.foot)) }
-  claim if succeeds and move.motion == :rise {
-    @stands_on(line) and (old self).lies_along(line, @stack(line.foot))
-  }
-
-  // Nothing else changes, and no drum is created or lost.
-  claim @rearranges(old self, line)
+  claim if succeeds { @follows(old self, move) } else { identical(self, old self) }
 
   if @refusal(move) is some(refusal) { fail refusal }
   match move.motion {
@@ -80,6 +70,9 @@ pub fn Court.play(edit self, move: Move) {
 
 // The court as a move would leave it, which is as it was if the move is refused.
 pub fn Court.after(self, move: Move) -> Court {
+  claim never panics
+  claim if @allows(move) { result.follows(self, move) } else { identical(result, self) }
+
   var court = self
   court.play(move) catch _ { return self }
   court
@@ -171,6 +164,20 @@ pub spec fn Court.allows(self, move: Move) -> Bool {
     :fall => @stands_on(line)
     :rise => every index in 0..line.length() { @height(line.at(index)) == 1 }
   }
+}
+
+// This is the court that a move leaves behind.
+pub spec fn Court.follows(self, before: Court, move: Move) -> Bool {
+  line = move.line
+
+  // The order is kept, with the drum that's nearest the foot at the bottom.
+  keeps_order = match move.motion {
+    :fall => @lies_along(line, before.stack(line.foot))
+    :rise => @stands_on(line) and before.lies_along(line, @stack(line.foot))
+  }
+
+  // Nothing else changes, and no drum is created or lost.
+  keeps_order and @rearranges(before, line)
 }
 
 // A stack is on the line's foot, and each of its other drums has a clear, paved tile to land on.

@@ -8,12 +8,22 @@ pub type Game {
 }
   // However long the game goes on, no drum is created or lost.
   claim @court.has_same_parts(@start)
+  // The drums are just where the moves that were counted have put them.
+  claim identical(reached(@start, @moves), some(@court))
 
-pub fn Game.new(start: Court) -> Game { Game { start, court: start, moves: [] } }
+pub fn Game.new(start: Court) -> Game {
+  claim identical(result.start, start)
+    and identical(result.court, start)
+    and result.moves.is_empty()
+
+  Game { start, court: start, moves: [] }
+}
 
 pub fn Game.play(edit self, move: Move) {
+  claim never panics
   claim succeeds == (old @court).allows(move)
   claim if succeeds { @moves == old @moves + [move] } else { identical(self, old self) }
+  claim if succeeds { @court.follows(old @court, move) }
   claim identical(@start, old @start)
 
   @court.play(move)
@@ -28,4 +38,11 @@ pub fn Game.step_from(self, earlier: Game) -> Move? {
   }
 
   none
+}
+
+// The court after each of these moves in turn, or none if the rules refuse one of them.
+pub spec fn reached(start: Court, moves: [Move]) -> Court? {
+  move = moves.last() else return start
+  before = try reached(start, moves[..moves.size - 1])
+  if before.allows(move) { before.after(move) } else { none }
 }
