@@ -9,6 +9,8 @@ import ./poses { drum_height }
 
 // The move may still be refused. It's none unless `toward` is in line with a drum on `held`.
 pub fn intended(court: Court, held: Spot, toward: Spot) -> Move? {
+  claim if result is some(move) { move.grip() == held }
+
   direction = (try line_between(held, toward)).direction()
   match court.height(held) {
     0 => none
@@ -18,6 +20,12 @@ pub fn intended(court: Court, held: Spot, toward: Spot) -> Move? {
       line: Line { foot: held, tip: held.step(direction, height - 1) },
     }
   }
+}
+
+// No move that the rules allow is out of the player's reach.
+pub proof fn any_move_can_be_meant(court: Court, move: Move) {
+  require court.allows(move)
+  claim intended(court, move.grip(), move.landing()) == move
 }
 
 // Every move that can be made by taking hold of a tile.

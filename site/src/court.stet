@@ -31,14 +31,32 @@ pub fn Court.new(take stacks: Map<Spot, List<Drum>>, take bases: Map<Spot, Stone
 }
 
 pub fn Court.stack(self, spot: Spot) -> [Drum] {
+  claim if @stacks.has(spot) { result == @stacks[spot] } else { result.is_empty() }
+
   if @stacks.get(spot) is some(stack) { stack } else { [] }
 }
 
-pub fn Court.height(self, spot: Spot) -> Int { @stack(spot).size }
+pub fn Court.height(self, spot: Spot) -> Int {
+  claim result == if @stacks.has(spot) { @stacks[spot].size } else { 0 }
+
+  @stack(spot).size
+}
 
 // Returns why a move can't be made, or none if it can.
 pub fn Court.refusal(self, move: Move) -> Refusal? {
   claim (result is none) == @allows(move)
+
+  // The tile that's blamed is on the line, and really is in the way.
+  claim if result is some(:no_room(spot)) {
+    move.motion == :fall
+      and move.line.has(spot)
+      and spot != move.line.foot
+      and (not @stacks.has(spot) or @height(spot) > 0)
+  }
+
+  claim if result is some(:broken_line(spot)) {
+    move.motion == :rise and move.line.has(spot) and @height(spot) != 1
+  }
 
   line = move.line
   match move.motion {

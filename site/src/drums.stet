@@ -12,6 +12,13 @@ pub table Cut | thickness: Int {
   capital     | 0
 }
 
+// Drum I is the thickest, and the carved top has to be above them all.
+claim Cut.first.thickness
+  > Cut.second.thickness
+  > Cut.third.thickness
+  > Cut.fourth.thickness
+  > Cut.capital.thickness
+
 pub data Drum { stone: Stone, cut: Cut }
 
 // A stack is listed from the bottom up.

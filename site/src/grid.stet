@@ -24,7 +24,14 @@ pub fn line_between(foot: Spot, tip: Spot) -> Line? {
   if (foot.x == tip.x) != (foot.y == tip.y) { Line { foot, tip } } else { none }
 }
 
-pub fn Line.length(self) -> Int { (@tip.x - @foot.x).abs() + (@tip.y - @foot.y).abs() + 1 }
+// How many tiles it has, counting both ends.
+pub fn Line.length(self) -> Int {
+  claim result >= 2 and any way: Direction {
+    @tip.x == @foot.x + way.dx * (result - 1) and @tip.y == @foot.y + way.dy * (result - 1)
+  }
+
+  (@tip.x - @foot.x).abs() + (@tip.y - @foot.y).abs() + 1
+}
 
 // The way from the foot to the tip.
 pub fn Line.direction(self) -> Direction {
@@ -51,4 +58,12 @@ fn toward(from: Int, to: Int, steps: Int) -> Int {
 pub fn Line.has(self, spot: Spot) -> Bool {
   min(@foot.x, @tip.x) <= spot.x <= max(@foot.x, @tip.x)
     and min(@foot.y, @tip.y) <= spot.y <= max(@foot.y, @tip.y)
+}
+
+// A move is only free to change the tiles that its line has, so those must be no more than it uses.
+pub proof fn has_only_its_own_tiles(line: Line, spot: Spot) {
+  require line.has(spot)
+
+  spec index = (spot.x - line.foot.x).abs() + (spot.y - line.foot.y).abs()
+  claim index < line.length() and line.at(index) == spot
 }

@@ -6,7 +6,17 @@ pub const most_stars = 3
 pub const leeway = 3
 
 pub fn stars(moves: Int, par: Int) -> Int {
+  claim (result == 3) == (moves <= par)
+  claim (result == 2) == (par < moves <= par + 3)
+  claim 1 <= result <= most_stars
+
   if moves <= par { 3 } else if moves - par <= leeway { 2 } else { 1 }
+}
+
+// Only the best score is kept, so bettering it must never cost the player a star.
+pub proof fn fewer_moves_lose_no_star(fewer: Int, more: Int, par: Size) {
+  require fewer <= more
+  claim stars(fewer, par) >= stars(more, par)
 }
 
 expect [5, 6, 8, 9, 90].map(moves => stars(moves, 5)) == [3, 2, 2, 1, 1]
