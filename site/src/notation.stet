@@ -14,7 +14,21 @@ import ./grid { Spot, line_between }
 pub type Obstacle = rubble | water
 
 // A court as the player finds it.
-pub data Ruin { files: Int, rows: Int, obstacles: Map<Spot, Obstacle>, court: Court }
+pub type Ruin {
+  pub readonly files: Int,
+  pub readonly rows: Int,
+  pub readonly obstacles: Map<Spot, Obstacle>,
+  pub readonly court: Court,
+}
+  // So any move that's made in it can be written down.
+  claim has_named_tiles(@court)
+
+// The same ground, with its drums in other places.
+pub fn Ruin.with_court(self, take court: Court) -> Ruin {
+  proved require every spot: Spot { court.stacks.has(spot) == @court.stacks.has(spot) }
+
+  Ruin { ..self, court }
+}
 
 pub fn Ruin.has(self, spot: Spot) -> Bool { 0 <= spot.x < @files and 0 <= spot.y < @rows }
 
@@ -78,29 +92,99 @@ table read_cut(letter: u8) -> Cut? {
   else => none
 }
 
-pub fn spot_name(spot: Spot) -> Text { "{Char(file_letters[spot.x])}{spot.y + 1}" }
+pub fn spot_name(spot: Spot) -> Text {
+  claim if has_name(spot) { result.bytes == spelled_spot(spot) }
+
+  "{Char(file_letters[spot.x])}{spot.y + 1}"
+}
 
 pub fn read_spot(name: Str) -> Spot? {
+  claim every spot: Spot {
+    if has_name(spot) and name.bytes == spelled_spot(spot) { result == spot }
+  }
+
   [file, row] = name.bytes else return none
   Spot { x: try file_letters.find(file), y: try row_digits.find(row) }
 }
 
 pub fn write_move(move: Move) -> Text {
+  claim if is_named(move) { result.bytes == spelled_move(move) }
+
   sign = if move.motion == :fall { ">" } else { "<" }
   "{spot_name(move.line.foot)}{sign}{spot_name(move.line.tip)}"
 }
 
 pub fn read_move(word: Str) -> Move? {
+  claim every move: Move {
+    if is_named(move) and word.bytes == spelled_move(move) { result == move }
+  }
+
   is_fall = word.has('>')
   (foot, tip) = word.cut(if is_fall { '>' } else { '<' })
   line = try line_between(try read_spot(foot), try read_spot(try tip))
   Move { motion: if is_fall { :fall } else { :rise }, line }
 }
 
-pub fn write_moves(moves: [Move]) -> Text { moves.map(write_move).join(" ") }
+pub fn write_moves(moves: [Move]) -> Text {
+  claim if every move in moves { is_named(move) } { spells(result.bytes, moves) }
+
+  moves.map(write_move).join(" ")
+}
 
 pub fn read_moves(text: Str) -> List<Move>? {
+  claim every written: List<Move> {
+    if spells(text.bytes, written) { result == written }
+  }
+
+  spec words = text.bytes.word_list()
   var moves = List<Move>()
-  for word in text.words() { moves.push(try read_move(word)) }
+  for word in text.words() {
+    invariant moves.size <= words.size and _rest.remaining() == words[moves.size..]
+    invariant every written: List<Move> {
+      if spells(text.bytes, written) { moves == written[..moves.size] }
+    }
+
+    moves.push(try read_move(word))
+  }
+
   moves
+}
+
+// What's saved is read back as it was, however many moves there are.
+pub proof fn moves_read_back(moves: [Move]) {
+  require every move in moves { is_named(move) }
+  claim if write_moves(moves) returns text { read_moves(text) == moves }
+}
+
+// The rest of this file is the words that the claims use.
+
+// The text has a word for each of these moves, in order, and no other word.
+pub spec fn spells(text: [u8], moves: [Move]) -> Bool {
+  words = text.word_list()
+  words.size == moves.size
+    and every i in 0..moves.size { is_named(moves[i]) and words[i] == spelled_move(moves[i]) }
+}
+
+spec fn spelled_move(move: Move) -> [u8] {
+  require is_named(move)
+
+  sign: u8 = if move.motion == :fall { '>' } else { '<' }
+  spelled_spot(move.line.foot) + [sign] + spelled_spot(move.line.tip)
+}
+
+spec fn spelled_spot(spot: Spot) -> [u8] {
+  require has_name(spot)
+
+  [u8('a' + spot.x), u8('1' + spot.y)]
+}
+
+// Only the tiles from a1 to h8 have names.
+pub spec fn has_name(spot: Spot) -> Bool { 0 <= spot.x < 8 and 0 <= spot.y < 8 }
+
+pub spec fn is_named(move: Move) -> Bool { has_name(move.line.foot) and has_name(move.line.tip) }
+
+pub spec fn has_named_tiles(court: Court) -> Bool {
+  every spot: Spot {
+    if court.stacks.has(spot) { has_name(spot) }
+  }
 }

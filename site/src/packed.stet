@@ -111,6 +111,8 @@ fn add_rises(edit steps: List<Step>, position: Position, heights: [u8], foot: In
 }
 
 pub fn Layout.unpack(self, position: Position) -> Court {
+  claim every spot: Spot { result.stacks.has(spot) == @court.stacks.has(spot) }
+
   var stacks = @court.stacks
   for _, edit stack in stacks { stack.clear() }
   for index in List.filled_by(position.size, i => i).sorted_by(i => position[i]) {

@@ -55,7 +55,7 @@ fn shake(id: Str, name: Str, seed: Int) -> Level {
     id,
     name,
     advice: "The ground has shaken. Run the earthquake backward.",
-    ruin: Ruin { ..temple, court: layout.unpack(chosen) },
+    ruin: temple.with_court(layout.unpack(chosen)),
     solution: flood.way_back(chosen),
   }
 }
