@@ -10,6 +10,9 @@ pub type Game {
   claim @court.has_same_parts(@start)
   // The drums are just where the moves that were counted have put them.
   claim identical(reached(@start, @moves), some(@court))
+  claim every move in @moves {
+    @start.stacks.has(move.line.foot) and @start.stacks.has(move.line.tip)
+  }
 
 pub fn Game.new(start: Court) -> Game {
   claim identical(result.start, start)
@@ -28,6 +31,22 @@ pub fn Game.play(edit self, move: Move) {
 
   @court.play(move)
   @moves.push(move)
+}
+
+// Makes these moves in turn, and stops at the first that the rules refuse.
+pub fn Game.replay(start: Court, moves: [Move]) -> Game {
+  claim identical(result.start, start) and result.moves.is_prefix_of(moves)
+  claim if reached(start, moves) is not none { result.moves == moves }
+  claim if moves.get(result.moves.size) is some(next) { not result.court.allows(next) }
+
+  var game = Game(start)
+  for done, move in moves {
+    invariant identical(game.start, start) and game.moves == moves[..done]
+
+    game.play(move) catch _ { break }
+  }
+
+  game
 }
 
 // The one move that turns an earlier state of this game into it, if there is one.

@@ -5,7 +5,6 @@ import ./court { Move }
 import ./game { Game }
 import ./levels { Level }
 import ./motion
-import ./notation
 import ./quake
 import ./saved
 import ./sound
@@ -13,6 +12,9 @@ import ./sound
 pub var level: Level = first_level()
 var history = undo.History<Game>.new()
 pub var game = Game(@level.ruin.court)
+
+// A game is saved under the level's id, so it has to be a game of that level.
+tested claim @game.start == @level.ruin.court
 
 pub live is_won = @game.court.is_restored()
 
@@ -31,13 +33,15 @@ fn find(id: Str) -> Level? { levels.find(id) else quake.find(id) }
 
 task open_first_level { open(copy @level) }
 
-// Goes on from where this level was left, by making its saved moves again.
+// Goes on from where this level was left, by making its moves again so that they can be undone.
 pub fn open(next: Level) {
   @level = next
   @game = Game(next.ruin.court)
   @history.clear()
-  for move in notation.read_moves(saved.progress.unfinished.get(next.id) else "") else [] {
-    @history.change(edit @game, it => it.play(move)) catch _ { break }
+  for move in saved.progress.resume(next.id, next.ruin.court).moves {
+    @history.change(edit @game, it => it.play(move)) catch _ {
+      panic("a game refused its own move")
+    }
   }
 
   motion.settle()

@@ -1,28 +1,48 @@
 // What's remembered between visits. Both maps go by a level's id.
 import json { Json }
+import ./court { Court }
 import ./game { Game }
 import ./notation
 
-pub data Progress {
+pub type Progress {
   // The fewest moves in which each temple has been restored.
-  best: Map<Text, Int> = Map(),
+  pub readonly best: Map<Text, Int> = Map(),
   // The moves of each game that was left part of the way through.
   unfinished: Map<Text, Text> = Map(),
-  last: Text = "",
-  is_muted: Bool = false,
+  pub last: Text = "",
+  pub is_muted: Bool = false,
 }
+  // No record is ever lost or made worse.
+  claim every method {
+    every level, moves in old @best { @best.get(level) is some(now) and now <= moves }
+  }
 
-Progress is Json
+pub Progress is Json
+
+pub fn Progress.new() -> Progress { Progress {} }
 
 pub fn Progress.record(edit self, id: Str, game: Game) {
-  // No record is ever lost or made worse, and only a restored temple sets one.
-  claim every level, moves in old @best { @best.get(level) is some(now) and now <= moves }
+  // Only a restored temple sets a record.
   claim every level, moves in @best {
     old @best.get(level) == moves
       or (level == id and game.court.is_restored() and moves == game.moves.size)
   }
 
   claim if game.court.is_restored() { @best.get(id) is some(now) and now <= game.moves.size }
+
+  // The player comes back to the very game that they left, or to a new one if they had won it.
+  claim if notation.has_named_tiles(game.start) and not game.court.is_restored() {
+    identical(@resume(id, game.start), game)
+  }
+
+  claim if game.court.is_restored() { identical(@resume(id, game.start), Game(game.start)) }
+
+  // Other courts' games are left alone, and so are the settings.
+  claim every level: Text {
+    level == id or @unfinished.get(level) == old @unfinished.get(level)
+  }
+
+  claim @last == old @last and @is_muted == old @is_muted
 
   is_won = game.court.is_restored()
   if is_won {
@@ -34,4 +54,9 @@ pub fn Progress.record(edit self, id: Str, game: Game) {
   } else {
     @unfinished[id] = notation.write_moves(game.moves)
   }
+}
+
+// The game to go on with. What's saved may have been damaged, so the rules judge each move again.
+pub fn Progress.resume(self, id: Str, start: Court) -> Game {
+  Game.replay(start, notation.read_moves(@unfinished.get(id) else "") else [])
 }

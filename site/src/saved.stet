@@ -3,7 +3,7 @@ import storage
 import ./game { Game }
 import ./progress { Progress }
 
-live slot = storage.slot("columns-that-fall-upward", Progress {})
+live slot = storage.slot("columns-that-fall-upward", Progress())
 
 pub live progress = @slot.value
 

@@ -1,0 +1,36 @@
+import json
+import ./helpers { court_of, move_of }
+
+fn game_of(rows: Str, moves: Str) -> Game {
+  Game.replay(court_of(rows), moves.words().list().map(move_of))
+}
+
+// Players have this in their browsers, so a later page has to go on reading it.
+const published =
+  `{"best":{"2":4},"unfinished":{"3":"a1<b1 a1>b1 c1<b1"},"last":"3","is_muted":true}`
+
+test "what the published page saved is read, and written, as it was" {
+  progress = json.decode<Progress>(published)
+  game = progress.resume("3", court_of("Ww1 w2 wc"))
+  expect game.court == court_of("Ww1 . wcw2") and game.moves.size == 3
+  expect progress.best.get("2") == 4 and progress.last == "3" and progress.is_muted
+
+  var again = Progress { last: "3", is_muted: true }
+  again.record("3", game)
+  again.record("2", game_of("W wcw1", "b1>a1 b1<a1 b1>a1 a1<b1"))
+  expect json.encode(again) == published
+}
+
+test "a game that's won or taken back to its start is no longer kept" {
+  var progress = Progress()
+  progress.record("1", game_of("Ww1 wc", "b1<a1"))
+  expect progress.unfinished.keys() == ["1"]
+  progress.record("1", game_of("Ww1 wc", each("", "b1<a1 b1>a1 a1<b1")))
+  expect progress.unfinished.is_empty()
+}
+
+test "whatever text was saved, the court opens" (text: Text) {
+  start = court_of("Ww1 w2 wc")
+  progress = Progress { unfinished: Map.of([text], saved => ("1", saved)) }
+  expect progress.resume("1", start).start == start
+}
