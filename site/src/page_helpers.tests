@@ -1,4 +1,5 @@
 import test_tabs { BrowserTab, css, wait }
+import ./court { Court }
 import ./helpers { court_of, move_of }
 import ./notation { spot_name }
 
@@ -6,8 +7,12 @@ import ./notation { spot_name }
 // here, and not by the camera: a step east is (91.35, 25.6), a step south is (-40.67, 57.49), and a
 // drum is 33.42 high.
 pub fn draws(tab: BrowserTab, rows: Str, layer: Str = ".drums") -> Bool {
+  draws_court(tab, court_of(rows), layer: layer)
+}
+
+pub fn draws_court(tab: BrowserTab, court: Court, layer: Str = ".drums") -> Bool {
   var count = 0
-  for spot, stack in court_of(rows).stacks {
+  for spot, stack in court.stacks {
     for level, drum in stack {
       (x, y) = position(tab, "{layer} .stone-{drum.stone.name}.cut-{drum.cut.name}")
       wanted_x = 91.35 * F64(spot.x) - 40.67 * F64(spot.y)

@@ -67,6 +67,9 @@ pub fn redo() {
 
 // Starting over is a step like any other, so a slip of the finger can be undone.
 pub fn start_over() {
+  // With nothing to take back, saving would only wipe out another tab's game of this court.
+  if @game.moves.is_empty() { return }
+
   before = copy @game
   @history.change(edit @game, it => it = Game(before.start))
   changed_from(before)

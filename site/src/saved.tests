@@ -40,6 +40,14 @@ test "two tabs keep each other's games" {
   expect moves_made(first_again) == "3" and moves_made(second_again) == "2"
 }
 
+test "R in a tab that has made no move leaves another tab's game alone" {
+  (idle, busy) = (open_tab("/?court=3"), open_tab("/?court=3"))
+  click_tiles(busy, "d3 b3")
+  idle.press("r")
+  busy.reload()
+  expect moves_made(busy) == "1"
+}
+
 test "the game can still be played when nothing can be saved" {
   tab = open_tab("/?court=2")
   tab.set_storage_full(true)
