@@ -21,5 +21,14 @@ test "a temple's columns are the same height, and stand in the back row" {
   }
 }
 
+// The search aims at one arrangement, and the picture tells drums apart by their stone and cut.
+test "no two drums or bases of a court are alike, so there's just one restored temple" {
+  for found in levels {
+    drums = found.ruin.court.stacks.values().flat_map(stack => stack)
+    expect Set.of(drums).size == drums.size
+    expect Set.of(found.ruin.court.bases.values()).size == found.ruin.court.bases.size
+  }
+}
+
 expect Set.of(levels.map(found => found.name)).size == 18
 expect levels.map(found => found.id) == List.filled_by(18, i => "{i + 1}")

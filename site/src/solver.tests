@@ -1,5 +1,7 @@
 import ./helpers { all_moves, court_of }
+import ./drums { Drum }
 import ./levels { levels }
+import ./quake
 
 fn solve(court: Court, limit: Int = 200_000) -> Outcome {
   var search = Search(court, limit)
@@ -19,6 +21,40 @@ test "each level's par is the fewest moves that restore it" {
     for move in route { court.play(move) }
     expect court.is_restored() and route.size == level.par()
   }
+}
+
+// Every arrangement that's no more than this many moves away, by the proved rules alone.
+fn within(court: Court, moves: Int) -> Set<List<List<Drum>>> {
+  var seen = Set.of([court.stacks.values()]), ring: List<Court> = [court]
+  for _ in 0..moves {
+    for near in replace(edit ring, []) {
+      for move in all_moves(near) {
+        far = near.after(move)
+        if seen.has(far.stacks.values()) { continue }
+        seen.add(far.stacks.values())
+        ring.push(far)
+      }
+    }
+  }
+
+  seen
+}
+
+expect [0, 1, 2, 3].map(moves => within(court_of("w1 wc ."), moves).size) == [1, 3, 4, 5]
+
+// The pars came from the search, so a move that it overlooked would be missing from both. Any move
+// can be rewound, so a shorter way would pass through an arrangement that's near to both ends.
+test "a plain search by the proved rules can't beat par" {
+  set_time_limit(120s)
+  number = each(1..=30)
+  level = levels.get(number - 1) else quake.numbered(number - levels.size)
+  var temple = copy level.ruin.court
+  for move in level.solution { temple.play(move) }
+  expect temple.is_restored()
+
+  outward = level.par() / 2
+  near_temple = within(temple, level.par() - 1 - outward)
+  for arrangement in within(level.ruin.court, outward) { expect not near_temple.has(arrangement) }
 }
 
 test "trying every move finds nothing shorter than the search does" (choices: [u8; 5]) {
