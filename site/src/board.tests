@@ -60,6 +60,17 @@ test "a stack that's pushed over the edge stays up" {
   expect draws(tab, ". . . . wcw3w2w1") and moves_made(tab) == "0"
 }
 
+test "a line that's dragged across a gap stays down" {
+  tab = open_slow_tab("/?court=11")
+
+  // From the red top on e4 to the white top on b4.
+  pull(tab, (243.4, 260.0), (-30.7, 185.0))
+  expect remark(tab) == "That line is broken. It needs a drum on every tile."
+  drop(tab)
+  expect draws(tab, ". . r3 r2 . / w1 . . . w3r1 / . . . . w2 / . wc . . rc")
+  expect moves_made(tab) == "0"
+}
+
 test "a shaky click is still a click" {
   tab = open_slow_tab("/?court=2")
   pull(tab, top_of_e1, (357.0, -20.0))
