@@ -11,7 +11,7 @@ There are eighteen courts that teach the game, an earthquake of the day, and 9,9
 - Or click a drum and then where it should go. The arrow keys and Enter do the same.
 - Z is Undo, Y is Redo, R starts over, H gives a hint, C lists the courts, M mutes and ? explains it all.
 
-Par is the fewest moves that restore a court, and earns three stars. Up to three more moves earn two, and any other finish earns one. Hints and Undo are free. Best scores and unfinished games are kept in the browser. If two tabs play the same court, the game that moved last is the one that's kept.
+Par is the fewest moves that restore a court, and earns three stars. Up to three more moves earn two, and any other finish earns one. Hints and Undo are free, and Undo goes back up to 1,000 steps. Best scores and unfinished games are kept in the browser. If two tabs play the same court, the game that moved last is the one that's kept.
 
 ## The rules
 
@@ -29,30 +29,47 @@ The brief left some things open, and they were decided like this:
 
 ## What's proved
 
-These hold for every court and every move, though like any claim they say nothing about a call that panics. The claims are in court.stet, drums.stet, grid.stet, game.stet and progress.stet, in site/src.
+These hold for every court and every move. Making a move never panics, short of running out of memory. The other claims say nothing about a call that does.
 
-- A move is made exactly when rules 3 and 4 allow it. A refused move changes nothing, and isn't counted.
-- A move keeps the drums in order (rule 1), and changes no tile outside its line.
-- However long a game goes on, it has the same drums, paving and bases that it began with (rule 2).
-- Any move can be run backward, which puts every drum back. So no move makes a court impossible.
-- A court counts as restored exactly when each base has a stack of its own stone that gets thinner all the way up to a carved top, and no drum is anywhere else.
-- Recording a game never loses a best score or makes one worse, and only a restored temple sets one.
+| What's proved | In site/src |
+|-|-|
+| A move is made exactly when rules 3 and 4 allow it. A refused move changes nothing, and isn't counted. If a tile is blamed, it really is in the way. | court, game |
+| A move keeps the drums in order (rule 1), and changes no tile outside its line. | court, game, grid |
+| However long a game goes on, it has the same drums, paving and bases that it began with (rule 2), and each drum is just where the counted moves have put it. | game |
+| Any move can be run backward, which puts every drum back. So no move makes a court impossible. | court |
+| A court counts as restored exactly when each base has a stack of its own stone that gets thinner all the way up to a carved top, and no drum is anywhere else. | court, drums |
+| Any allowed move can be asked for, by the tile that's held and the tile where its top drum lands. | aim |
+| An unfinished game that's recorded and then resumed is the very same game, move for move. After a win, the court starts afresh. This needs a court of at most 8 by 8 tiles, and every level's is proved to be one. | progress, notation |
+| Recording a game leaves other courts' games, their best scores and the settings alone. | progress |
+| Recording a game never loses a best score or makes one worse. A restored temple sets one unless there's a better one, and nothing else does. | progress |
+| Saved moves, even damaged ones, are only made as far as the rules allow. | game |
+| Par or fewer earns three stars, up to three more moves earn two, and fewer moves never earn fewer stars. | rating |
+
+The proofs stop at those functions. That the page calls them with the right court, id and move, and draws their answers, is only tested. So is the trip through JSON and the browser's storage.
 
 ## What's only tested
 
-- That each of the eighteen courts can be restored and that its par is the fewest moves, and the same for earthquakes 1 to 60. The others are made by the same code, and aren't checked one by one.
+- That an address opens the court that it always has, with the same par. test/addresses.stet compares fingerprints of the eighteen courts, all 9,999 numbered earthquakes and each day from 2027 to 2030. Three other days are written out in quake.tests. These run as native code, and four earthquakes are also read back from the page.
+- That each court in that script can be restored, and that the hints' search finds no way shorter than its par. For the eighteen courts and earthquakes 1 to 12, a plain search by the proved rules confirms the par too.
 - That a hint is the start of a shortest way. The search has its own fast copy of the rules, which tests compare with the proved ones. It gives up after 250,000 positions, and says so.
-- Everything between the rules and the player: which move a click, a key or a drag means, what's drawn, the animation, Undo, the stars, the layout and saving. The page has only been tried in Chromium.
+- Undo, Redo, starting over, and when a game is saved. Two tabs take generated turns, and are compared with a plain model. They take them one after the other: the browser has no lock on its storage, so if two tabs save within a few milliseconds, one save may be lost.
+- That the game on the page is a game of the level that's open, which is a `tested claim` in play.stet.
+- Which tiles a click, a key or a drag means, what's drawn and said, the animation and the layout. The page has only been tried in Chromium.
 - The sounds play in the tests without an error, but no test listens to them.
+
+No rule is left to a check at run time.
 
 ## Working on it
 
 It's written in Stet, whose pages are experimental. It needs Node 22.15 or later, and its tests need Chromium.
 
-    stet run --watch    # serves it at http://127.0.0.1:8080
-    stet test           # runs the tests
-    stet prove          # proves the claims
-    stet release        # writes the site to site/dist
+    stet run --watch       # serves it at http://127.0.0.1:8080
+    stet test              # runs the tests
+    stet test --scripts    # also opens every address, in about half a minute
+    stet prove             # proves the claims
+    stet release           # writes the site to site/dist
+
+An address must always open the same court, since links are shared and scores are saved under it. If a test says that one has changed, mend the code. A new way of making courts needs a new kind of address.
 
 | In site/src | |
 |-|-|
