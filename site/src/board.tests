@@ -41,6 +41,24 @@ test "a push topples a stack, and dragging the far drum back raises it, in a win
   expect tab.count(css(".badge-mark")) == 0
 }
 
+test "a stack's top that's dragged toward the base topples it there, as the second court says" {
+  tab = open_slow_tab("/?court=2")
+
+  // Halfway to the base, and on the base but off its middle.
+  pull(tab, (365.0, -35.0), each((230.0, 10.0), (125.0, 35.0)))
+  drop(tab)
+  expect draws(tab, ". w1 w2 w3 wc")
+}
+
+test "a short push to the east isn't taken for a fall over the north edge" {
+  tab = open_slow_tab("/?court=10")
+
+  // The top of c1 goes half a tile due east.
+  pull(tab, (182.7, -15.6), (228.4, -2.8))
+  drop(tab)
+  expect draws(tab, ". . r2 r1 / w1 . . . / . wc . . / . w2 . . / . rc . .")
+}
+
 test "a drag that comes back, or that Escape interrupts, does nothing" {
   tab = open_slow_tab("/?court=2")
   pull(tab, top_of_e1, (200.0, -40.0))
