@@ -38,3 +38,64 @@ test "a drag from a top drum to its badge, or to its arrow's head, makes that mo
     }
   }
 }
+
+// Each court as it stands before each move of its solution.
+fn positions() -> List<(Ruin, Court)> {
+  var found = List<(Ruin, Court)>()
+  for level in levels {
+    var court = level.ruin.court
+    for move in level.solution {
+      found.push((level.ruin, court))
+      court = court.after(move)
+    }
+  }
+
+  found
+}
+
+// Points down the middle and the sides of whatever stands on a tile.
+fn grips(court: Court, spot: Spot) -> List<Point> {
+  List.filled_by(court.height(spot) + 1, level => F64(level) * drum_height).flat_map(z => {
+    middle = camera.project(camera.center(spot, z: z))
+    [-25.0, 0.0, 25.0].map(aside => Point { x: middle.x + aside, y: middle.y })
+  })
+}
+
+fn ground_of(spot: Spot) -> Point { camera.project(camera.center(spot)) }
+
+// A drag may mean something else only if it's very short, or if it ends on another fall's badge.
+fn topples(ruin: Ruin, court: Court, held: Spot, from: Point, to: Point, way: Direction) -> Bool {
+  from.distance_to(to) < 30.0
+    or dragged(ruin, court, held, from, to) == intended(court, held, held.step(way))
+    or all_moves(court).any(move => {
+      move.grip() == held
+        and move.line.direction() != way
+        and ground_of(move.landing()).distance_to(to) < 30.0
+    })
+}
+
+test "wherever a stack is held, it's toppled the way that it's pushed, with or without room" {
+  (way, tiles) = (each(Direction.all), each(0.5, 0.8, 1.5, 3.0))
+  push = camera.project(camera.Vector { x: F64(way.dx) * tiles, y: F64(way.dy) * tiles })
+  for (ruin, court) in positions() {
+    for held in ruin.spots().filter(spot => court.height(spot) > 1) {
+      for from in grips(court, held) {
+        to = Point { x: from.x + push.x, y: from.y + push.y }
+        expect topples(ruin, court, held, from, to, way)
+      }
+    }
+  }
+}
+
+test "wherever a stack is held, it's toppled toward the badge that it's carried toward" {
+  part = each(0.25, 0.5, 0.75, 1.0)
+  for (ruin, court) in positions() {
+    for move in all_moves(court).filter(move => move.motion == :fall) {
+      badge = ground_of(move.landing())
+      for from in grips(court, move.grip()) {
+        to = Point { x: from.x + (badge.x - from.x) * part, y: from.y + (badge.y - from.y) * part }
+        expect topples(ruin, court, move.grip(), from, to, move.line.direction())
+      }
+    }
+  }
+}
