@@ -1,7 +1,7 @@
 // Works out which move the player means. There's one gesture: take hold of a top drum, and say
 // where it should go. The top of a stack goes outward as it falls, and the far end of a line comes
 // back as it rises.
-import ./camera { Point }
+import ./camera { Point, Vector }
 import ./court { Court, Move }
 import ./grid { Direction, Line, Spot, line_between }
 import ./notation { Ruin }
@@ -45,7 +45,7 @@ const arrowhead_reach = 20.0
 pub fn dragged(ruin: Ruin, court: Court, held: Spot, from: Point, to: Point) -> Move? {
   if from.distance_to(to) < least_drag { return none }
   toward = if court.height(held) > 1 {
-    held.step(fall_direction(held, court.height(held), from, to))
+    held.step(fall_direction(choices(ruin, court, held), from, to))
   } else {
     try rise_foot(ruin, court, held, to)
   }
@@ -53,20 +53,39 @@ pub fn dragged(ruin: Ruin, court: Court, held: Spot, from: Point, to: Point) -> 
   intended(court, held, toward)
 }
 
-// A stack falls the way that it's pushed. But one that's held by its top is far above the ground,
-// so a pointer that's on the place where the top would land counts for more.
-fn fall_direction(held: Spot, height: Int, from: Point, to: Point) -> Direction {
-  for direction in Direction.all {
-    landing = camera.project(camera.center(held.step(direction, height - 1)))
-    if landing.distance_to(to) < least_drag { return direction }
+// A stack falls the way that it's pushed. But its top is far above the ground, so carrying that
+// toward a badge looks like a push some other way. A drag that ends on a badge means that fall, and
+// any other is taken for the push or the carry that it strays from least.
+fn fall_direction(falls: [Move], from: Point, to: Point) -> Direction {
+  for move in falls {
+    if badge_of(move).distance_to(to) < least_drag { return move.line.direction() }
   }
 
-  push = camera.ground_at(Point { x: to.x - from.x, y: to.y - from.y })
-  if push.x.abs() > push.y.abs() {
-    if push.x > 0.0 { :east } else { :west }
+  drag = over_ground(from, to)
+  strays = falls.map(move => (move, stray(drag, over_ground(from, badge_of(move)))))
+  if strays.min_by(((_, distance)) => distance) is some((move, distance))
+      and distance < min(drag.x.abs(), drag.y.abs()) {
+    move.line.direction()
+  } else if drag.x.abs() > drag.y.abs() {
+    if drag.x > 0.0 { :east } else { :west }
   } else {
-    if push.y > 0.0 { :south } else { :north }
+    if drag.y > 0.0 { :south } else { :north }
   }
+}
+
+fn badge_of(fall: Move) -> Point { camera.project(camera.center(fall.landing())) }
+
+// The way from one point to another, as if both were on the ground.
+fn over_ground(from: Point, to: Point) -> Vector {
+  camera.ground_at(Point { x: to.x - from.x, y: to.y - from.y })
+}
+
+// How far a drag ends from a straight path that starts where it did.
+fn stray(drag: Vector, path: Vector) -> F64 {
+  (along, length) = (drag.x * path.x + drag.y * path.y, path.x.hypot(path.y))
+  if along <= 0.0 { return drag.x.hypot(drag.y) }
+  part = min(along / (length * length), 1.0)
+  (drag.x - part * path.x).hypot(drag.y - part * path.y)
 }
 
 // A line rises on the tile that's nearest the pointer, unless the pointer has followed the arrow up
