@@ -59,6 +59,15 @@ test "a short push to the east isn't taken for a fall over the north edge" {
   expect draws(tab, ". . r2 r1 / w1 . . . / . wc . . / . w2 . . / . rc . .")
 }
 
+test "a line rises on the drum where it's let go, though a shorter line's arrow would end there" {
+  tab = open_slow_tab("/?court=1")
+
+  // From the top on c4 to the left side of drum I, on c1.
+  pull(tab, (60.7, 205.0), (155.0, 15.0))
+  drop(tab)
+  expect draws(tab, ". . w1w2w3wc")
+}
+
 test "a drag that comes back, or that Escape interrupts, does nothing" {
   tab = open_slow_tab("/?court=2")
   pull(tab, top_of_e1, (200.0, -40.0))
