@@ -99,3 +99,19 @@ test "wherever a stack is held, it's toppled toward the badge that it's carried 
     }
   }
 }
+
+test "a drum that's let go on the face of any lone drum in line with it is sent to that one" {
+  (aside, down) =
+    each((-34.0, 0.0), (34.0, 0.0), (0.0, -21.0), (0.0, 21.0), (-24.0, 14.0), (24.0, -14.0))
+  for (ruin, court) in positions() {
+    lone = ruin.spots().filter(spot => court.height(spot) == 1)
+    for held in lone {
+      for foot in lone.filter(spot => spot.x == held.x or spot.y == held.y) {
+        face = camera.project(camera.center(foot, z: drum_height))
+        (from, to) = (ground_of(held), Point { x: face.x + aside, y: face.y + down })
+        expect from.distance_to(to) < 30.0
+          or dragged(ruin, court, held, from, to) == intended(court, held, foot)
+      }
+    }
+  }
+}
