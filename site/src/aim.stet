@@ -88,15 +88,31 @@ fn stray(drag: Vector, path: Vector) -> F64 {
   (drag.x - part * path.x).hypot(drag.y - part * path.y)
 }
 
-// A line rises on the tile that's nearest the pointer, unless the pointer has followed the arrow up
-// to where the top of the new stack would be.
+// A line rises on the drum that's under the pointer, or the front one if there are two. Failing
+// that, the pointer may have followed an arrow up to where the top of the new stack would be, and
+// otherwise it means the nearest tile.
 fn rise_foot(ruin: Ruin, court: Court, held: Spot, pointer: Point) -> Spot? {
+  in_line = ruin.spots().filter(spot => spot.x == held.x or spot.y == held.y)
+  touched = in_line.last_where(spot => court.height(spot) == 1 and is_on_drum(spot, pointer))
+  if touched is not none { return touched }
+
   for move in choices(ruin, court, held) {
     top = camera.center(move.line.foot, z: F64(move.line.length()) * drum_height)
     if camera.project(top).distance_to(pointer) < arrowhead_reach { return move.line.foot }
   }
 
-  ruin.spots()
-    .filter(spot => spot.x == held.x or spot.y == held.y)
-    .min_by(spot => camera.project(camera.center(spot, z: drum_height / 2.0)).distance_to(pointer))
+  in_line.min_by(spot => {
+    camera.project(camera.center(spot, z: drum_height / 2.0)).distance_to(pointer)
+  })
+}
+
+// To a pointer, every drum has ends that are ellipses with these radii.
+pub const drum_rx = 35.0
+pub const drum_ry = 22.0
+
+fn is_on_drum(spot: Spot, pointer: Point) -> Bool {
+  bottom = camera.project(camera.center(spot))
+  top = camera.project(camera.center(spot, z: drum_height))
+  past_end = pointer.y - pointer.y.clamp(top.y, bottom.y)
+  ((pointer.x - bottom.x) / drum_rx).hypot(past_end / drum_ry) <= 1.0
 }

@@ -1,4 +1,5 @@
 // The court's picture, and over it the unseen buttons that take clicks, drags and keys.
+import ./aim { drum_rx, drum_ry }
 import ./art/marks { Badge }
 import ./camera { unit }
 import ./grid { Spot }
@@ -40,6 +41,7 @@ pub view Board() {
 view TileButton(spot: Spot) {
   height = play.game.court.height(spot)
   rise = F64(height) * poses.drum_height * camera.upright * unit
+  half_turn = "a {drum_rx} {drum_ry} 0 0 0"
 
   <Handle
     spot={spot}
@@ -62,7 +64,7 @@ view TileButton(spot: Spot) {
     if height > 0 {
       <path
         transform={camera.standing_at(camera.center(spot))}
-        d="M -35 0 a 35 22 0 0 0 70 0 v {-rise} a 35 22 0 0 0 -70 0 Z"
+        d="M {-drum_rx} 0 {half_turn} {2.0 * drum_rx} 0 v {-rise} {half_turn} {-2.0 * drum_rx} 0 Z"
       />
     }
   </Handle>
