@@ -6,7 +6,7 @@ There are eighteen courts that teach the game, an earthquake of the day, and 9,9
 
 ## How to play
 
-- **Topple** a stack by dragging it north, east, south or west.
+- **Topple** a stack by dragging it north, east, south or west, or toward one of the badges that show where its top can land.
 - **Raise** a line by dragging the drum at one end of it to the other. It rises where you let go.
 - Or click a drum and then where it should go. The arrow keys and Enter do the same.
 - Z is Undo, Y is Redo, R starts over, H gives a hint, C lists the courts, M mutes and ? explains it all.
@@ -26,6 +26,15 @@ The brief left some things open, and they were decided like this:
 - A stack falls whole. The edge, rubble, water or any drum in its way leaves no room.
 - A line is two or more lone drums on neighboring tiles of one row or file. A standing stack breaks it. Any stretch of a line may rise, on either of its ends.
 - Stones may be mixed in a stack, and any drum may rest on any base along the way.
+- A restored temple can't be toppled. Undo and starting over still work.
+
+## Questions for the owner
+
+- **Should earthquakes be allowed to repeat?** The page promises "a new one each day", but 34 of the days from 2027 to 2030 repeat an earlier one. The first is 2027-02-11, which is the court of 2027-01-02. The 9,999 numbers give 9,196 different courts. Ending that would change the courts behind addresses, so it needs a new kind of address.
+- **Should a hint search for longer?** In court 18 it can give up after just two stray moves, such as `b2<a2 e3<e2`, and it gave up in 9 of 20 tries after five random ones. A higher limit costs a phone time and memory.
+- **Should a game that was started over be kept for longer?** Undo brings it back only until the page is reloaded or a court is chosen, even the one that's already open. The same goes for Redo.
+- **Which should win, a push or a badge?** The top of a two-drum stack is drawn just beside its north badge. So if there's room to the north, a push to the east of less than about three quarters of a tile topples it north. The preview shows that. If the push won, the top couldn't be dragged to that badge.
+- **Should each court be saved by itself?** Everything is kept as one value. So if two tabs save at nearly the same moment, one save can be lost, even in different courts. And if the value can't be read, all progress starts afresh without a word, though the old text is kept under another key. Splitting it means moving what players have saved.
 
 ## What's proved
 
@@ -52,7 +61,7 @@ The proofs stop at those functions. That the page calls them with the right cour
 - That an address opens the court that it always has, with the same par. test/addresses.stet compares fingerprints of the eighteen courts, all 9,999 numbered earthquakes and each day from 2027 to 2030. Three other days are written out in quake.tests. These run as native code, and four earthquakes are also read back from the page.
 - That each court in that script can be restored, and that the hints' search finds no way shorter than its par. For the eighteen courts and earthquakes 1 to 12, a plain search by the proved rules confirms the par too.
 - That a hint is the start of a shortest way. The search has its own fast copy of the rules, which tests compare with the proved ones. It gives up after 250,000 positions, and says so.
-- Undo, Redo, starting over, and when a game is saved. Two tabs take generated turns, and are compared with a plain model. They take them one after the other: the browser has no lock on its storage, so if two tabs save within a few milliseconds, one save may be lost.
+- Undo, Redo, starting over, and when a game is saved. Two tabs take generated turns, and are compared with a plain model. They take them one after the other, so saves that overlap aren't tested.
 - That the game on the page is a game of the level that's open, which is a `tested claim` in play.stet.
 - Which tiles a click, a key or a drag means, what's drawn and said, the animation and the layout. The page has only been tried in Chromium.
 - The sounds play in the tests without an error, but no test listens to them.
