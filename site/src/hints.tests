@@ -1,6 +1,7 @@
 import random
-import test_tabs { becomes_true, css, open_tab, wait }
-import ./helpers { all_moves }
+import test_tabs { BrowserTab, becomes_true, css, open_tab, wait }
+import ./drums { Drum }
+import ./helpers { all_moves, played }
 import ./levels { levels }
 import ./notation { write_moves }
 import ./page_helpers { moves_made, play_moves, remark }
@@ -71,4 +72,80 @@ test "a player who has wandered too far is told so" {
   tab.click("Hint")
   expect becomes_true(60s, () => remark(tab).starts_with("The way back is too long"))
   expect moves_made(tab) == "300" and tab.count(css(".hint")) == 0
+}
+
+// A hint as the player reads it.
+data Reading { move: Move, number: Int, is_exact: Bool }
+
+fn name_of(drum: Drum) -> Text {
+  "{drum.stone.name} {["I", "II", "III", "IV", "top"][Int(drum.cut)]}"
+}
+
+fn deed(move: Move, court: Court) -> Text {
+  stack = court.stack(move.line.foot)
+  top = name_of(stack[stack.size - 1])
+  match move.motion {
+    :fall => "Topple the stack under the {top} to the {move.line.direction().name}. "
+    :rise => "Drag the {name_of(court.stack(move.line.tip)[0])} to the {top}. "
+  }
+}
+
+// Panics unless the page names and marks a move that the rules allow in this court.
+fn read_hint(tab: BrowserTab, court: Court) -> Reading {
+  tab.click("Hint")
+
+  // A search that gives up has had some three seconds of frames.
+  expect becomes_true(5s, () => not remark(tab).starts_with("Looking"))
+  said = remark(tab)
+  move = all_moves(court).first_where(it => said.starts_with(deed(it, court))) else panic("{said}")
+  expect tab.count(css(".hint")) == 1 and tab.count(css(".hinted")) == move.line.length()
+
+  ending = said[deed(move, court).size..]
+  if ending == "That's the last move." { return Reading { move, number: 1, is_exact: true } }
+  number = ending.words().list().filter_map(word => word.to_int()).first() else panic("{said}")
+  is_exact = ending == "From here it takes {number} moves."
+  expect is_exact or ending == "From here it takes at most {number} moves."
+  Reading { move, number, is_exact }
+}
+
+// Returns each hint on the way to the temple, and expects its number to be lower than the last.
+fn follow_hints(tab: BrowserTab, from: Court) -> List<Reading> {
+  var court = from, hints = List<Reading>()
+  while not court.is_restored() {
+    hint = read_hint(tab, court)
+    expect hints.all(earlier => hint.number < earlier.number)
+    play_moves(tab, write_moves([hint.move]))
+    court.play(hint.move)
+    hints.push(hint)
+  }
+
+  expect tab.is_visible("Every column stands on its base again.")
+  hints
+}
+
+// Plays these moves in the last court, where a search is likeliest to give up.
+fn stray(moves: Str) -> (BrowserTab, Court) {
+  tab = open_tab("/?court=18")
+  tab.click("Mute")
+  tab.set_frame_rate(2)
+  play_moves(tab, moves)
+  tab.set_frame_rate(60)
+  (tab, played(levels[17].ruin.court, moves))
+}
+
+test "hints lead home from two stray moves that are too many for the search" {
+  set_time_limit(180s)
+  (tab, court) = stray("b2<a2 e3<e2")
+  hints = follow_hints(tab, court)
+  expect hints[0].number == 13 and not hints[0].is_exact and hints[1].is_exact
+  expect moves_made(tab) == "15"
+}
+
+test "hints lead home from ten stray moves and a reload" {
+  set_time_limit(240s)
+  (tab, court) = stray("d1<d4 a3<a4 b2<a2 d1>d4 a3>a2 d3<d2 c3<c4 a3<a2 e3<e2 a3>a2")
+  tab.reload()
+  hints = follow_hints(tab, court)
+  expect hints[0].number <= 21 and hints.size <= hints[0].number
+  expect moves_made(tab) == "{10 + hints.size}"
 }
