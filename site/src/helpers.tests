@@ -1,3 +1,4 @@
+import random
 import ./court { Court, Move }
 import ./grid { Spot, line_between }
 import ./notation
@@ -28,6 +29,19 @@ pub fn all_moves(court: Court) -> List<Move> {
       fall = Move { motion: :fall, line: line_between(foot, tip) else continue }
       moves.extend([fall, fall.rewound()].filter(move => court.refusal(move) is none))
     }
+  }
+
+  moves
+}
+
+// Up to this many moves at random, short of any that would restore the temple.
+pub fn wander(start: Court, length: Int, seed: Int) -> List<Move> {
+  var court = start, dice = random.new(seed), moves = List<Move>()
+  for _ in 0..length {
+    move = dice.choice(all_moves(court)) else panic("there's no move")
+    if court.after(move).is_restored() { break }
+    court.play(move)
+    moves.push(move)
   }
 
   moves

@@ -1,10 +1,11 @@
 import random
-import test_tabs { BrowserTab, becomes_true, css, open_tab, wait }
+import test_tabs { BrowserTab, becomes_true, css, open_blank_tab, open_tab, wait }
 import ./drums { Drum }
-import ./helpers { all_moves, played }
-import ./levels { levels }
+import ./helpers { all_moves, played, wander }
+import ./levels { Level, levels }
 import ./notation { write_moves }
 import ./page_helpers { moves_made, play_moves, remark }
+import ./quake
 
 with test_tabs
 
@@ -148,4 +149,29 @@ test "hints lead home from ten stray moves and a reload" {
   hints = follow_hints(tab, court)
   expect hints[0].number <= 21 and hints.size <= hints[0].number
   expect moves_made(tab) == "{10 + hints.size}"
+}
+
+// The first hints are the ones where the search gives up, or is on the edge of doing so.
+fn expect_nearer_each_time(level: Level, moves: [Move]) {
+  tab = open_blank_tab()
+  games = `{"` + level.id + `": "` + write_moves(moves) + `"}`
+  tab.store(:local, "columns-that-fall-upward", `{"is_muted": true, "unfinished": ` + games + `}`)
+  tab.visit("/?court={level.id}")
+  var court = played(level.ruin.court, write_moves(moves)), most = level.par() + moves.size
+  for _ in 0..3 {
+    hint = read_hint(tab, court)
+    expect hint.number <= most
+    most = hint.number - 1
+    tab.reload()
+    play_moves(tab, write_moves([hint.move]))
+    court.play(hint.move)
+    tab.reload()
+  }
+}
+
+test "wherever a player has wandered, each hint has a move and a lower number, across reloads" {
+  set_time_limit(180s)
+  (id, length) = each(("15", 40), ("17", 40), ("18", 7), ("18", 60), ("quake-9999", 60))
+  level = levels.first_where(it => it.id == id) else quake.numbered(9999)
+  expect_nearer_each_time(level, wander(level.ruin.court, length, length))
 }
