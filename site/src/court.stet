@@ -1,6 +1,6 @@
 // The rules of the game. Only `Court.play` can move a drum, and its claims say how.
 import ./drums { Drum, Stone, is_column }
-import ./grid { Line, Spot }
+import ./grid { Line, Spot, has_only_its_own_tiles }
 
 pub type Motion = fall | rise
 
@@ -174,7 +174,66 @@ pub proof fn any_move_rewinds(before: Court, move: Move) {
   }
 }
 
+// A way that begins with a move restores the temple just if the rest of it does, after that move.
+pub proof fn goes_on(before: Court, move: Move, after: Court, rest: [Move]) {
+  require before.allows(move) and after.follows(before, move)
+  claim restores(before, [move] + rest) == restores(after, rest)
+
+  prove ([move] + rest)[1..] == rest
+  prove every other: Court {
+    if other.follows(before, move) { restores(other, rest) == restores(after, rest) }
+  } by {
+    if other.follows(before, move) {
+      same_stacks(before, move, after, other)
+      alike_restore(after, other, rest)
+    }
+  }
+}
+
+// A way that restored the temple before a move still does, once that move has been rewound.
+pub proof fn goes_back(before: Court, move: Move, after: Court, way: [Move]) {
+  require before.allows(move) and after.follows(before, move) and restores(before, way)
+  claim restores(after, [move.rewound()] + way)
+
+  prove before.follows(after, move.rewound())
+
+  goes_on(after, move.rewound(), before, way)
+}
+
+proof fn same_stacks(before: Court, move: Move, one: Court, other: Court) {
+  require one.follows(before, move) and other.follows(before, move)
+  claim every spot: Spot { one.stack(spot) == other.stack(spot) }
+
+  prove every index in 0..move.line.length() {
+    one.stack(move.line.at(index)) == other.stack(move.line.at(index))
+  }
+
+  prove every spot: Spot {
+    if move.line.has(spot) { one.stack(spot) == other.stack(spot) }
+  } by {
+    if move.line.has(spot) { has_only_its_own_tiles(move.line, spot) }
+  }
+}
+
+proof fn alike_restore(one: Court, other: Court, way: [Move]) {
+  require one.has_same_parts(other) and every spot: Spot { one.stack(spot) == other.stack(spot) }
+  claim restores(one, way) == restores(other, way)
+
+  if way.first() is some(move) {
+    prove one.allows(move) == other.allows(move)
+    prove every after: Court { after.follows(one, move) == after.follows(other, move) }
+  }
+}
+
 // The rest of this file is the words that the claims use.
+
+// The rules allow each of these moves in turn, and the temple is then restored.
+pub spec fn restores(court: Court, way: [Move]) -> Bool {
+  move = way.first() else return court.is_restored()
+  court.allows(move) and every after: Court {
+    if after.follows(court, move) { restores(after, way[1..]) }
+  }
+}
 
 pub spec fn Court.allows(self, move: Move) -> Bool {
   line = move.line

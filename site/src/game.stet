@@ -1,5 +1,5 @@
 // One attempt at a court.
-import ./court { Court, Move }
+import ./court { Court, Move, goes_back, restores }
 
 pub type Game {
   pub readonly start: Court,
@@ -13,6 +13,8 @@ pub type Game {
   claim every move in @moves {
     @start.stacks.has(move.line.foot) and @start.stacks.has(move.line.tip)
   }
+  // A player can always get home by retracing their steps.
+  claim retraces(@start, @moves, @court)
 
 pub fn Game.new(start: Court) -> Game {
   claim identical(result.start, start)
@@ -31,6 +33,24 @@ pub fn Game.play(edit self, move: Move) {
 
   @court.play(move)
   @moves.push(move)
+  prove @start.stacks.has(move.line.at(move.line.length() - 1))
+  proof can_be_retraced(@start, old @moves, old @court, move, @court)
+}
+
+proof fn can_be_retraced(start: Court, moves: [Move], before: Court, move: Move, after: Court) {
+  require before.allows(move) and after.follows(before, move)
+  require retraces(start, moves, before)
+  claim retraces(start, moves + [move], after)
+
+  prove rewinding(moves + [move]) == [move.rewound()] + rewinding(moves)
+  prove every way: List<Move> {
+    if restores(start, way) { restores(after, rewinding(moves + [move]) + way) }
+  } by {
+    if restores(start, way) {
+      goes_back(before, move, after, rewinding(moves) + way)
+      prove rewinding(moves + [move]) + way == [move.rewound()] + (rewinding(moves) + way)
+    }
+  }
 }
 
 // Makes these moves in turn, and stops at the first that the rules refuse.
@@ -64,4 +84,14 @@ pub spec fn reached(start: Court, moves: [Move]) -> Court? {
   move = moves.last() else return start
   before = try reached(start, moves[..moves.size - 1])
   if before.allows(move) { before.after(move) } else { none }
+}
+
+// These moves with time running the other way, so the last one is taken back first.
+pub spec fn rewinding(moves: [Move]) -> [Move] { moves.reversed().map(move => move.rewound()) }
+
+// Any way that restores the temple from `start` does so from `court`, once the moves are rewound.
+pub spec fn retraces(start: Court, moves: [Move], court: Court) -> Bool {
+  every way: List<Move> {
+    if restores(start, way) { restores(court, rewinding(moves) + way) }
+  }
 }

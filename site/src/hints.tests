@@ -1,4 +1,3 @@
-import random
 import test_tabs { BrowserTab, becomes_true, css, open_blank_tab, open_tab, wait }
 import ./drums { Drum }
 import ./helpers { all_moves, played, wander }
@@ -55,24 +54,6 @@ test "a search is dropped when a move is made, and doesn't come back with Undo" 
   tab.click("Undo")
   wait(5s)
   expect remark(tab).starts_with("Twelve drums") and tab.count(css(".hint")) == 0
-}
-
-test "a player who has wandered too far is told so" {
-  set_time_limit(120s)
-  var court = copy levels[17].ruin.court, dice = random.new(1), wandering = List<Move>()
-  for _ in 0..300 {
-    move = dice.choice(all_moves(court)) else panic("there's no move")
-    court.play(move)
-    wandering.push(move)
-  }
-
-  tab = open_tab("/")
-  saved_text = `{"unfinished": {"18": "` + write_moves(wandering) + `"}}`
-  tab.store(:local, "columns-that-fall-upward", saved_text)
-  tab.visit("/?court=18")
-  tab.click("Hint")
-  expect becomes_true(60s, () => remark(tab).starts_with("The way back is too long"))
-  expect moves_made(tab) == "300" and tab.count(css(".hint")) == 0
 }
 
 // A hint as the player reads it.
@@ -171,7 +152,7 @@ fn expect_nearer_each_time(level: Level, moves: [Move]) {
 
 test "wherever a player has wandered, each hint has a move and a lower number, across reloads" {
   set_time_limit(180s)
-  (id, length) = each(("15", 40), ("17", 40), ("18", 7), ("18", 60), ("quake-9999", 60))
+  (id, length) = each(("15", 40), ("17", 40), ("18", 7), ("18", 300), ("quake-9999", 60))
   level = levels.first_where(it => it.id == id) else quake.numbered(9999)
   expect_nearer_each_time(level, wander(level.ruin.court, length, length))
 }

@@ -49,13 +49,14 @@ pub table prompt(height: Int, move_count: Int) -> Str {
   _ | _ => "Choose which way the stack falls."
 }
 
-// A hint. `count` is the length of the shortest way, which begins with this move.
-pub fn advise(move: Move, count: Int, court: Court) -> Text {
+// A hint. `count` is the length of a way that begins with this move.
+pub fn advise(move: Move, count: Int, is_shortest: Bool, court: Court) -> Text {
   held = drum_name(court.stack(move.grip()).last() else panic("a hint moves no drum"))
   deed = match move.motion {
     :fall => "Topple the stack under the {held} to the {move.line.direction().name}."
     :rise => "Drag the {held} to the {drum_name(court.stack(move.landing())[0])}."
   }
 
-  "{deed} {if count == 1 { "That's the last move." } else { "From here it takes {count} moves." }}"
+  if count == 1 { return "{deed} That's the last move." }
+  "{deed} From here it takes {if is_shortest { "" } else { "at most " }}{count} moves."
 }
