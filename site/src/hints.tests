@@ -156,3 +156,16 @@ test "wherever a player has wandered, each hint has a move and a lower number, a
   level = levels.first_where(it => it.id == id) else quake.numbered(9999)
   expect_nearer_each_time(level, wander(level.ruin.court, length, length))
 }
+
+// The search finds a way of 14 moves from here, but gives up after the first of them.
+const on_the_edge = "d4<d3 a2<a3 c3<c4"
+
+test "a way that was shown isn't lost when the next search gives up" {
+  set_time_limit(180s)
+  (tab, court) = stray(on_the_edge)
+  first = read_hint(tab, court)
+  expect first.number == 14 and first.is_exact
+  play_moves(tab, write_moves([first.move]))
+  second = read_hint(tab, court.after(first.move))
+  expect second.number == 13 and not second.is_exact
+}
