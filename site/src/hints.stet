@@ -54,7 +54,8 @@ pub action ask() {
   }
 
   found: List<Move>? = if outcome is :found(route) { route } else { none }
-  way = ways.choose(play.game, play.level.solution, found)
+  way = ways.choose(play.game, play.level.solution, play.hinted_way, found)
+  play.keep_hint(way)
   @latest = Hint { court, answer: :ready(way, found == way) }
 }
 

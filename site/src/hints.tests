@@ -160,12 +160,29 @@ test "wherever a player has wandered, each hint has a move and a lower number, a
 // The search finds a way of 14 moves from here, but gives up after the first of them.
 const on_the_edge = "d4<d3 a2<a3 c3<c4"
 
+type Interruption = nothing | reloads | other_court | other_tab | full_storage
+
 test "a way that was shown isn't lost when the next search gives up" {
   set_time_limit(180s)
+  interruption = each(Interruption.all)
   (tab, court) = stray(on_the_edge)
+  if interruption == :full_storage { tab.set_storage_full(true) }
   first = read_hint(tab, court)
   expect first.number == 14 and first.is_exact
+  if interruption == :reloads { tab.reload() }
+  if interruption == :other_tab { start_over_and_ask(open_tab("/?court=18")) }
   play_moves(tab, write_moves([first.move]))
+  if interruption == :other_court {
+    tab.visit("/?court=3")
+    tab.click("Hint")
+  }
+
+  if interruption is :reloads | :other_court | :other_tab { tab.visit("/?court=18") }
   second = read_hint(tab, court.after(first.move))
   expect second.number == 13 and not second.is_exact
+}
+
+fn start_over_and_ask(tab: BrowserTab) {
+  tab.click("Start over")
+  expect read_hint(tab, levels[17].ruin.court).number == 11
 }

@@ -13,6 +13,9 @@ pub var level: Level = first_level()
 var history = undo.History<Game>.new()
 pub var game = Game(@level.ruin.court)
 
+// The way that the latest hint followed, from wherever the drums were then.
+pub var hinted_way = List<Move>()
+
 // A game is saved under the level's id, so it has to be a game of that level.
 tested claim @game.start == @level.ruin.court
 
@@ -44,6 +47,7 @@ pub fn open(next: Level) {
     }
   }
 
+  @hinted_way = saved.progress.hinted_way(next.id)
   motion.settle()
   saved.note_visit(next.id)
   router.replace("?court={next.id}")
@@ -75,8 +79,13 @@ pub fn start_over() {
   changed_from(before)
 }
 
+pub fn keep_hint(way: [Move]) {
+  @hinted_way = way
+  saved.keep_hint(@level.id, @game, way)
+}
+
 fn changed_from(before: Game) {
-  saved.record(@level.id, @game)
+  saved.record(@level.id, @game, @hinted_way)
   move = @game.step_from(before) else return motion.settle()
   motion.show(move)
   sound.of_move(move, motion.duration(move))

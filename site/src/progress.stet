@@ -1,6 +1,6 @@
-// What's remembered between visits. Both maps go by a level's id.
+// What's remembered between visits. The maps go by a level's id.
 import json { Json }
-import ./court { Court }
+import ./court { Court, Move }
 import ./game { Game }
 import ./notation
 
@@ -9,6 +9,8 @@ pub type Progress {
   pub readonly best: Map<Text, Int> = Map(),
   // The moves of each game that was left part of the way through.
   unfinished: Map<Text, Text> = Map(),
+  // The way that the latest hint followed in each game, which the next hint mustn't be worse than.
+  hinted: Map<Text, Text> = Map(),
   pub last: Text = "",
   pub is_muted: Bool = false,
 }
@@ -59,4 +61,22 @@ pub fn Progress.record(edit self, id: Str, game: Game) {
 // The game to go on with. What's saved may have been damaged, so the rules judge each move again.
 pub fn Progress.resume(self, id: Str, start: Court) -> Game {
   Game.replay(start, notation.read_moves(@unfinished.get(id) else "") else [])
+}
+
+// A way is only kept beside its own game, and another tab may have saved a different one since.
+pub fn Progress.keep_hint(edit self, id: Str, game: Game, way: [Move]) {
+  claim identical(self, Progress { ..old self, hinted: @hinted })
+  claim every level: Text { level == id or @hinted.get(level) == old @hinted.get(level) }
+
+  is_won = game.court.is_restored()
+  if not is_won and (@unfinished.get(id) else "") != notation.write_moves(game.moves) { return }
+  if is_won or way.is_empty() {
+    _ = @hinted.swap_remove(id)
+  } else {
+    @hinted[id] = notation.write_moves(way)
+  }
+}
+
+pub fn Progress.hinted_way(self, id: Str) -> List<Move> {
+  notation.read_moves(@hinted.get(id) else "") else []
 }

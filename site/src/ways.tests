@@ -1,13 +1,18 @@
-import ./helpers { played, wander }
+import random
+import ./helpers { wander }
 import ./levels { levels }
 import ./notation { read_moves, write_moves }
+import ./quake
+import ./solver { Search }
 
 fn moves_of(text: Str) -> List<Move> { read_moves(text) else panic("those aren't moves") }
 
 // The way that's chosen after these moves in the third court. Its solution is b3<d3 b3>b1 b1<b3.
 fn chosen(moves: Str, found: Str) -> Text {
   game = Game.replay(levels[2].ruin.court, moves_of(moves))
-  write_moves(choose(game, levels[2].solution, if found == "" { none } else { moves_of(found) }))
+  write_moves(
+    choose(game, levels[2].solution, [], if found == "" { none } else { moves_of(found) })
+  )
 }
 
 test chosen {
@@ -23,11 +28,35 @@ test "a way that retraces the player's steps leaves out their circles" (number: 
   level = levels[number % levels.size]
   game = Game.replay(level.ruin.court, wander(level.ruin.court, seed % 60, seed))
   var court = copy game.court, passed = List<Court>()
-  for move in choose(game, level.solution, none) {
+  for move in choose(game, level.solution, [], none) {
     passed.push(court)
     court.play(move)
     expect not passed.has(court)
   }
 
   expect court.is_restored()
+}
+
+// The limit is low and keeps changing, so the search often gives up on a way that it had found.
+test "hints lead home in no more moves than the first said, however the search fares" (
+  number: u8,
+  seed: u16,
+) {
+  level = levels.get(number % 20) else quake.numbered(1 + seed % quake.quake_count)
+  var game = Game.replay(level.ruin.court, wander(level.ruin.court, seed % 20, seed))
+  var dice = random.new(seed), way = List<Move>(), most = level.par() + game.moves.size
+  while not game.court.is_restored() {
+    var search = Search(game.court, dice.below(2) * 3000)
+    found: List<Move>? = if search.advance(3000) is :found(route) { route } else { none }
+    way = choose(game, level.solution, way, found)
+    expect way.size <= most and (found is none or found == way)
+    most = way.size - 1
+
+    // A hinted move that rewinds the last one can also be made by Undo.
+    if game.moves.last() == way[0].rewound() and dice.chance(0.5) {
+      game = Game.replay(game.start, game.moves[..game.moves.size - 1])
+    } else {
+      game.play(way[0])
+    }
+  }
 }
