@@ -32,6 +32,23 @@ test "a court that's left in the middle of a move is there to come back to" {
   expect draws(tab, ". . / . . / . wcw2w1") and moves_made(tab) == "1"
 }
 
+test "choosing the open court keeps Undo and Redo, unless it's restored" {
+  tab = open_tab("/?court=3")
+  play_moves(tab, "b3<d3 b3>b1")
+  for keys in ["r z", "z y"] {
+    tab.press(keys[..1])
+    tab.click("Courts")
+    tab.click(css("#court-3"))
+    tab.press(keys[2..])
+    expect moves_made(tab) == "2" and tab.count(css("dialog")) == 0
+  }
+
+  play_moves(tab, "b1<b3")
+  tab.click("Courts")
+  tab.click(css("#court-3"))
+  expect moves_made(tab) == "0" and draws(tab, ". . . . / . . . . / . wc w2 w1")
+}
+
 test "the game's keys do nothing behind a dialog" {
   tab = open_tab("/?court=3")
   play_moves(tab, "b3<d3")
