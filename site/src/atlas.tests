@@ -1,4 +1,4 @@
-import test_tabs { css, open_blank_tab, open_tab }
+import test_tabs { css, open_blank_tab, open_tab, wait }
 import ./notation { write_moves }
 import ./page_helpers { click_tiles, draws, moves_made, play_moves, text_of }
 
@@ -72,6 +72,20 @@ test "today's earthquake goes by the player's own date, and is remembered" {
   play_moves(tab, write_moves(solution))
   tab.click("Courts")
   expect text_of(tab, "#daily small") == "Restored in {solution.size} moves."
+}
+
+test "choosing today's earthquake while it's open only closes the list" {
+  tab = open_tab("/")
+  tab.click("Courts")
+  tab.click(css("#daily"))
+  play_moves(tab, write_moves(quake.of_day(time.date(Clock.now())).solution[..2]))
+  tab.press("z")
+  tab.click("Hint")
+  wait(2s)
+  before = tab.screen()
+  tab.click("Courts")
+  tab.click(css("#daily"))
+  expect tab.screen() == before and tab.is_enabled("Redo")
 }
 
 test "any earthquake has an address that opens it again" {

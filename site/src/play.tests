@@ -11,7 +11,7 @@ with test_tabs
 // With only two courts, the tabs often share one.
 type CourtNumber = Int where 2 <= it <= 3
 
-type Deed = move(u8) | finish | undo | redo | start_over | visit(CourtNumber)
+type Deed = move(u8) | finish | undo | redo | start_over | visit(CourtNumber) | choose(CourtNumber)
 data Turn { is_second_tab: Bool, deed: Deed }
 type Turns = List<Turn> where it.size <= 16
 
@@ -77,6 +77,12 @@ fn take_turn(tab: BrowserTab, edit model: ModelTab, edit save: ModelSave, deed: 
     :visit(number) => {
       tab.visit("/?court={number}")
       model = ModelTab(number, save)
+      return
+    }
+    :choose(number) => {
+      tab.click("Courts")
+      tab.click(css("#court-{number}"))
+      if number != model.number or model.court().is_restored() { model = ModelTab(number, save) }
       return
     }
   }
