@@ -11,7 +11,9 @@ There are eighteen courts that teach the game, an earthquake of the day, and 9,9
 - Or click a drum and then where it should go. The arrow keys and Enter do the same.
 - Z is Undo, Y is Redo, R starts over, H gives a hint, C lists the courts, M mutes and ? explains it all.
 
-Par is the fewest moves that restore a court, and earns three stars. Up to three more moves earn two, and any other finish earns one. Hints and Undo are free, and Undo goes back up to 1,000 steps. Best scores and unfinished games are kept in the browser. If two tabs play the same court, the game that moved last is the one that's kept.
+Par is the fewest moves that restore a court, and earns three stars. Up to three more moves earn two, and any other finish earns one. Hints and Undo are free, and Undo goes back up to 1,000 steps. It also brings back a game that was started over. A reload, or a visit to another court, forgets that game and Redo. Choosing the court that's already open only closes the list, unless it's restored, when it starts afresh.
+
+Best scores and unfinished games are kept in the browser. If two tabs play the same court, the game that moved last is the one that's kept.
 
 ## The rules
 

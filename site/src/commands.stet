@@ -66,6 +66,9 @@ pub fn close_panel() { @panel = none }
 
 pub fn open(level: Level) {
   close_panel()
+
+  // Opening a court again would forget Redo, and any game that was started over.
+  if level.id == play.level.id and not play.is_won { return }
   hand.let_go()
   play.open(level)
 }
