@@ -1,4 +1,4 @@
-import test_tabs { open_tab, wait }
+import test_tabs { BrowserTab, css, open_blank_tab, open_tab, role, wait }
 import ./page_helpers { click_tiles, draws, moves_made, text_of }
 
 with test_tabs
@@ -54,4 +54,34 @@ test "the game can still be played when nothing can be saved" {
   click_tiles(tab, "e1 d1")
   wait(1s)
   expect draws(tab, ". w1 w2 w3 wc")
+}
+
+const damaged = `{"best": {"1": 1, "2": 2, "3": "x"}}`
+const notice = "Your saved progress couldn't be read, so the game has started afresh."
+
+fn open_with(text: Str) -> BrowserTab {
+  tab = open_blank_tab()
+  tab.store(:local, storage_key, text)
+  tab.visit("/?court=3")
+  tab
+}
+
+// Whether the notice is in sight, and is what a screen reader announces.
+fn says_so(tab: BrowserTab) -> Bool { tab.texts(role(:alert)).has(notice) }
+
+test "a player is told that their progress couldn't be read, until they move" {
+  tab = open_with(damaged)
+  expect says_so(tab) and tab.stored(:local, "{storage_key}.unread") == damaged
+  click_tiles(tab, "d3 b3")
+  expect moves_made(tab) == "1" and not tab.is_visible(notice)
+  tab.reload()
+  expect moves_made(tab) == "1" and not tab.is_visible(notice)
+  expect tab.stored(:local, "{storage_key}.unread") == damaged
+}
+
+test "nothing of the kind is said on a first visit, or when what's saved can be read" {
+  tab = if each(true, false) { open_tab("/?court=3") } else { open_with(`{"best": {"1": 1}}`) }
+  expect not tab.is_visible(notice)
+  tab.reload()
+  expect not tab.is_visible(notice)
 }
