@@ -85,3 +85,59 @@ test "nothing of the kind is said on a first visit, or when what's saved can be 
   tab.reload()
   expect not tab.is_visible(notice)
 }
+
+// When the text goes bad, and whether anything can be saved after it.
+type Damage = before_opening | with_storage_full | while_open
+
+fn open_damaged(damage: Damage) -> BrowserTab {
+  tab = if damage == :while_open { open_tab("/?court=3") } else { open_blank_tab() }
+  tab.store(:local, storage_key, damaged)
+  tab.set_storage_full(damage == :with_storage_full)
+  if damage != :while_open { tab.visit("/?court=3") }
+  tab
+}
+
+test "the notice outlasts all that a player can do, short of a move or another court" {
+  set_time_limit(120s)
+  damage = each(Damage.all)
+  tab = open_damaged(damage)
+  expect says_so(tab)
+  for key in ["m", "h", "z", "y", "r", "?", "escape", "c"] {
+    tab.press(key)
+    expect says_so(tab)
+  }
+
+  // A dialog hides the rest of the page from a screen reader.
+  expect tab.has_text(css("dialog"), notice) and text_of(tab, ".detail") == "0 of 54 stars"
+  tab.click(css("#court-3"))
+  click_tiles(tab, "d3 a3")
+  expect says_so(tab) and moves_made(tab) == "0"
+  tab.reload()
+  expect says_so(tab)
+
+  if each(true, false) { click_tiles(tab, "d3 b3") } else { choose_court(tab, 4) }
+  expect not tab.is_visible(notice)
+  choose_court(tab, 3)
+  expect not tab.is_visible(notice)
+}
+
+fn choose_court(tab: BrowserTab, number: Int) {
+  tab.click("Courts")
+  tab.click(css("#court-{number}"))
+}
+
+test "any text that can't be read brings the notice, and another court ends it" {
+  tab = open_with(each("", "null", "[]", `{"best": {"1"`, `{"unfinished": {"3": 7}}`))
+  expect says_so(tab)
+  if each(true, false) { tab.visit("/?court=4") } else { choose_court(tab, 4) }
+  expect not tab.is_visible(notice)
+}
+
+test "a loss that only comes to light with a move is told, until the next one" {
+  tab = open_tab("/?court=3")
+  tab.store(:local, storage_key, damaged, is_heard: false)
+  click_tiles(tab, "d3 b3")
+  expect says_so(tab)
+  click_tiles(tab, "b3 b2")
+  expect moves_made(tab) == "2" and not tab.is_visible(notice)
+}
