@@ -15,6 +15,8 @@ Par is the fewest moves that restore a court, and earns three stars. Up to three
 
 Best scores and unfinished games are kept in the browser. If two tabs play the same court, the game that moved last is the one that's kept.
 
+If what's saved can't be read, the game starts afresh, and says so until you make a move or open another court. The old text is kept under the key `columns-that-fall-upward.unread`.
+
 ## The rules
 
 1. Falling and rising keep the drums in order, with the nearest one at the bottom.

@@ -2,6 +2,7 @@
 import icons { Icon }
 import widgets/dialog
 import ./commands
+import ./notice { Notice }
 
 pub view Panel(title: Str, detail: Str = "", children: view()) {
   <dialog.Dialog class="panel" aria-label={title} on.close={commands.close_panel()}>
@@ -12,6 +13,7 @@ pub view Panel(title: Str, detail: Str = "", children: view()) {
         <Icon name={icons.x}/>
       </button>
     </div>
+    <Notice/>
     <div class="contents">children()</div>
   </dialog.Dialog>
 }

@@ -13,6 +13,8 @@ pub type Progress {
   hinted: Map<Text, Text> = Map(),
   pub last: Text = "",
   pub is_muted: Bool = false,
+  // This took the place of a text that couldn't be read, and the player is still being told so.
+  pub is_afresh: Bool = false,
 }
   // No record is ever lost or made worse.
   claim every method {

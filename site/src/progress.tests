@@ -9,7 +9,7 @@ fn game_of(rows: Str, moves: Str) -> Game {
 const published =
   `{"best":{"2":4},"unfinished":{"3":"a1<b1 a1>b1 c1<b1"},"last":"3","is_muted":true}`
 
-test "what the published page saved is read, and written as it was with the hints added" {
+test "what the published page saved is read, and written as it was with the newer fields added" {
   progress = json.decode<Progress>(published)
   game = progress.resume("3", court_of("Ww1 w2 wc"))
   expect game.court == court_of("Ww1 . wcw2") and game.moves.size == 3
@@ -18,7 +18,8 @@ test "what the published page saved is read, and written as it was with the hint
   var again = Progress { last: "3", is_muted: true }
   again.record("3", game)
   again.record("2", game_of("W wcw1", "b1>a1 b1<a1 b1>a1 a1<b1"))
-  expect json.encode(again) == published.replace(`"last"`, `"hinted":{},"last"`)
+  expect json.encode(again)
+    == published.replace(`"last"`, `"hinted":{},"last"`).replace("true", `true,"is_afresh":false`)
 }
 
 test "a game that's won or taken back to its start is no longer kept" {

@@ -8,10 +8,15 @@ live slot = storage.slot("columns-that-fall-upward", Progress())
 
 pub live progress = @slot.value
 
+// Whether to tell the player that what was saved couldn't be read. The first save puts that text
+// aside, so from then on it's the progress that remembers.
+pub live is_afresh = @slot.found?.is_afresh else @slot.is_unreadable
+
 pub fn record(id: Str, game: Game, hinted: [Move]) {
   @slot.change(it => {
     it.record(id, game)
     it.keep_hint(id, game, hinted)
+    it.is_afresh = false
   })
 }
 
@@ -19,6 +24,12 @@ pub fn keep_hint(id: Str, game: Game, way: [Move]) {
   @slot.change(it => it.keep_hint(id, game, way))
 }
 
-pub fn note_visit(id: Str) { @slot.change(it => it.last = id) }
+pub fn note_visit(id: Str) {
+  was_afresh = @is_afresh
+  @slot.change(it => {
+    it.is_afresh = was_afresh and (it.last == "" or it.last == id)
+    it.last = id
+  })
+}
 
 pub fn toggle_sound() { @slot.change(it => it.is_muted = not it.is_muted) }

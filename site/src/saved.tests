@@ -59,9 +59,10 @@ test "the game can still be played when nothing can be saved" {
 const damaged = `{"best": {"1": 1, "2": 2, "3": "x"}}`
 const notice = "Your saved progress couldn't be read, so the game has started afresh."
 
-fn open_with(text: Str) -> BrowserTab {
+fn open_with(text: Str, is_full: Bool = false) -> BrowserTab {
   tab = open_blank_tab()
   tab.store(:local, storage_key, text)
+  tab.set_storage_full(is_full)
   tab.visit("/?court=3")
   tab
 }
@@ -86,21 +87,9 @@ test "nothing of the kind is said on a first visit, or when what's saved can be 
   expect not tab.is_visible(notice)
 }
 
-// When the text goes bad, and whether anything can be saved after it.
-type Damage = before_opening | with_storage_full | while_open
-
-fn open_damaged(damage: Damage) -> BrowserTab {
-  tab = if damage == :while_open { open_tab("/?court=3") } else { open_blank_tab() }
-  tab.store(:local, storage_key, damaged)
-  tab.set_storage_full(damage == :with_storage_full)
-  if damage != :while_open { tab.visit("/?court=3") }
-  tab
-}
-
 test "the notice outlasts all that a player can do, short of a move or another court" {
   set_time_limit(120s)
-  damage = each(Damage.all)
-  tab = open_damaged(damage)
+  tab = open_with(damaged, is_full: each(false, true))
   expect says_so(tab)
   for key in ["m", "h", "z", "y", "r", "?", "escape", "c"] {
     tab.press(key)
@@ -133,11 +122,26 @@ test "any text that can't be read brings the notice, and another court ends it" 
   expect not tab.is_visible(notice)
 }
 
-test "a loss that only comes to light with a move is told, until the next one" {
-  tab = open_tab("/?court=3")
-  tab.store(:local, storage_key, damaged, is_heard: false)
+test "a text that goes bad while the page is open loses nothing, so nothing is said" {
+  tab = open_with(`{"best": {"1": 1}}`)
+  tab.store(:local, storage_key, damaged, is_heard: each(true, false))
+  expect not tab.is_visible(notice)
   click_tiles(tab, "d3 b3")
-  expect says_so(tab)
-  click_tiles(tab, "b3 b2")
-  expect moves_made(tab) == "2" and not tab.is_visible(notice)
+  tab.reload()
+  tab.click("Courts")
+  expect not tab.is_visible(notice) and text_of(tab, ".detail") == "3 of 54 stars"
+}
+
+test "the notice is in the window, even over a list of courts that has scrolled" {
+  (width, height) = each((320, 568), (844, 390), (1400, 700))
+  tab = open_blank_tab()
+  tab.resize(width, height)
+  tab.store(:local, storage_key, damaged)
+  tab.visit("/?court=18")
+  for _ in 0..2 {
+    box = tab.bounding_box(role(:alert))
+    expect box.x >= 0.0 and box.x + box.width <= F64(width)
+    expect box.y >= 0.0 and box.y + box.height <= F64(height)
+    tab.press("c")
+  }
 }

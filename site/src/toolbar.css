@@ -1,6 +1,7 @@
 .toolbar {
   z-index: 1;
   display: flex;
+  flex-wrap: wrap;
   align-items: center;
   gap: 0.5rem 1rem;
   justify-self: center;
@@ -30,7 +31,7 @@
 .tools :global(svg) { width: 1.25rem; height: 1.25rem }
 
 @media (max-width: 56rem) {
-  .toolbar { flex-direction: column; align-items: stretch; gap: 0.25rem; margin-bottom: 0.5rem; padding: 0.5rem }
+  .toolbar { flex-flow: column; align-items: stretch; gap: 0.25rem; margin-bottom: 0.5rem; padding: 0.5rem }
 
   /* The height is fixed so that the court doesn't shift under a finger when the words change. */
   .remark { display: grid; flex: none; place-content: center; height: 3.9em; font-size: 1rem; text-align: center }
@@ -43,7 +44,7 @@
 }
 
 @media (max-height: 30rem) and (min-aspect-ratio: 3 / 2) {
-  .toolbar { flex-direction: column; align-items: stretch; align-self: end; gap: 0.25rem; margin: 0 0 0.5rem; padding: 0.5rem }
+  .toolbar { flex-flow: column; align-items: stretch; align-self: end; gap: 0.25rem; margin: 0 0 0.5rem; padding: 0.5rem }
   .remark { height: auto; font-size: 0.95rem; text-align: center }
   .tools { display: grid; grid-template-columns: repeat(4, 1fr); gap: 0 }
   .tools button { min-width: 0; padding: 0; font-size: 0.7rem }

@@ -3,11 +3,14 @@ import icons { Icon }
 import ./commands { Action }
 import ./hand
 import ./hints
+import ./notice { Notice }
 import ./play
 import ./saved
 
 pub view Toolbar() {
   <footer class="toolbar">
+    // A dialog covers the page, so it shows the notice itself.
+    if commands.panel is none { <Notice/> }
     <p class="remark" class.refusal={hand.obstruction is not none} role="status">
       {
         if play.is_won {
