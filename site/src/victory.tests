@@ -1,7 +1,7 @@
 import test_tabs { BrowserTab, css, open_tab, wait }
 import ./levels { levels }
 import ./notation { write_moves }
-import ./page_helpers { click_tiles, draws, moves_made, play_moves, text_of }
+import ./page_helpers { click_tiles, draws, moves_made, play_moves, text_of, tile }
 import ./quake
 
 with test_tabs
@@ -72,4 +72,27 @@ test "a link to an earthquake opens the same court for everyone, and it can be r
   expect text_of(tab, "h2") == "Earthquake 7"
   play_moves(tab, write_moves(quake.numbered(7).solution))
   expect award(tab) == "3 of 3 stars"
+}
+
+// Keeps a key down for three seconds, while it repeats.
+fn hold(tab: BrowserTab, key: Str) {
+  tab.key_down(key)
+  for _ in 0..15 {
+    wait(200ms)
+    tab.key_repeat(key)
+  }
+
+  tab.key_up(key)
+}
+
+test "a key that's held from the winning move leaves the result up, and a fresh press goes on" {
+  key = each("space", "enter")
+  tab = open_tab("/?court=1")
+  tab.set_frame_rate(5)
+  tab.press_in(tile("c4"), key)
+  tab.focus(tile("c1"))
+  hold(tab, key)
+  expect text_of(tab, "h2") == "1 Rewind" and text_of(tab, ".victory h3") == "Restored in 1 move"
+  tab.press(key)
+  expect text_of(tab, "h2") == "2 Headstand"
 }
