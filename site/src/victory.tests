@@ -96,3 +96,27 @@ test "a key that's held from the winning move leaves the result up, and a fresh 
   tab.press(key)
   expect text_of(tab, "h2") == "2 Headstand"
 }
+
+test "no button of any result takes a key that was already down, and each takes a fresh one" {
+  set_time_limit(120s)
+  key = each("space", "enter")
+  (id, moves, button) = each(
+    ("2", "e1>b1 b1<c1 b1>c1 b1<e1", "Next court"),
+    ("2", "e1>b1 b1<c1 b1>c1 b1<e1", "Try for 2"),
+    ("quake-7", "{write_moves(quake.numbered(7).solution)}", "New earthquake"),
+  )
+  tab = open_tab("/?court={id}")
+  tab.set_frame_rate(2)
+  play_moves(tab, moves)
+  tab.press("z")
+  tab.focus(tile("a2"))
+  tab.key_down(key)
+  tab.press("y")
+  wait(3s)
+  tab.focus(button)
+  for _ in 0..3 { tab.key_repeat(key) }
+  tab.key_up(key)
+  expect tab.count(css(".victory")) == 1
+  hold(tab, key)
+  expect tab.count(css(".victory")) == 0 and moves_made(tab) == "0"
+}
