@@ -16,8 +16,9 @@ h3 { margin: 0.25rem 0 0; font: 1.6rem / 1.2 var(--font-heading) }
 p { margin: 0.25rem 0 0.9rem }
 .next-steps { display: flex; flex-wrap: wrap; justify-content: center; gap: 0.5rem }
 
+/* It mustn't be delayed, or a key could press a button that has the focus but isn't yet seen. */
 @media (prefers-reduced-motion: no-preference) {
-  .victory { animation: arrive 0.5s 0.5s ease-out backwards }
+  .victory { animation: arrive 0.5s ease-out }
 }
 
 @keyframes arrive { from { opacity: 0; translate: 0 1rem } }

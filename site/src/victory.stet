@@ -10,7 +10,12 @@ pub view Victory() {
   (moves, par) = (play.game.moves.size, play.level.par())
   best = saved.progress.best.get(play.level.id) else moves
 
-  <section class="victory" aria-label="Result">
+  // The key that made the last move may still be down when a button here takes the focus.
+  <section
+    class="victory"
+    aria-label="Result"
+    on.keydown={if event.repeat and event.key is " " | "Enter" { event.prevent_default() }}
+  >
     <div class="award"><Stars count={rating.stars(moves, par)}/></div>
     <h3>"Restored in {moves.with_noun("move", "moves")}"</h3>
     <p>
