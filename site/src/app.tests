@@ -1,5 +1,5 @@
-import test_tabs { css, open_tab }
-import ./page_helpers { draws, play_moves, text_of }
+import test_tabs { BoundingBox, css, open_tab }
+import ./page_helpers { draws, play_moves, text_of, tile }
 
 with test_tabs
 
@@ -66,4 +66,23 @@ test "no run of clicks, keys and reloads breaks the page" {
   tab = open_tab("/?court=9")
   tab.run_random_steps(80)
   expect tab.count(css(".drums .drum")) >= 3
+}
+
+fn is_in_window(box: BoundingBox, width: Int, height: Int) -> Bool {
+  box.x >= 0.0
+    and box.x + box.width <= F64(width)
+    and box.y >= 0.0
+    and box.y + box.height <= F64(height)
+}
+
+test "a stack of six drums in the far corner is wholly in the window" {
+  tab = open_tab("/?court=16")
+  tab.set_frame_rate(2)
+  play_moves(tab, "b1<b2 d3<e3 d3>d2 c2<d2 c2>b2 b1>a1 b1<b5 b1>f1 a1<f1")
+  expect (tab.attribute(tile("a1"), "aria-label") else "").split(',').list().size == 6
+  for (width, height) in [(1400, 700), (844, 390), (390, 844)] {
+    tab.resize(width, height)
+    boxes = tab.bounding_boxes(css(".drums .drum"))
+    expect boxes.size == 9 and boxes.all(box => is_in_window(box, width, height))
+  }
 }
