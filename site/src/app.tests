@@ -1,5 +1,5 @@
 import test_tabs { BoundingBox, css, open_tab }
-import ./page_helpers { draws, play_moves, text_of, tile }
+import ./page_helpers { draws, moves_made, play_moves, text_of, tile }
 
 with test_tabs
 
@@ -84,5 +84,29 @@ test "a stack of six drums in the far corner is wholly in the window" {
     tab.resize(width, height)
     boxes = tab.bounding_boxes(css(".drums .drum"))
     expect boxes.size == 9 and boxes.all(box => is_in_window(box, width, height))
+  }
+}
+
+// Each of these stacks on a1 takes up the whole of the back row, so there can be none taller.
+test "the tallest stacks are in the window, and clear of the heading and the toolbar" {
+  set_time_limit(120s)
+  (id, moves) = each(
+    (12, "b1<b2 b1>c1 c5<f5 c5>c2 c1<c4 c1>f1 a1<f1"),
+    (15, "b1<c1 b1>a1 c2<c3 c2>c1 d2>d1 d1<d4 d1>g1 a1<g1"),
+    (17, "c2>c1 c1<c3 c1>a1 a1<a5"),
+  )
+  tab = open_tab("/?court={id}")
+  tab.set_frame_rate(2)
+  play_moves(tab, moves)
+  expect moves_made(tab) == "{moves.words().list().size}"
+  for (width, height) in [
+    (320, 568), (390, 844), (568, 320), (844, 390), (730, 485), (900, 600), (1050, 700),
+    (1400, 700), (2560, 1080),
+  ] {
+    tab.resize(width, height)
+    covers = tab.bounding_boxes(css("h1, h2, .score, .toolbar"))
+    for box in tab.bounding_boxes(css(".drums .drum")) {
+      expect is_in_window(box, width, height) and not covers.any(cover => cover.overlaps(box))
+    }
   }
 }

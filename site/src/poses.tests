@@ -1,4 +1,6 @@
+import ./grid { Direction }
 import ./levels { levels }
+import ./quake
 
 fn are_alike(some_poses: [Pose], others: [Pose]) -> Bool {
   some_poses.size == others.size and some_poses.all(pose => others.any(other => {
@@ -26,6 +28,28 @@ test "a move is shown from the court before it to the court after it, above the 
       }
 
       before = after
+    }
+  }
+}
+
+// Stacks are made by rises, and a line can only lie on paved tiles. 25 is the reach of a drum's
+// face.
+test "the frame takes in every stack that could rise, on every tile of every court" {
+  number = each(1..=60)
+  ruin = (levels.get(number - 1) else quake.numbered(number)).ruin
+  frame = frame_of(ruin)
+  drum_count = at_rest(ruin.court).size
+  for foot, stack in ruin.court.stacks {
+    for direction in Direction.all {
+      var length = 1
+      while length < drum_count and ruin.court.stacks.has(foot.step(direction, length)) {
+        length += 1
+      }
+
+      top = camera.project(camera.center(foot, z: F64(max(length, stack.size)) * drum_height))
+      bottom = camera.project(camera.center(foot))
+      expect frame.top <= top.y - 25.0 and bottom.y + 25.0 <= frame.top + frame.height
+      expect frame.left <= top.x - 40.0 and top.x + 40.0 <= frame.left + frame.width
     }
   }
 }
