@@ -12,6 +12,7 @@
 
 .masthead { z-index: 1; display: flex; align-items: start; gap: 1.5rem; padding: 1rem 1.5rem 0 }
 .titles { flex: 1; min-width: 0 }
+h1, h2 { width: fit-content }
 h1 { margin: 0; font-size: 0.8rem; font-weight: 700; letter-spacing: 0.2em; text-transform: uppercase }
 h2 { margin: 0; font: 2rem / 1.2 var(--font-heading) }
 
@@ -28,8 +29,9 @@ h2 { margin: 0; font: 2rem / 1.2 var(--font-heading) }
   .score dt { font-size: 0.65rem }
 }
 
-/* In a wide window the heading sits on the open sky beside the temple, and the court gets its room. */
-@media (min-aspect-ratio: 3 / 2) {
+/* In a wide window the heading sits on the open sky beside the temple, and the court gets its room.
+   It has to be wide enough that the longest name ends short of a tall stack in the west. */
+@media (min-aspect-ratio: 3 / 2) and (min-width: calc(45rem + 75vh)) {
   .masthead { height: 0.75rem; padding-top: 0; translate: 0 1rem; pointer-events: none }
 }
 

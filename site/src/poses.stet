@@ -77,17 +77,23 @@ fn falling(drum: Drum, line: Line, level: F64, time: F64) -> Pose {
   }
 }
 
+fn drum_count(court: Court) -> Int { court.stacks.values().sum(stack => stack.size) }
+
 // The height of the finished columns, on which the roof rests.
 pub fn eaves_height(court: Court) -> F64 {
-  F64(court.stacks.values().sum(stack => stack.size)) / F64(court.bases.size) * drum_height
+  F64(drum_count(court)) / F64(court.bases.size) * drum_height
 }
 
-// Takes in the paving and its steps, and leaves room for the roof.
+// Takes in the paving and its steps, and leaves room for the roof and for any stack.
 pub fn frame_of(ruin: Ruin) -> Frame {
   (east, south) = (F64(ruin.files) - 0.3, F64(ruin.rows) - 0.3)
   headroom = if ruin.court.bases.size == 1 { 1.45 } else { 1.0 }
   first_base = ruin.court.bases.keys().map(spot => spot.x).min() else 0
+
+  // No stack is taller than the longest line, and none is drawn higher than one on a1.
+  tallest = min(max(ruin.files, ruin.rows), drum_count(ruin.court))
   camera.frame_around([
+    Vector { x: -0.35, y: -0.35, z: F64(tallest) * drum_height },
     Vector { x: -0.7, y: south },
     Vector { x: east, y: -0.7 },
     Vector { x: east, y: south, z: -0.3 },

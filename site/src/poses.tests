@@ -38,13 +38,11 @@ test "the frame takes in every stack that could rise, on every tile of every cou
   number = each(1..=60)
   ruin = (levels.get(number - 1) else quake.numbered(number)).ruin
   frame = frame_of(ruin)
-  drum_count = at_rest(ruin.court).size
+  drums = at_rest(ruin.court).size
   for foot, stack in ruin.court.stacks {
     for direction in Direction.all {
       var length = 1
-      while length < drum_count and ruin.court.stacks.has(foot.step(direction, length)) {
-        length += 1
-      }
+      while length < drums and ruin.court.stacks.has(foot.step(direction, length)) { length += 1 }
 
       top = camera.project(camera.center(foot, z: F64(max(length, stack.size)) * drum_height))
       bottom = camera.project(camera.center(foot))
