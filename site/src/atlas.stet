@@ -67,7 +67,7 @@ view Earthquakes() {
         if saved.progress.best.get("{@today}") is some(best) {
           "Restored in {best} moves."
         } else {
-          "The same ruin for everyone, and a new one each day."
+          "The same ruin for everyone today."
         }
       </small>
     </button>

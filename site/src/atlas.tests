@@ -66,6 +66,7 @@ test "today's earthquake goes by the player's own date, and is remembered" {
   tab.visit("/")
   tab.click("Mute")
   tab.click("Courts")
+  expect text_of(tab, "#daily small") == "The same ruin for everyone today."
   tab.click(css("#daily"))
   expect tab.address().ends_with("?court={today}")
   solution = quake.of_day(today).solution

@@ -60,3 +60,8 @@ test "the first and the last of each kind of id are courts" {
 test "other ids aren't" {
   expect find(each("", "7", "quake-", "quake-0", "quake-10000", "quake--3", "2027-02-30")) is none
 }
+
+test "two days may have the same ruin, since their addresses can't change" {
+  (first, second) = (find("2027-01-02"), find("2027-02-11"))
+  expect first is not none and first?.ruin == second?.ruin
+}
