@@ -179,7 +179,6 @@ pub proof fn goes_on(before: Court, move: Move, after: Court, rest: [Move]) {
   require before.allows(move) and after.follows(before, move)
   claim restores(before, [move] + rest) == restores(after, rest)
 
-  prove ([move] + rest)[1..] == rest
   prove every other: Court {
     if other.follows(before, move) { restores(other, rest) == restores(after, rest) }
   } by {
@@ -195,6 +194,7 @@ pub proof fn goes_back(before: Court, move: Move, after: Court, way: [Move]) {
   require before.allows(move) and after.follows(before, move) and restores(before, way)
   claim restores(after, [move.rewound()] + way)
 
+  // Rewinding the move is itself a move, which leads back to the earlier court.
   prove before.follows(after, move.rewound())
 
   goes_on(after, move.rewound(), before, way)
@@ -203,10 +203,6 @@ pub proof fn goes_back(before: Court, move: Move, after: Court, way: [Move]) {
 proof fn same_stacks(before: Court, move: Move, one: Court, other: Court) {
   require one.follows(before, move) and other.follows(before, move)
   claim every spot: Spot { one.stack(spot) == other.stack(spot) }
-
-  prove every index in 0..move.line.length() {
-    one.stack(move.line.at(index)) == other.stack(move.line.at(index))
-  }
 
   prove every spot: Spot {
     if move.line.has(spot) { one.stack(spot) == other.stack(spot) }

@@ -46,10 +46,7 @@ proof fn can_be_retraced(start: Court, moves: [Move], before: Court, move: Move,
   prove every way: List<Move> {
     if restores(start, way) { restores(after, rewinding(moves + [move]) + way) }
   } by {
-    if restores(start, way) {
-      goes_back(before, move, after, rewinding(moves) + way)
-      prove rewinding(moves + [move]) + way == [move.rewound()] + (rewinding(moves) + way)
-    }
+    if restores(start, way) { goes_back(before, move, after, rewinding(moves) + way) }
   }
 }
 

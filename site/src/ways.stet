@@ -59,12 +59,12 @@ fn does_restore(start: Court, way: [Move]) -> Bool {
 
   var court = start
   for done, move in way {
+    // What's left of the way has to do the rest.
     invariant restores(court, way[done..]) == restores(start, way)
 
     spec before = court
     court.play(move) catch _ { return false }
     proof goes_on(before, move, court, way[done + 1..])
-    prove way[done..] == [move] + way[done + 1..]
   }
 
   court.is_restored()
