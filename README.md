@@ -8,10 +8,12 @@ There are eighteen courts that teach the game, an earthquake of the day, and 9,9
 
 - **Topple** a stack by dragging it north, east, south or west, or toward one of the badges that show where its top can land.
 - **Raise** a line by dragging the drum at one end of it to the other. It rises where you let go.
-- Or click a drum and then where it should go. The arrow keys and Enter do the same.
+- Or click a drum and then where it should go. The arrow keys and Enter do the same. A key that's still held when the result appears doesn't press its buttons.
 - Z is Undo, Y is Redo, R starts over, H gives a hint, C lists the courts, M mutes and ? explains it all.
 
 Par is the fewest moves that restore a court, and earns three stars. Up to three more moves earn two, and any other finish earns one. Hints and Undo are free, and Undo goes back up to 1,000 steps. It also brings back a game that was started over. A reload, or a visit to another court, forgets that game and Redo. Choosing the court that's already open only closes the list, unless it's restored, when it starts afresh.
+
+A hint always shows a move, and how many it takes from there. If the search can't find a shortest way, the hint says "at most", and may retrace your steps. That number is never more than par plus your moves, and it goes down each time that you make the hinted move and ask again, even after a reload.
 
 Best scores and unfinished games are kept in the browser. If two tabs play the same court, the game that moved last is the one that's kept.
 
@@ -32,13 +34,11 @@ The brief left some things open, and they were decided like this:
 - Stones may be mixed in a stack, and any drum may rest on any base along the way.
 - A restored temple can't be toppled. Undo and starting over still work.
 
-## Questions for the owner
+## Limits
 
-- **Should earthquakes be allowed to repeat?** The page promises "a new one each day", but 34 of the days from 2027 to 2030 repeat an earlier one. The first is 2027-02-11, which is the court of 2027-01-02. The 9,999 numbers give 9,196 different courts. Ending that would change the courts behind addresses, so it needs a new kind of address.
-- **Should a hint search for longer?** In court 18 it can give up after just two stray moves, such as `b2<a2 e3<e2`, and it gave up in 9 of 20 tries after five random ones. A higher limit costs a phone time and memory.
-- **Should a game that was started over be kept for longer?** Undo brings it back only until the page is reloaded or a court is chosen, even the one that's already open. The same goes for Redo.
-- **Which should win, a push or a badge?** The top of a two-drum stack is drawn just beside its north badge. So if there's room to the north, a push to the east of less than about three quarters of a tile topples it north. The preview shows that. If the push won, the top couldn't be dragged to that badge.
-- **Should each court be saved by itself?** Everything is kept as one value. So if two tabs save at nearly the same moment, one save can be lost, even in different courts. And if the value can't be read, all progress starts afresh without a word, though the old text is kept under another key. Splitting it means moving what players have saved.
+- **Earthquakes may repeat,** since addresses have to stay as they are. 34 of the days from 2027 to 2030 repeat an earlier one, and the 9,999 numbers give 9,196 different courts.
+- **A drag that ends on a badge means that badge,** even where it could be a short push. The top of a two-drum stack is drawn just beside its north badge, so a short push to the east topples it north if there's room. The preview shows that.
+- **Two tabs that save at nearly the same moment may lose one save,** even in different courts, since everything is kept as one value.
 
 ## What's proved
 
@@ -56,6 +56,9 @@ These hold for every court and every move. Making a move never panics, short of 
 | Recording a game leaves other courts' games, their best scores and the settings alone. | progress |
 | Recording a game never loses a best score or makes one worse. A restored temple sets one unless there's a better one, and nothing else does. | progress |
 | Saved moves, even damaged ones, are only made as far as the rules allow. | game |
+| The way that's chosen for a hint is made of allowed moves and restores the temple, so long as the level's own solution does. It's never longer than par plus the moves made, or than a good way that the search found. | ways, game, court |
+| Given the last hint's way, the next is no longer if the drums haven't moved, and is shorter once the hinted move has been made. So following hints restores the temple in no more moves than the first one said. | ways |
+| Keeping a hint's way changes no game, score or setting, and no other court's way. | progress |
 | Par or fewer earns three stars, up to three more moves earn two, and fewer moves never earn fewer stars. | rating |
 
 The proofs stop at those functions. That the page calls them with the right court, id and move, and draws their answers, is only tested. So is the trip through JSON and the browser's storage.
@@ -64,8 +67,11 @@ The proofs stop at those functions. That the page calls them with the right cour
 
 - That an address opens the court that it always has, with the same par. test/addresses.stet compares fingerprints of the eighteen courts, all 9,999 numbered earthquakes and each day from 2027 to 2030. Three other days are written out in quake.tests. These run as native code, and four earthquakes are also read back from the page.
 - That each court in that script can be restored, and that the hints' search finds no way shorter than its par. For the eighteen courts and earthquakes 1 to 12, a plain search by the proved rules confirms the par too.
-- That a hint is the start of a shortest way. The search has its own fast copy of the rules, which tests compare with the proved ones. It gives up after 250,000 positions, and says so.
-- Undo, Redo, starting over, and when a game is saved. Two tabs take generated turns, and are compared with a plain model. They take them one after the other, so saves that overlap aren't tested.
+- That a hint without "at most" is the start of a shortest way. The search has its own fast copy of the rules, which tests compare with the proved ones. It gives up after 250,000 positions.
+- That the last hint's way reaches the next hint, across reloads, other courts and other tabs, and that a way which retraces a player's steps leaves out their circles.
+- The notice that progress couldn't be read, and that a held key leaves the result alone.
+- That every stack shows whole. The picture's frame is tested on every tile of the eighteen courts and 42 earthquakes, and three of the tallest stacks in windows of nine sizes.
+- Undo, Redo, starting over, choosing a court, and when a game is saved. Two tabs take generated turns, and are compared with a plain model. They take them one after the other, so saves that overlap aren't tested.
 - That the game on the page is a game of the level that's open, which is a `tested claim` in play.stet.
 - Which tiles a click, a key or a drag means, what's drawn and said, the animation and the layout. The page has only been tried in Chromium.
 - The sounds play in the tests without an error, but no test listens to them.
@@ -88,9 +94,9 @@ An address must always open the same court, since links are shared and scores ar
 |-|-|
 | grid, drums, court, game, progress, rating | The rules |
 | notation, levels, quake | The courts, and how they're written and made |
-| packed, solver | The search behind pars, hints and earthquakes |
+| packed, solver, ways | The search behind pars, hints and earthquakes, and the way that a hint follows |
 | camera, poses, aim, words | Where things are drawn, what a gesture means, and what's said |
 | play, hand, hints, motion, commands, saved, sound | The page's state |
-| app, board, picture, toolbar, victory, stars, panel, atlas, help, art/ | The views |
+| app, board, picture, toolbar, victory, stars, panel, notice, atlas, help, art/ | The views |
 
 The page uses Stet's look, icons, dialog, shortcuts and extra/undo. It leaves out toasts, since a refusal has to stay beside the court for as long as its mark does, and tooltips, since every button in the toolbar has its name on it.
