@@ -38,7 +38,7 @@ pub live remark: Text? = match @answer {
   none => none
   some(:searching) => "Looking for the shortest way from here…"
   some(:ready(way, is_shortest)) =>
-    way.first().map(move => { words.advise(move, way.size, is_shortest, play.game.court) })
+    way.first().map(move => words.advise(move, way.size, is_shortest, play.game.court))
 }
 
 pub action ask() {
