@@ -2,7 +2,7 @@
 
 A puzzle, in HTML and SVG. Stone drums lie all over a ruined court. Topple stacks into lines, and make lines rise into stacks as if a fall were being rewound, until every column stands on the base of its own stone: drum I lowest, the carved top uppermost, in as few moves as you can.
 
-There are eighteen courts that teach the game, an earthquake of the day, and 9,999 numbered ones. Each has an address that you can share.
+There are eighteen courts that teach the game, an earthquake of the day, and 9,999 numbered ones, and you can make your own. Each has an address that you can share.
 
 ## How to play
 
@@ -19,6 +19,30 @@ Best scores and unfinished games are kept in the browser. If two tabs play the s
 
 If what's saved can't be read, the game starts afresh, and says so until you make a move or open another court. The old text is kept under the key `columns-that-fall-upward.unread`.
 
+An address whose court can't be found opens the court that a plain visit would. The page says "That link doesn't name a court." until you make a move, or open another court or the workshop. The address becomes that of the court that opened, so a reload doesn't say it again.
+
+## Making a court
+
+"Make a court", in Courts, opens the workshop.
+
+- **Build the temple.** It has 3 to 8 files and rows, and one to three columns of different stones on the back row, all 2 to 5 drums high. Choose a stone and then a tile to put its column there, or its own base to take it away. Any tile without a base can be rubble, water or paving. A change that would cover or cut off a base, or leave no column, is refused. A column clears the tile that it's put on, and a tile that's cut off comes back paved.
+- **Ruin it,** in up to 50 moves, by the game's own rules. The temple can be changed only before the first move, and Start over returns there. Undo and Redo cover both stages.
+- **Finish** asks for a name, and opens the ruin as a court to play. A name has up to 30 characters, counted as Unicode code points so that no browser counts them differently.
+- **Copy link** copies the court's address, which holds all of it: the temple, the name and the maker's moves without their circles. The moves can't be read at a glance, but they're no secret.
+
+There's one draft, which all tabs share, and it's kept apart from the games. It outlasts a reload, another court and Finish. After a reload, or a change in another tab, Undo goes back through its moves but not through its building.
+
+A made court's par is the fewest moves, if the hints' search finds them. Otherwise it's "at most" the maker's moves, leaving out circles. No address is trusted for it, so the search runs when the court is opened. You can play meanwhile: Par shows "…", and a hint or a result waits for it.
+
+Courts lists the made courts that were finished or opened here, the latest first. They don't count toward the 54 stars. Remove takes one off the list and keeps its score and game. It's listed again whenever it's opened, as it is by a plain visit if it was played last.
+
+These must always hold:
+
+- Every made court that opens can be restored within its par, even from a hand-written address.
+- "It can't be done in fewer." is only said when it's true.
+- Every address, old or new, always opens the same court, and saved progress still opens.
+- A made court's address that's cut short, or has one character changed, never passes for another court's.
+
 ## The rules
 
 1. Falling and rising keep the drums in order, with the nearest one at the bottom.
@@ -32,7 +56,7 @@ The brief left some things open, and they were decided like this:
 - A stack falls whole. The edge, rubble, water or any drum in its way leaves no room.
 - A line is two or more lone drums on neighboring tiles of one row or file. A standing stack breaks it. Any stretch of a line may rise, on either of its ends.
 - Stones may be mixed in a stack, and any drum may rest on any base along the way.
-- A restored temple can't be toppled. Undo and starting over still work.
+- A restored temple can't be toppled, except in the workshop. Undo and starting over still work.
 
 ## Limits
 
