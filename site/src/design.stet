@@ -41,7 +41,7 @@ pub fn Design.first() -> Design {
 pub fn Design.has(self, spot: Spot) -> Bool { 0 <= spot.x < @files and 0 <= spot.y < @rows }
 
 pub fn Design.after(self, change: Change) -> Design {
-  var next = self
+  var next = copy self
   match change {
     :files(count) => {
       next.files = count

@@ -1,5 +1,8 @@
 import random
 import ./court { Court, Move }
+import ./design { Design }
+import ./draft { Draft }
+import ./drums { Stone }
 import ./grid { Spot, line_between }
 import ./notation
 
@@ -45,4 +48,15 @@ pub fn wander(start: Court, length: Int, seed: Int) -> List<Move> {
   }
 
   moves
+}
+
+// `bases` names the white column's tile, and then any red one's and green one's.
+pub fn design_of(files: Int, rows: Int, height: Int, bases: Str) -> Design {
+  var design = Design { files, rows, height }
+  for index, name in bases.words().list() { design.columns[Stone.all[index]] = spot_of(name) }
+  design
+}
+
+pub fn draft_of(moves: Str, design: Design = Design.first()) -> Draft {
+  Draft.replay(design, moves.words().list().map(move_of)) else panic("that isn't a draft")
 }
