@@ -23,7 +23,12 @@ pub type Ruin {
   // So any move that's made in it can be written down.
   claim has_named_tiles(@court)
 
-pub fn Ruin.new(files: Int, rows: Int, take obstacles: Map<Spot, Obstacle>, take court: Court) -> Ruin {
+pub fn Ruin.new(
+  files: Int,
+  rows: Int,
+  take obstacles: Map<Spot, Obstacle>,
+  take court: Court,
+) -> Ruin {
   proved require has_named_tiles(court)
 
   Ruin { files, rows, obstacles, court }
