@@ -4,6 +4,7 @@ import ./design { Design }
 import ./draft { Draft }
 import ./drums { Stone }
 import ./grid { Spot, line_between }
+import ./made
 import ./notation
 
 // Here the rows of a court are separated by slashes.
@@ -59,4 +60,9 @@ pub fn design_of(files: Int, rows: Int, height: Int, bases: Str) -> Design {
 
 pub fn draft_of(moves: Str, design: Design = Design.first()) -> Draft {
   Draft.replay(design, moves.words().list().map(move_of)) else panic("that isn't a draft")
+}
+
+// The id of a made court whose maker took five moves, and whose par is 3.
+pub fn ann_and_bo() -> Text {
+  made.id_of(draft_of("c1>a1 b1<a1 b1>b2 b2<b1 b2>c2"), "<b>Ann & Bo's</b> 柱?#")
 }

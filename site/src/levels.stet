@@ -2,9 +2,11 @@
 import ./court { Move }
 import ./notation { Ruin }
 
-// `id` names a level in its address and in what's saved. `solution` is one of the shortest, so its
-// length is the par.
-pub data Level { key id: Text, name: Text, advice: Text, ruin: Ruin, solution: List<Move> }
+// Only a made court's par can be more than the fewest moves. It's unsettled until it's searched for.
+pub type ParKind = fewest | at_most | unsettled
+
+// `id` names a level in its address and in what's saved. The length of `solution` is the par.
+pub data Level { key id: Text, name: Text, advice: Text, ruin: Ruin, solution: List<Move>, par_kind: ParKind = :fewest }
 
 pub fn Level.par(self) -> Int { @solution.size }
 

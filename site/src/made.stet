@@ -1,0 +1,64 @@
+// The courts that players make. An id holds the whole court, so it opens anywhere. It doesn't hold
+// the par, which could then be a lie.
+import unicode
+import ./court { Move, restores }
+import ./draft { Draft }
+import ./draft_code
+import ./game { Game }
+import ./levels { Level }
+import ./seal
+import ./ways
+
+pub const longest_name = 30
+pub const untitled = "Untitled court"
+
+const prefix = "made-"
+
+pub fn is_made(id: Str) -> Bool { id.starts_with(prefix) }
+
+pub fn name_fits(name: Str) -> Bool { name.char_count() <= longest_name }
+
+fn is_blank(name: Str) -> Bool { unicode.trim(name).is_empty() }
+
+pub fn id_of(draft: Draft, name: Str) -> Text {
+  moves = draft.way_home().reversed().map(move => move.rewound())
+  prefix + seal.seal(draft_code.write(draft.design, moves, if is_blank(name) { "" } else { name }))
+}
+
+pub fn find(id: Str) -> Level? {
+  // Whoever wrote the id, its court can be restored within its par, and isn't restored already.
+  claim if result is some(level) {
+    restores(level.ruin.court, level.solution) and not level.ruin.court.is_restored()
+  }
+
+  claim if result is some(level) { level.id == id and level.par_kind == :unsettled }
+  claim if result is not none { id.starts_with("made-") and seal.is_sealed(id.bytes[5..]) }
+
+  (draft, name) = try draft_code.read(try seal.unseal(try id.strip_prefix(prefix)))
+  if draft.game.court.is_restored() or not name_fits(name) { return none }
+
+  // With another spelling, one court would have its scores under several ids.
+  if id_of(draft, name) != id { return none }
+  Level {
+    id,
+    name: if is_blank(name) { untitled } else { name },
+    advice: "Someone has pulled this temple down. Put it back up.",
+    ruin: draft.temple.with_court(draft.game.court),
+    solution: draft.way_home(),
+    par_kind: :unsettled,
+  }
+}
+
+// Gives a court its par. `found` is what the search found from its start, if anything.
+pub fn settled(level: Level, found: List<Move>?) -> Level {
+  claim identical(result, Level { ..level, solution: result.solution, par_kind: result.par_kind })
+  claim if restores(level.ruin.court, level.solution) {
+    restores(level.ruin.court, result.solution)
+  }
+
+  claim result.solution.size <= level.solution.size
+  claim result.par_kind == if found == result.solution { :fewest } else { :at_most }
+
+  solution = ways.choose(Game(level.ruin.court), level.solution, [], found)
+  Level { ..level, par_kind: if found == solution { :fewest } else { :at_most }, solution }
+}
