@@ -5,7 +5,9 @@ import ./commands
 import ./toolbar { Toolbar }
 import ./victory { Victory }
 import ./help { Help }
+import ./pars
 import ./play
+import ./words
 
 view Page() {
   <main class="game columns-{play.game.court.bases.size}" on.keydown={commands.press(event)}>
@@ -13,7 +15,7 @@ view Page() {
     <div class="stage">
       <Scenery ruin={play.level.ruin}/>
       <Board/>
-      if play.is_crowned { <Victory/> }
+      if play.is_crowned and pars.par is some(par) { <Victory par={par}/> }
     </div>
     <Toolbar/>
     if commands.panel == :courts { <Atlas/> }
@@ -32,7 +34,7 @@ view Masthead() {
     </div>
     <dl class="score">
       <div><dt>"Moves"</dt><dd id="moves">{play.game.moves.size}</dd></div>
-      <div><dt>"Par"</dt><dd id="par">{play.level.par()}</dd></div>
+      <div><dt>"Par"</dt><dd id="par">{words.par(pars.par)}</dd></div>
     </dl>
   </header>
 }

@@ -1,22 +1,19 @@
 // Shows the next move from wherever the player has got to, by a shortest way if one can be found.
 import ./court { Court, Move }
 import ./play
-import ./solver { Search }
+import ./searching
 import ./ways
 import ./words
 
-// The search holds no more positions than this, and spreads from this many in each frame.
-const search_limit = 250_000
-const effort = 400
-
 type Answer = searching | ready(way: List<Move>, is_shortest: Bool)
 
-data Hint { court: Court, answer: Answer }
+data Hint { level_id: Text, court: Court, answer: Answer }
 
 var latest: Hint? = none
 
-// A hint is only about the court that it was asked for.
-live answer: Answer? = if @latest is some(hint) and hint.court == play.game.court {
+// A hint is only about the court that it was asked for. Two makers may leave the same ruin by
+// different ways, so the level has to be the same too.
+live answer: Answer? = if @latest is some(hint) and hint.level_id == play.level.id and hint.court == play.game.court {
   hint.answer
 } else {
   none
@@ -46,17 +43,15 @@ pub action ask() {
 
   if play.is_won or (@answer is not none and not @is_searching) { return }
   court = copy play.game.court
-  @latest = Hint { court, answer: :searching }
-  var search = Search(court, search_limit), outcome = search.advance(effort)
-  while outcome == :searching {
-    _ = await Window.next_frame()
-    outcome = search.advance(effort)
-  }
+  @latest = Hint { level_id: play.level.id, court, answer: :searching }
 
-  found: List<Move>? = if outcome is :found(route) { route } else { none }
+  // Until then, the level's solution may be longer than its par.
+  while play.level.par_kind == :unsettled { _ = await Window.next_frame() }
+
+  found = await searching.shortest_way(court)
   way = ways.choose(play.game, play.level.solution, play.hinted_way, found)
   play.keep_hint(way)
-  @latest = Hint { court, answer: :ready(way, found == way) }
+  @latest = Hint { level_id: play.level.id, court, answer: :ready(way, found == way) }
 }
 
 // Drops the hint once the drums have moved, so that it doesn't come back with an Undo.

@@ -1,6 +1,7 @@
 // The courts that were laid out by hand, in the order in which they're played.
 import ./court { Move }
 import ./notation { Ruin }
+import ./rating { Par }
 
 // Only a made court's par can be more than the fewest moves. It's unsettled until it's searched for.
 pub type ParKind = fewest | at_most | unsettled
@@ -9,6 +10,11 @@ pub type ParKind = fewest | at_most | unsettled
 pub data Level { key id: Text, name: Text, advice: Text, ruin: Ruin, solution: List<Move>, par_kind: ParKind = :fewest }
 
 pub fn Level.par(self) -> Int { @solution.size }
+
+pub fn Level.settled_par(self) -> Par? {
+  if @par_kind == :unsettled { return none }
+  Par { moves: @solution.size, is_fewest: @par_kind == :fewest }
+}
 
 pub fn find(id: Str) -> Level? { levels.first_where(found => found.id == id) }
 

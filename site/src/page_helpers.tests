@@ -1,4 +1,4 @@
-import test_tabs { BrowserTab, css, wait }
+import test_tabs { BrowserTab, becomes_true, css, open_tab, wait }
 import ./court { Court }
 import ./helpers { court_of, move_of }
 import ./notation { spot_name }
@@ -58,4 +58,24 @@ pub fn play_moves(tab: BrowserTab, moves: Str) {
   }
 
   wait(2s)
+}
+
+// Drawing each drum's flight would take most of a test's time.
+pub fn open_still_tab(address: Str, browser: Str = "tab") -> BrowserTab {
+  tab = open_tab(address, browser: browser)
+  tab.set_reduced_motion(true)
+  tab
+}
+
+// Waits for the search, and returns the par that the heading shows.
+pub fn found_par(tab: BrowserTab) -> Text {
+  expect becomes_true(20s, () => text_of(tab, "#par") != "…")
+  text_of(tab, "#par")
+}
+
+// Asks for a hint, and returns what it says.
+pub fn hint_of(tab: BrowserTab) -> Text {
+  tab.click("Hint")
+  expect becomes_true(20s, () => not remark(tab).starts_with("Looking"))
+  remark(tab)
 }

@@ -4,6 +4,7 @@ import extra/undo
 import ./court { Move }
 import ./game { Game }
 import ./levels { Level }
+import ./made
 import ./motion
 import ./quake
 import ./saved
@@ -32,7 +33,7 @@ fn first_level() -> Level {
   find(router.query("court") else "") else find(saved.progress.last) else levels.levels[0]
 }
 
-fn find(id: Str) -> Level? { levels.find(id) else quake.find(id) }
+fn find(id: Str) -> Level? { levels.find(id) else quake.find(id) else made.find(id) }
 
 task open_first_level { open(copy @level) }
 
@@ -51,6 +52,11 @@ pub fn open(next: Level) {
   motion.settle()
   saved.note_visit(next.id)
   router.replace("?court={next.id}")
+}
+
+// Takes a level whose par has been found, if it's the one that's open.
+pub fn settle(settled: Level) {
+  if settled.id == @level.id { @level = settled }
 }
 
 pub fn make(move: Move) {

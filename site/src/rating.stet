@@ -5,6 +5,9 @@ pub const most_stars = 3
 // How many moves over par still earn a second star.
 pub const leeway = 3
 
+// A par that isn't known to be the fewest moves is what the court's maker took.
+pub data Par { moves: Size, is_fewest: Bool }
+
 pub fn stars(moves: Int, par: Int) -> Int {
   claim (result == 3) == (moves <= par)
   claim (result == 2) == (par < moves <= par + 3)

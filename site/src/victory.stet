@@ -2,12 +2,13 @@
 import ./commands
 import ./levels
 import ./play
-import ./rating
+import ./rating { Par }
 import ./saved
 import ./stars { Stars }
+import ./words
 
-pub view Victory() {
-  (moves, par) = (play.game.moves.size, play.level.par())
+pub view Victory(par: Par) {
+  moves = play.game.moves.size
   best = saved.progress.best.get(play.level.id) else moves
 
   // The key that made the last move may still be down when a button here takes the focus.
@@ -16,15 +17,15 @@ pub view Victory() {
     aria-label="Result"
     on.keydown={if event.repeat and event.key is " " | "Enter" { event.prevent_default() }}
   >
-    <div class="award"><Stars count={rating.stars(moves, par)}/></div>
+    <div class="award"><Stars count={rating.stars(moves, par.moves)}/></div>
     <h3>"Restored in {moves.with_noun("move", "moves")}"</h3>
     <p>
-      if moves <= par { "It can't be done in fewer." } else { "It can be done in {par}." }
+      {words.verdict(moves, par)}
       if best < moves { " Your best is {best}." }
     </p>
     <div class="next-steps">
-      if moves > par {
-        <button on.click={commands.run(:start_over)}>"Try for {par}"</button>
+      if moves > par.moves {
+        <button on.click={commands.run(:start_over)}>"Try for {words.par(par)}"</button>
       }
       if levels.after(play.level.id) is some(next) {
         <button class="primary" autofocus on.click={commands.open(next)}>"Next court"</button>

@@ -3,6 +3,7 @@ import ./court { Court, Move, Refusal }
 import ./drums { Cut, Drum }
 import ./grid { Spot }
 import ./notation { Ruin, spot_name }
+import ./rating { Par }
 
 // The number that's carved on a drum.
 pub table numeral(cut: Cut) -> Str {
@@ -59,4 +60,19 @@ pub fn advise(move: Move, count: Int, is_shortest: Bool, court: Court) -> Text {
 
   if count == 1 { return "{deed} That's the last move." }
   "{deed} From here it takes {if is_shortest { "" } else { "at most " }}{count} moves."
+}
+
+// A par is none while it's being searched for.
+pub fn par(known: Par?) -> Text {
+  found = known else return "…"
+  "{if found.is_fewest { "" } else { "at most " }}{found.moves}"
+}
+
+// What the result says of a temple that was restored in this many moves.
+pub fn verdict(moves: Int, goal: Par) -> Text {
+  claim (result == "It can't be done in fewer.") == (goal.is_fewest and moves <= goal.moves)
+
+  if moves > goal.moves { return "It can be done in {goal.moves}." }
+  if goal.is_fewest { return "It can't be done in fewer." }
+  if moves == goal.moves { "That matches its maker." } else { "That beats its maker's {goal.moves}." }
 }
