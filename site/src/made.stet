@@ -16,6 +16,10 @@ const prefix = "made-"
 
 pub fn is_made(id: Str) -> Bool { id.starts_with(prefix) }
 
+pub fn ends_in_id(address: Str) -> Bool {
+  address.cut_text(prefix) is (_, some(rest)) and seal.unseal(rest) is not none
+}
+
 pub fn name_fits(name: Str) -> Bool { name.char_count() <= longest_name }
 
 fn is_blank(name: Str) -> Bool { unicode.trim(name).is_empty() }

@@ -10,7 +10,14 @@ import ./quake
 import ./saved
 import ./sound
 
-pub var level: Level = first_level()
+// The court that the page's address named as it loaded.
+var linked: Level? = find(router.query("court") else "")
+
+// Whether to tell the player that their link named no court.
+pub var is_link_bad = @linked is none and asks_for_court()
+
+// A link's court comes first, and then the one that was played last.
+pub var level: Level = @linked else find(saved.progress.last) else levels.levels[0]
 var history = undo.History<Game>.new()
 pub var game = Game(@level.ruin.court)
 
@@ -28,17 +35,23 @@ pub live is_crowned = @is_won and motion.flight is none
 pub live can_undo = @history.can_undo()
 pub live can_redo = @history.can_redo()
 
-// A link's court comes first, and then the one that was played last.
-fn first_level() -> Level {
-  find(router.query("court") else "") else find(saved.progress.last) else levels.levels[0]
+// A link may have been cut short, or mangled, in the very word "court".
+fn asks_for_court() -> Bool {
+  is_cut = router.url.cut('?') is (_, some(query)) and query != "" and "court".starts_with(query)
+  router.query("court") is not none or is_cut or made.ends_in_id(router.url)
 }
 
 fn find(id: Str) -> Level? { levels.find(id) else quake.find(id) else made.find(id) }
 
-task open_first_level { open(copy @level) }
+task open_first_level { resume(copy @level) }
+
+pub fn open(next: Level) {
+  @is_link_bad = false
+  resume(next)
+}
 
 // Goes on from where this level was left, by making its moves again so that they can be undone.
-pub fn open(next: Level) {
+fn resume(next: Level) {
   @level = next
   @game = Game(next.ruin.court)
   @history.clear()
@@ -91,6 +104,7 @@ pub fn keep_hint(way: [Move]) {
 }
 
 fn changed_from(before: Game) {
+  @is_link_bad = false
   saved.record(@level.id, @game, @hinted_way)
   move = @game.step_from(before) else return motion.settle()
   motion.show(move)
