@@ -1,6 +1,6 @@
 h3 { margin: 0.9rem 0 0.4rem; font-size: 0.75rem; letter-spacing: 0.14em; text-transform: uppercase }
 
-.courts { display: grid; grid-template-columns: repeat(6, minmax(0, 1fr)); gap: 0.5rem }
+.courts { display: grid; grid-template-columns: repeat(6, minmax(0, 1fr)); gap: 0.5rem; outline: none }
 .quakes { display: grid; grid-template-columns: repeat(auto-fit, minmax(15rem, 1fr)); gap: 0.5rem }
 
 .court, .quake { height: auto; padding: 0.5rem 0.25rem; border: 1px solid #e3d5b8; border-radius: 0.6rem; background: #fffdf8; white-space: normal }
@@ -11,6 +11,9 @@ h3 { margin: 0.9rem 0 0.4rem; font-size: 0.75rem; letter-spacing: 0.14em; text-t
 .court .name { flex: 1 }
 .name { font: 0.95rem / 1.15 var(--font-heading) }
 small { color: #6b5f5a; font-size: 0.75rem }
+
+.made { display: grid; grid-template: 1fr auto / minmax(0, 1fr); gap: 0.15rem }
+.made .name { max-width: 100%; white-space: pre-wrap; overflow-wrap: anywhere }
 
 .quake { display: grid; grid-template-columns: auto 1fr; gap: 0.1rem 0.75rem; padding: 0.6rem 0.9rem; text-align: start }
 .quake .name { font-size: 1.1rem }

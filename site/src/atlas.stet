@@ -4,12 +4,14 @@ import time
 import ./art/plan { Plan }
 import ./commands
 import ./levels { Level, levels }
+import ./made
 import ./panel { Panel }
 import ./play
 import ./quake
-import ./rating
+import ./rating { Par }
 import ./saved
 import ./stars { Stars }
+import ./words
 
 table Chapter | columns: Int | title: Str {
   morning     | 1            | "One column"
@@ -17,8 +19,12 @@ table Chapter | columns: Int | title: Str {
   evening     | 3            | "Three columns"
 }
 
+// A made court's card has the par that was found when it was opened.
+fn par_of(level: Level) -> Par? { saved.progress.listed.get(level.id) else level.settled_par() }
+
 fn stars_won(level: Level) -> Int {
-  saved.progress.best.get(level.id).map(moves => rating.stars(moves, level.par())) else 0
+  par = par_of(level) else return 0
+  saved.progress.best.get(level.id).map(moves => rating.stars(moves, par.moves)) else 0
 }
 
 pub view Atlas() {
@@ -27,15 +33,16 @@ pub view Atlas() {
       <h3>{chapter.title}</h3>
       <div class="courts">
         for level in levels if level.ruin.court.bases.size == chapter.columns {
-          <Card level={level}/>
+          <Card level={level} title="{level.id}. {level.name}"/>
         }
       </div>
     }
     <Earthquakes/>
+    <MadeCourts/>
   </Panel>
 }
 
-view Card(level: Level) {
+view Card(level: Level, title: Str) {
   is_open = level.id == play.level.id
 
   <button
@@ -46,11 +53,11 @@ view Card(level: Level) {
     on.click={commands.open(level)}
   >
     <Plan ruin={level.ruin}/>
-    <span class="name">"{level.id}. {level.name}"</span>
+    <bdi class="name">{title}</bdi>
     <Stars count={stars_won(level)}/>
     <small>
       if saved.progress.best.get(level.id) is some(best) { "Best {best} · " }
-      "Par {level.par()}"
+      "Par {words.par(par_of(level))}"
     </small>
   </button>
 }
@@ -78,5 +85,28 @@ view Earthquakes() {
         "One of {quake.quake_count.with_commas()}. Copy its address to challenge a friend."
       </small>
     </button>
+  </div>
+}
+
+view MadeCourts() {
+  live ids = saved.progress.listed.keys().reversed()
+  live courts = @ids.filter_map(id => made.find(id))
+
+  <h3>"Made courts"</h3>
+
+  // This takes the focus when a card is removed.
+  <div class="courts" id="made-courts" tabindex="-1">
+    for level in @courts {
+      <div class="made">
+        <Card level={level} title={level.name}/>
+        <button
+          class="ghost small"
+          aria-label="Remove {level.name}"
+          on.click={saved.unlist(level.id)}
+        >
+          "Remove"
+        </button>
+      </div>
+    }
   </div>
 }

@@ -1,6 +1,7 @@
-import test_tabs { css, open_blank_tab, open_tab, wait }
+import test_tabs { BrowserTab, becomes_true, css, open_blank_tab, open_tab, wait }
+import ./helpers { ann_and_bo, too_hard, untitled }
 import ./notation { write_moves }
-import ./page_helpers { click_tiles, draws, moves_made, play_moves, text_of }
+import ./page_helpers { click_tiles, draws, moves_made, open_still_tab, play_moves, text_of }
 
 with test_tabs
 
@@ -95,4 +96,62 @@ test "any earthquake has an address that opens it again" {
   tab.click(css("#any-quake"))
   friend = open_tab(tab.address(), browser: "friend")
   expect text_of(friend, "h2").starts_with("Earthquake ") and friend.screen() == tab.screen()
+}
+
+const ann_and_bos = "<b>Ann & Bo's</b> 柱?#"
+
+fn made_cards(tab: BrowserTab) -> Text { text_of(tab, ".made .name, .made small") }
+
+test "made courts are listed once, the latest first, and Remove keeps their scores and games" {
+  tab = open_still_tab("/?court={untitled()}")
+  play_moves(tab, "c3<e3 c3>c1 c1<c3")
+  tab.visit("/?court={ann_and_bo()}")
+  play_moves(tab, "c2<b2")
+  tab.reload()
+  tab.click("Courts")
+  expect made_cards(tab) == "{ann_and_bos}|Par 3|Untitled court|Best 3 · Par 3"
+  expect tab.count(css(".made .plan")) == 2 and tab.count(css(".made:last-child .earned")) == 3
+  expect text_of(tab, ".detail") == "0 of 54 stars"
+
+  tab.click(css("#court-1"))
+  tab.click("Courts")
+  tab.click("Remove {ann_and_bos}")
+  expect made_cards(tab) == "Untitled court|Best 3 · Par 3" and tab.is_focused(css("#made-courts"))
+  tab.click("Remove Untitled court")
+  tab.reload()
+  tab.click("Courts")
+  expect made_cards(tab) == ""
+
+  tab.visit("/?court={ann_and_bo()}")
+  expect moves_made(tab) == "1"
+  tab.visit("/?court={untitled()}")
+  tab.click("Courts")
+  expect made_cards(tab) == "Untitled court|Best 3 · Par 3|{ann_and_bos}|Par 3"
+  tab.click(css("#court-{ann_and_bo()}"))
+  expect moves_made(tab) == "1" and text_of(tab, "#par") == "3"
+  tab.click("Courts")
+  expect made_cards(tab).starts_with(ann_and_bos)
+}
+
+test "a court that's left during its search gets its par, and one that's removed stays removed" {
+  set_time_limit(120s)
+  tab = open_tab("/?court={too_hard(name: "Kept")}")
+  tab.visit("/?court={too_hard(name: "Dropped")}")
+  tab.click("Courts")
+  expect made_cards(tab) == "Dropped|Par …|Kept|Par …"
+  tab.click("Remove Dropped")
+  expect becomes_true(30s, () => made_cards(tab) == "Kept|Par at most 16")
+  expect text_of(tab, "#par") == "at most 16"
+}
+
+test "a listed id that has been damaged has no card" {
+  tab = open_blank_tab()
+  tab.store(
+    :local,
+    "columns-that-fall-upward",
+    `{"listed": {"` + untitled() + `": null, "made-x": null}}`,
+  )
+  tab.visit("/")
+  tab.click("Courts")
+  expect made_cards(tab) == "Untitled court|Par 3"
 }

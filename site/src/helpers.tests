@@ -62,6 +62,9 @@ pub fn draft_of(moves: Str, design: Design = Design.first()) -> Draft {
   Draft.replay(design, moves.words().list().map(move_of)) else panic("that isn't a draft")
 }
 
+// The id of a made court that c3<e3 c3>c1 c1<c3 restores.
+pub fn untitled() -> Text { made.id_of(draft_of("c1>c3 c3<c1 c3>e3"), "") }
+
 // The id of a made court whose maker took five moves, and whose par is 3.
 pub fn ann_and_bo() -> Text {
   made.id_of(draft_of("c1>a1 b1<a1 b1>b2 b2<b1 b2>c2"), "<b>Ann & Bo's</b> 柱?#")

@@ -3,6 +3,7 @@ import ./levels { Level }
 import ./made
 import ./play
 import ./rating { Par }
+import ./saved
 import ./searching
 
 // The open court's par, once it's known.
@@ -15,6 +16,20 @@ task settle_open_court {
   play.settle(await with_par(copy play.level))
 }
 
+// A court that was left before its search ended still needs a par for its card.
+live left_unsettled: Level? = saved.progress.listed.keys()
+  .filter_map(id => if saved.progress.listed[id] is none { made.find(id) } else { none })
+  .last()
+
+task settle_listed_courts {
+  run while @left_unsettled is not none and play.level.par_kind != :unsettled
+  restart on @left_unsettled
+
+  _ = await with_par(copy @left_unsettled else return)
+}
+
 fn with_par(level: Level) -> Level {
-  made.settled(level, await searching.shortest_way(level.ruin.court))
+  settled = made.settled(level, await searching.shortest_way(level.ruin.court))
+  saved.keep_par(level.id, settled.settled_par())
+  settled
 }

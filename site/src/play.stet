@@ -64,6 +64,7 @@ fn resume(next: Level) {
   @hinted_way = saved.progress.hinted_way(next.id)
   motion.settle()
   saved.note_visit(next.id)
+  if made.is_made(next.id) { saved.list(next.id) }
   router.replace("?court={next.id}")
 }
 

@@ -3,6 +3,7 @@ import json { Json }
 import ./court { Court, Move }
 import ./game { Game }
 import ./notation
+import ./rating { Par }
 
 pub type Progress {
   // The fewest moves in which each temple has been restored.
@@ -15,6 +16,8 @@ pub type Progress {
   pub is_muted: Bool = false,
   // This took the place of a text that couldn't be read, and the player is still being told so.
   pub is_afresh: Bool = false,
+  // The made courts that are listed, in the order of their last opening, with any par that's known.
+  pub readonly listed: Map<Text, Par?> = Map(),
 }
   // No record is ever lost or made worse.
   claim every method {
@@ -81,4 +84,30 @@ pub fn Progress.keep_hint(edit self, id: Str, game: Game, way: [Move]) {
 
 pub fn Progress.hinted_way(self, id: Str) -> List<Move> {
   notation.read_moves(@hinted.get(id) else "") else []
+}
+
+// Puts a made court at the end of the list, whether or not it was there before.
+pub fn Progress.list(edit self, id: Str) {
+  claim identical(self, Progress { ..old self, listed: @listed })
+  claim @listed.keys() == old @listed.keys().filter(other => other != id) + [id]
+
+  par = @listed.get(id) else none
+  @unlist(id)
+  @listed[id] = par
+}
+
+pub fn Progress.unlist(edit self, id: Str) {
+  // Its score and its game are kept.
+  claim identical(self, Progress { ..old self, listed: @listed })
+  claim @listed.keys() == old @listed.keys().filter(other => other != id)
+
+  @listed.retain((other, _) => other != id)
+}
+
+// The court may have been removed while its par was being searched for.
+pub fn Progress.keep_par(edit self, id: Str, par: Par?) {
+  claim identical(self, Progress { ..old self, listed: @listed })
+  claim @listed.keys() == old @listed.keys()
+
+  if @listed.has(id) { @listed[id] = par }
 }

@@ -18,8 +18,9 @@ test "what the published page saved is read, and written as it was with the newe
   var again = Progress { last: "3", is_muted: true }
   again.record("3", game)
   again.record("2", game_of("W wcw1", "b1>a1 b1<a1 b1>a1 a1<b1"))
-  expect json.encode(again)
-    == published.replace(`"last"`, `"hinted":{},"last"`).replace("true", `true,"is_afresh":false`)
+  expect json.encode(again) == published
+    .replace(`"last"`, `"hinted":{},"last"`)
+    .replace("true", `true,"is_afresh":false,"listed":{}`)
 }
 
 test "a game that's won or taken back to its start is no longer kept" {

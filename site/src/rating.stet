@@ -1,4 +1,5 @@
 // How well a temple was restored.
+import json { Json }
 
 pub const most_stars = 3
 
@@ -7,6 +8,8 @@ pub const leeway = 3
 
 // A par that isn't known to be the fewest moves is what the court's maker took.
 pub data Par { moves: Size, is_fewest: Bool }
+
+pub Par is Json
 
 pub fn stars(moves: Int, par: Int) -> Int {
   claim (result == 3) == (moves <= par)

@@ -3,6 +3,7 @@ import storage
 import ./court { Move }
 import ./game { Game }
 import ./progress { Progress }
+import ./rating { Par }
 
 live slot = storage.slot("columns-that-fall-upward", Progress())
 
@@ -31,5 +32,11 @@ pub fn note_visit(id: Str) {
     it.last = id
   })
 }
+
+pub fn list(id: Str) { @slot.change(it => it.list(id)) }
+
+pub fn unlist(id: Str) { @slot.change(it => it.unlist(id)) }
+
+pub fn keep_par(id: Str, par: Par?) { @slot.change(it => it.keep_par(id, par)) }
 
 pub fn toggle_sound() { @slot.change(it => it.is_muted = not it.is_muted) }
