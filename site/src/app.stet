@@ -7,7 +7,10 @@ import ./victory { Victory }
 import ./help { Help }
 import ./pars
 import ./play
+import ./sharing { BrowserCopier, Copier }
 import ./words
+
+with Copier = BrowserCopier {}
 
 view Page() {
   <main class="game columns-{play.game.court.bases.size}" on.keydown={commands.press(event)}>

@@ -7,6 +7,7 @@ import ./levels { Level }
 import ./play
 import ./quake
 import ./saved
+import ./sharing
 
 pub type Panel = courts | help
 
@@ -17,6 +18,7 @@ pub type Action =
   | redo
   | start_over
   | hint
+  | copy_link
   | toggle_sound
   | show(Panel)
 
@@ -57,6 +59,7 @@ pub fn run(wanted: Action) {
     :redo => play.redo()
     :start_over => play.start_over()
     :hint => hints.ask()
+    :copy_link => sharing.copy_link()
     :toggle_sound => saved.toggle_sound()
     :show(chosen) => @panel = chosen
   }

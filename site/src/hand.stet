@@ -6,6 +6,7 @@ import ./grid { Direction, Spot }
 import ./notation { spot_name }
 import ./play
 import ./poses
+import ./reply
 import ./sound
 import ./words
 
@@ -62,6 +63,7 @@ pub fn let_go() {
   @held = none
   @press = none
   @refused = none
+  reply.forget()
 }
 
 pub fn point_at(spot: Spot?) { @pointed = spot }

@@ -79,3 +79,10 @@ pub fn hint_of(tab: BrowserTab) -> Text {
   expect becomes_true(20s, () => not remark(tab).starts_with("Looking"))
   remark(tab)
 }
+
+// What follows the site's name, in the link that was copied.
+pub fn copied_address(tab: BrowserTab) -> Text {
+  link = tab.copied() else panic("nothing was copied")
+  ["http:" | "https:", "", _, query] = link.split('/').list() else panic("{link} isn't a whole link")
+  "/{query}"
+}

@@ -3,22 +3,26 @@ import icons { Icon }
 import ./commands { Action }
 import ./hand
 import ./hints
+import ./made
 import ./notice { Notice }
 import ./play
+import ./reply
 import ./saved
+
+live advice: Text = if play.is_won {
+  "Every column stands on its base again."
+} else {
+  hints.remark else play.level.advice
+}
+
+live is_refused = hand.remark is none and reply.latest?.is_refusal == true
 
 pub view Toolbar() {
   <footer class="toolbar">
     // A dialog covers the page, so it shows the notice itself.
     if commands.panel is none { <Notice/> }
-    <p class="remark" class.refusal={hand.obstruction is not none} role="status">
-      {
-        if play.is_won {
-          "Every column stands on its base again."
-        } else {
-          hand.remark else hints.remark else play.level.advice
-        }
-      }
+    <p class="remark" class.refusal={hand.obstruction is not none or @is_refused} role="status">
+      {hand.remark else reply.latest?.text else @advice}
     </p>
     <div class="tools">
       <Tool label="Undo" icon={icons.undo_2} does={:undo} is_ready={play.can_undo}/>
@@ -30,6 +34,9 @@ pub view Toolbar() {
         is_ready={not play.game.moves.is_empty()}
       />
       <Tool label="Hint" icon={icons.lightbulb} does={:hint} is_ready={not play.is_won}/>
+      if made.is_made(play.level.id) {
+        <Tool label="Copy link" icon={icons.link} does={:copy_link}/>
+      }
       <Tool label="Courts" icon={icons.landmark} does={:show(:courts)}/>
       <Tool
         label={if saved.progress.is_muted { "Unmute" } else { "Mute" }}

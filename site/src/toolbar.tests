@@ -1,5 +1,7 @@
 import test_tabs { css, open_tab, wait }
-import ./page_helpers { click_tiles, draws, moves_made }
+import ./helpers { ann_and_bo }
+import ./page_helpers { click_tiles, copied_address, draws, moves_made, remark, text_of }
+import ./sharing { Copier }
 
 with test_tabs
 
@@ -60,4 +62,29 @@ test "the choice of silence is remembered" {
   expect tab.is_visible("Unmute")
   tab.press("m")
   expect tab.is_visible("Mute")
+}
+
+test "only a made court has a link to copy, and it opens that court in another browser" {
+  tab = open_tab("/?court=3")
+  expect not tab.is_visible("Copy link")
+  tab.visit("/?from=a-friend&court={ann_and_bo()}#top")
+  tab.click("Copy link")
+  expect remark(tab) == "The link is copied. Send it to a friend."
+  expect copied_address(tab) == "/?court={ann_and_bo()}"
+  expect text_of(open_tab(copied_address(tab), browser: "friend"), "h2") == text_of(tab, "h2")
+  tab.press("h")
+  expect remark(tab).ends_with("3 moves.")
+}
+
+type RefusingCopier {}
+
+RefusingCopier is Copier {
+  fn write(self, _text: Str) -> Copier.write { :refused }
+}
+
+test "a link that the browser won't copy says so" with Copier = RefusingCopier {} {
+  tab = open_tab("/?court={ann_and_bo()}")
+  tab.click("Copy link")
+  expect text_of(tab, ".refusal")
+    == "The link couldn't be copied. Copy it from the address bar instead."
 }
