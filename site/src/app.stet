@@ -7,18 +7,20 @@ import ./victory { Victory }
 import ./help { Help }
 import ./pars
 import ./play
+import ./scene
 import ./sharing { BrowserCopier, Copier }
 import ./words
+import ./workshop
 
 with Copier = BrowserCopier {}
 
 view Page() {
-  <main class="game columns-{play.game.court.bases.size}" on.keydown={commands.press(event)}>
+  <main class="game columns-{scene.game.court.bases.size}" on.keydown={commands.press(event)}>
     <Masthead/>
     <div class="stage">
-      <Scenery ruin={play.level.ruin}/>
+      <Scenery ruin={scene.ruin}/>
       <Board/>
-      if play.is_crowned and pars.par is some(par) { <Victory par={par}/> }
+      if scene.is_crowned and pars.par is some(par) { <Victory par={par}/> }
     </div>
     <Toolbar/>
     if commands.panel == :courts { <Atlas/> }
@@ -31,13 +33,17 @@ view Masthead() {
     <div class="titles">
       <h1>"Columns That Fall Upward"</h1>
       <h2>
-        if play.level.id.to_int() is some(number) { <span class="ordinal">"{number} "</span> }
-        {play.level.name}
+        if workshop.is_open {
+          "Workshop"
+        } else {
+          if play.level.id.to_int() is some(number) { <span class="ordinal">"{number} "</span> }
+          <bdi>{play.level.name}</bdi>
+        }
       </h2>
     </div>
     <dl class="score">
-      <div><dt>"Moves"</dt><dd id="moves">{play.game.moves.size}</dd></div>
-      <div><dt>"Par"</dt><dd id="par">{words.par(pars.par)}</dd></div>
+      <div><dt>"Moves"</dt><dd id="moves">{scene.game.moves.size}</dd></div>
+      if not workshop.is_open { <div><dt>"Par"</dt><dd id="par">{words.par(pars.par)}</dd></div> }
     </dl>
   </header>
 }

@@ -12,6 +12,7 @@ h3 { margin: 0.9rem 0 0.4rem; font-size: 0.75rem; letter-spacing: 0.14em; text-t
 .name { font: 0.95rem / 1.15 var(--font-heading) }
 small { color: #6b5f5a; font-size: 0.75rem }
 
+.make { width: 100%; margin-bottom: 0.5rem }
 .made { display: grid; grid-template: 1fr auto / minmax(0, 1fr); gap: 0.15rem }
 .made .name { max-width: 100%; white-space: pre-wrap; overflow-wrap: anywhere }
 

@@ -6,12 +6,13 @@ import ./commands
 import ./levels { Level, levels }
 import ./made
 import ./panel { Panel }
-import ./play
 import ./quake
 import ./rating { Par }
 import ./saved
+import ./scene
 import ./stars { Stars }
 import ./words
+import ./workshop
 
 table Chapter | columns: Int | title: Str {
   morning     | 1            | "One column"
@@ -43,7 +44,7 @@ pub view Atlas() {
 }
 
 view Card(level: Level, title: Str) {
-  is_open = level.id == play.level.id
+  is_open = scene.is_playing(level)
 
   <button
     class="plain court"
@@ -93,6 +94,11 @@ view MadeCourts() {
   live courts = @ids.filter_map(id => made.find(id))
 
   <h3>"Made courts"</h3>
+  <button class="plain quake make" aria-label="Make a court" autofocus={workshop.is_open} on.click={commands.open_workshop()}>
+    <Icon name={icons.hammer}/>
+    <span class="name">"Make a court"</span>
+    <small>"Build a temple, ruin it, and send it to a friend."</small>
+  </button>
 
   // This takes the focus when a card is removed.
   <div class="courts" id="made-courts" tabindex="-1">

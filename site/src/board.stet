@@ -6,12 +6,12 @@ import ./grid { Spot }
 import ./hand
 import ./notation { spot_name }
 import ./picture { Picture }
-import ./play
 import ./poses
+import ./scene
 import ./words
 
 pub view Board() {
-  live ruin = play.level.ruin
+  live ruin = scene.ruin
 
   <svg
     class="board"
@@ -39,7 +39,7 @@ pub view Board() {
 
 // An unseen button that covers a tile and whatever stands on it.
 view TileButton(spot: Spot) {
-  height = play.game.court.height(spot)
+  height = scene.game.court.height(spot)
   rise = F64(height) * poses.drum_height * camera.upright * unit
   half_turn = "a {drum_rx} {drum_ry} 0 0 0"
 
@@ -48,8 +48,8 @@ view TileButton(spot: Spot) {
     is_tab_stop={hand.cursor == spot}
     id="tile-{spot_name(spot)}"
     class="tile-button"
-    class.has-drums={height > 0 and not play.is_won}
-    aria-label={words.tile_label(play.level.ruin, play.game.court, spot)}
+    class.has-drums={height > 0 and not scene.is_won}
+    aria-label={words.tile_label(scene.ruin, scene.game.court, spot)}
     aria-pressed={hand.held == spot}
   >
     <rect

@@ -4,10 +4,11 @@ import ./grid { Direction }
 import ./hand
 import ./hints
 import ./levels { Level }
-import ./play
 import ./quake
 import ./saved
+import ./scene
 import ./sharing
+import ./workshop
 
 pub type Panel = courts | help
 
@@ -55,10 +56,10 @@ pub fn run(wanted: Action) {
   match wanted {
     :step(direction) => hand.move_cursor(direction)
     :let_go => {}
-    :undo => play.take_back()
-    :redo => play.redo()
-    :start_over => play.start_over()
-    :hint => hints.ask()
+    :undo => scene.take_back()
+    :redo => scene.redo()
+    :start_over => scene.start_over()
+    :hint => if not workshop.is_open { hints.ask() }
     :copy_link => sharing.copy_link()
     :toggle_sound => saved.toggle_sound()
     :show(chosen) => @panel = chosen
@@ -71,9 +72,14 @@ pub fn open(level: Level) {
   close_panel()
 
   // Opening a court again would forget Redo, and any game that was started over.
-  if level.id == play.level.id and not play.is_won { return }
+  if scene.is_playing(level) and not scene.is_won { return }
   hand.let_go()
-  play.open(level)
+  scene.open_court(level)
+}
+
+pub fn open_workshop() {
+  close_panel()
+  scene.open_workshop()
 }
 
 pub fn open_any_quake() { open(quake.numbered(1 + Random.below(quake.quake_count))) }

@@ -1,12 +1,13 @@
 // What the player is holding and pointing at, between one move and the next.
 import ./aim
 import ./camera { Point }
-import ./court { Move }
+import ./court { Move, Refusal }
+import ./draft { Objection }
 import ./grid { Direction, Spot }
 import ./notation { spot_name }
-import ./play
 import ./poses
 import ./reply
+import ./scene
 import ./sound
 import ./words
 
@@ -25,10 +26,10 @@ var refused: Move? = none
 
 // The tile that had the focus last. A smaller court may have been opened since.
 var focused = Spot { x: 0, y: 0 }
-pub live cursor = if play.level.ruin.has(@focused) { @focused } else { Spot { x: 0, y: 0 } }
+pub live cursor = if scene.ruin.has(@focused) { @focused } else { Spot { x: 0, y: 0 } }
 
 pub live choices = if @held is some(held) {
-  aim.choices(play.level.ruin, play.game.court, held)
+  aim.choices(scene.ruin, scene.game.court, held)
 } else {
   []
 }
@@ -42,7 +43,7 @@ pub live preview: Move? = if @press is some(press) and @has_dragged {
   none
 }
 
-live refusal = if @refused is some(move) { play.game.court.refusal(move) } else { none }
+live refusal = if @refused is some(move) { scene.game.court.refusal(move) } else { none }
 
 // The tile that stands in the way of the refused move.
 pub live obstruction: Spot? = match @refusal {
@@ -52,9 +53,9 @@ pub live obstruction: Spot? = match @refusal {
 
 // What the page has to say about the hand, if anything.
 pub live remark: Text? = if @refused is some(move) and @refusal is some(why) {
-  words.explain(why, move, play.level.ruin, play.game.court)
+  words.explain(why, move, scene.ruin, scene.game.court)
 } else if @held is some(spot) {
-  words.prompt(play.game.court.height(spot), @choices.size)
+  words.prompt(scene.game.court.height(spot), @choices.size)
 } else {
   none
 }
@@ -75,7 +76,7 @@ pub fn focus_on(spot: Spot) {
 
 pub fn move_cursor(direction: Direction) {
   next = @cursor.step(direction)
-  Window.focus("tile-{spot_name(if play.level.ruin.has(next) { next } else { @cursor })}")
+  Window.focus("tile-{spot_name(if scene.ruin.has(next) { next } else { @cursor })}")
 }
 
 // A click that a screen reader makes has no press before it, and a count of 0.
@@ -85,8 +86,8 @@ pub fn click(spot: Spot, event: PointerEvent) {
 
 // Takes hold of what's on a tile, or sends what's held there.
 pub fn choose(spot: Spot) {
-  if play.is_won { return }
-  if play.game.court.height(spot) > 0 and allowed_move_to(spot) is none {
+  if scene.is_won { return }
+  if scene.game.court.height(spot) > 0 and allowed_move_to(spot) is none {
     was_held = @held == spot
     let_go()
     if not was_held { @held = spot }
@@ -101,7 +102,7 @@ pub fn start_press(spot: Spot, event: PointerEvent) {
   is_second_finger = @press is some(press) and press.pointer != event.id
   if event.button != 0 or is_second_finger { return }
   @has_dragged = false
-  if play.is_won or play.game.court.height(spot) == 0 { return }
+  if scene.is_won or scene.game.court.height(spot) == 0 { return }
   @press = Press { pointer: event.id, spot, start: Point { x: event.client_x, y: event.client_y } }
 }
 
@@ -109,7 +110,7 @@ pub fn start_press(spot: Spot, event: PointerEvent) {
 pub fn drag(event: PointerEvent) {
   now = @press else return
   if now.pointer != event.id { return }
-  frame = poses.frame_of(play.level.ruin)
+  frame = poses.frame_of(scene.ruin)
   start = Point {
     x: event.x + now.start.x - event.client_x,
     y: event.y + now.start.y - event.client_y,
@@ -117,13 +118,13 @@ pub fn drag(event: PointerEvent) {
 
   from = frame.point_at(start, event.width, event.height)
   to = frame.point_at(Point { x: event.x, y: event.y }, event.width, event.height)
-  move = aim.dragged(play.level.ruin, play.game.court, now.spot, from, to)
+  move = aim.dragged(scene.ruin, scene.game.court, now.spot, from, to)
   if move == now.move { return }
 
   @has_dragged = true
   @held = now.spot
   @press = Press { ..now, move }
-  @refused = if move is some(wanted) and play.game.court.refusal(wanted) is not none {
+  @refused = if move is some(wanted) and scene.game.court.refusal(wanted) is not none {
     move
   } else {
     none
@@ -141,21 +142,33 @@ pub fn cancel_press(event: PointerEvent) {
   if @press?.pointer == event.id { let_go() }
 }
 
-fn move_to(spot: Spot) -> Move? { aim.intended(play.game.court, try @held, spot) }
+fn move_to(spot: Spot) -> Move? { aim.intended(scene.game.court, try @held, spot) }
 
 // A click on another drum takes hold of it, unless the held line can rise there.
 fn allowed_move_to(spot: Spot) -> Move? {
   move = try move_to(spot)
-  if move.motion == :fall and play.game.court.height(spot) > 0 { return none }
-  if play.game.court.refusal(move) is none { move } else { none }
+  if move.motion == :fall and scene.game.court.height(spot) > 0 { return none }
+  if scene.game.court.refusal(move) is none { move } else { none }
 }
 
 fn attempt(move: Move) {
-  play.make(move) catch _ {
-    @refused = move
-    sound.of_refusal()
+  scene.make(move) catch failure {
+    match failure {
+      Objection(objection) => object(objection)
+      Refusal(_) => {
+        @refused = move
+        sound.of_refusal()
+      }
+    }
+
     return
   }
 
   let_go()
+}
+
+fn object(objection: Objection) {
+  let_go()
+  reply.refuse(words.object(objection))
+  sound.of_refusal()
 }

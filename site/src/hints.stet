@@ -4,6 +4,7 @@ import ./play
 import ./searching
 import ./ways
 import ./words
+import ./workshop
 
 type Answer = searching | ready(way: List<Move>, is_shortest: Bool)
 
@@ -23,6 +24,7 @@ pub live is_searching = @answer == :searching
 
 // The first court shows its move without being asked, since that's how the gesture is taught.
 pub live suggestion: Move? = match @answer {
+  _ if workshop.is_open => none
   some(:ready(way, _)) => way.first()
   else => if play.level.id == "1" and play.game.moves.is_empty() {
     play.level.solution.first()

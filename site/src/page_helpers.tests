@@ -86,3 +86,8 @@ pub fn copied_address(tab: BrowserTab) -> Text {
   ["http:" | "https:", "", _, query] = link.split('/').list() else panic("{link} isn't a whole link")
   "/{query}"
 }
+
+pub fn enter_workshop(tab: BrowserTab) {
+  tab.click("Courts")
+  tab.click("Make a court")
+}

@@ -10,15 +10,15 @@ import ./hand
 import ./hints
 import ./motion
 import ./packed { Layout }
-import ./play
 import ./poses { Pose }
+import ./scene
 
 pub view Picture() {
-  live ruin = play.level.ruin
+  live ruin = scene.ruin
   live drums = if motion.flight is some(flight) {
-    poses.in_flight(play.game.court, flight)
+    poses.in_flight(scene.game.court, flight)
   } else {
-    poses.at_rest(play.game.court)
+    poses.at_rest(scene.game.court)
   }
 
   <defs><Shading/></defs>
@@ -28,27 +28,27 @@ pub view Picture() {
     if hints.suggestion is some(move) and hand.held is none { <LineMark line={move.line}/> }
     if hand.obstruction is some(spot) { <TileMark spot={spot} tone={:blocked}/> }
     <Shadows drums={@drums}/>
-    if not play.is_crowned { <Memory court={@ruin.court}/> }
+    if not scene.is_crowned { <Memory court={@ruin.court}/> }
     if motion.flight is some(flight) { <Dust flight={flight}/> }
     <g class="drums">
       for pose in @drums key pose.drum {
-        <DrumShape pose={pose} is_sheer={poses.hides_a_drum(play.game.court, pose)}/>
+        <DrumShape pose={pose} is_sheer={poses.hides_a_drum(scene.game.court, pose)}/>
       }
     </g>
-    if play.is_crowned { <g class="crown"><Roof court={@ruin.court}/></g> }
+    if scene.is_crowned { <g class="crown"><Roof court={@ruin.court}/></g> }
     if hand.preview is some(move) {
       <Preview move={move}/>
     } else if hints.suggestion is some(move) and motion.flight is none {
       <g class="hint"><Arc move={move}/></g>
     }
     if hand.obstruction is some(spot) {
-      <Cross spot={spot} height={play.game.court.height(spot)}/>
+      <Cross spot={spot} height={scene.game.court.height(spot)}/>
     }
   </g>
 }
 
 view Shadows(drums: [Pose]) {
-  ruin = play.level.ruin
+  ruin = scene.ruin
 
   <clipPath id="paved">
     <rect
@@ -77,10 +77,10 @@ view Memory(court: Court) {
 
 // Ghosts of the drums that a move would shift, in the places where they'd end up.
 view Preview(move: Move) {
-  now = poses.at_rest(play.game.court)
+  now = poses.at_rest(scene.game.court)
 
   <g class="ghosts">
-    for pose in poses.at_rest(play.game.court.after(move)) key pose.drum {
+    for pose in poses.at_rest(scene.game.court.after(move)) key pose.drum {
       if not now.has(pose) { <DrumShape pose={pose}/> }
     }
   </g>

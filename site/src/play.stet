@@ -29,9 +29,6 @@ tested claim @game.start == @level.ruin.court
 
 pub live is_won = @game.court.is_restored()
 
-// The temple is restored, and its last drum has come to rest.
-pub live is_crowned = @is_won and motion.flight is none
-
 pub live can_undo = @history.can_undo()
 pub live can_redo = @history.can_redo()
 
@@ -43,15 +40,13 @@ fn asks_for_court() -> Bool {
 
 fn find(id: Str) -> Level? { levels.find(id) else quake.find(id) else made.find(id) }
 
-task open_first_level { resume(copy @level) }
-
-pub fn open(next: Level) {
+pub fn end_notices() {
   @is_link_bad = false
-  resume(next)
+  if saved.is_afresh { saved.end_notice() }
 }
 
 // Goes on from where this level was left, by making its moves again so that they can be undone.
-fn resume(next: Level) {
+pub fn resume(next: Level) {
   @level = next
   @game = Game(next.ruin.court)
   @history.clear()

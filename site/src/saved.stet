@@ -33,6 +33,8 @@ pub fn note_visit(id: Str) {
   })
 }
 
+pub fn end_notice() { @slot.change(it => it.is_afresh = false) }
+
 pub fn list(id: Str) { @slot.change(it => it.list(id)) }
 
 pub fn unlist(id: Str) { @slot.change(it => it.unlist(id)) }

@@ -8,8 +8,12 @@ import ./notice { Notice }
 import ./play
 import ./reply
 import ./saved
+import ./scene
+import ./workshop
 
-live advice: Text = if play.is_won {
+live advice: Text = if workshop.is_open {
+  "Topple and raise as you would in the game, until it's a ruin worth restoring."
+} else if scene.is_won {
   "Every column stands on its base again."
 } else {
   hints.remark else play.level.advice
@@ -25,17 +29,19 @@ pub view Toolbar() {
       {hand.remark else reply.latest?.text else @advice}
     </p>
     <div class="tools">
-      <Tool label="Undo" icon={icons.undo_2} does={:undo} is_ready={play.can_undo}/>
-      <Tool label="Redo" icon={icons.redo_2} does={:redo} is_ready={play.can_redo}/>
+      <Tool label="Undo" icon={icons.undo_2} does={:undo} is_ready={scene.can_undo}/>
+      <Tool label="Redo" icon={icons.redo_2} does={:redo} is_ready={scene.can_redo}/>
       <Tool
         label="Start over"
         icon={icons.rotate_ccw}
         does={:start_over}
-        is_ready={not play.game.moves.is_empty()}
+        is_ready={not scene.game.moves.is_empty()}
       />
-      <Tool label="Hint" icon={icons.lightbulb} does={:hint} is_ready={not play.is_won}/>
-      if made.is_made(play.level.id) {
-        <Tool label="Copy link" icon={icons.link} does={:copy_link}/>
+      if not workshop.is_open {
+        <Tool label="Hint" icon={icons.lightbulb} does={:hint} is_ready={not scene.is_won}/>
+        if made.is_made(play.level.id) {
+          <Tool label="Copy link" icon={icons.link} does={:copy_link}/>
+        }
       }
       <Tool label="Courts" icon={icons.landmark} does={:show(:courts)}/>
       <Tool

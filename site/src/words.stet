@@ -1,5 +1,7 @@
 // What the page says about drums and moves.
 import ./court { Court, Move, Refusal }
+import ./design
+import ./draft { Objection }
 import ./drums { Cut, Drum }
 import ./grid { Spot }
 import ./notation { Ruin, spot_name }
@@ -40,6 +42,20 @@ fn blocker(ruin: Ruin, spot: Spot) -> Text {
   if not ruin.has(spot) { return "it would go over the edge" }
   if ruin.obstacles.get(spot) is some(obstacle) { return "there's {obstacle.name} in the way" }
   "there's a drum in the way"
+}
+
+pub fn object(objection: Objection) -> Text {
+  match objection {
+    :flawed(:size) => "A court has {design.shortest_side} to {design.longest_side} tiles each way."
+    :flawed(:height) => "A column has {design.least_height} to {design.greatest_height} drums, counting its top."
+    :flawed(:no_column) => "A temple needs at least one column."
+    :flawed(:off_back_row) => "A column has to stand in the back row."
+    :flawed(:base_cut_off) => "That would cut off a column's base."
+    :flawed(:base_covered) => "That would cover a column's base."
+    :flawed(:stray_obstacle) => "That tile is off the court."
+    :already_toppled => "The temple can only be changed before the first move. Start over to change it."
+    :too_many_moves => "A ruin can take {draft.most_moves} moves, and no more."
+  }
 }
 
 // What to do next with a stack of this height, which has this many moves.

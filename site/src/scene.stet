@@ -1,0 +1,55 @@
+// What the board shows and the hand moves: the workshop's draft while that's open, or else the game.
+import ./court { Move }
+import ./levels { Level }
+import ./motion
+import ./play
+import ./saved
+import ./workshop
+
+pub live ruin = if workshop.is_open { workshop.draft.temple } else { play.level.ruin }
+pub live game = if workshop.is_open { workshop.draft.game } else { play.game }
+
+// In the workshop, a standing temple is there to be toppled.
+pub live is_won = play.is_won and not workshop.is_open
+
+// The temple is restored, and its last drum has come to rest.
+pub live is_crowned = @is_won and motion.flight is none
+
+pub live can_undo = if workshop.is_open { workshop.can_undo } else { play.can_undo }
+pub live can_redo = if workshop.is_open { workshop.can_redo } else { play.can_redo }
+
+// A visit to the workshop opens no court, so it mustn't list the last one again.
+task start {
+  if workshop.is_open { saved.note_visit(play.level.id) } else { play.resume(copy play.level) }
+}
+
+pub fn is_playing(level: Level) -> Bool { level.id == play.level.id and not workshop.is_open }
+
+pub fn open_court(level: Level) {
+  workshop.close()
+  play.end_notices()
+  play.resume(level)
+}
+
+pub fn open_workshop() {
+  play.end_notices()
+  workshop.open()
+}
+
+pub fn make(move: Move) {
+  if not workshop.is_open { return play.make(move) }
+  workshop.make(move)
+  play.end_notices()
+}
+
+pub fn take_back() {
+  if workshop.is_open { workshop.take_back() } else { play.take_back() }
+}
+
+pub fn redo() {
+  if workshop.is_open { workshop.redo() } else { play.redo() }
+}
+
+pub fn start_over() {
+  if workshop.is_open { workshop.start_over() } else { play.start_over() }
+}

@@ -1,0 +1,79 @@
+// The court that's being made.
+import router
+import storage
+import extra/undo
+import ./court { Move }
+import ./draft { Draft }
+import ./draft_code
+import ./hand
+import ./motion
+import ./sound
+
+// The draft has a slot of its own, so that nothing here can disturb a saved game.
+live slot = storage.slot("columns-that-fall-upward.draft", "", on.outside_change: take_up_saved())
+
+pub var is_open = router.query("workshop") is not none and router.query("court") is none
+pub var draft = Draft.first()
+var history = undo.History<Draft>.new()
+
+pub live can_undo = @history.can_undo()
+pub live can_redo = @history.can_redo()
+
+task start { take_up_saved() }
+
+// Goes on with the draft that's saved, by making its moves again so that they can be undone.
+fn take_up_saved() {
+  (kept, _) = draft_code.read(@slot.value) else return
+  if kept == @draft { return }
+
+  @draft = kept
+  @draft.start_over()
+  @history.clear()
+  for move in kept.game.moves {
+    @history.change(edit @draft, it => it.play(move)) catch _ {
+      panic("a draft refused its own move")
+    }
+  }
+
+  if @is_open {
+    hand.let_go()
+    motion.settle()
+  }
+}
+
+pub fn open() {
+  @is_open = true
+  motion.settle()
+  router.replace("?workshop")
+}
+
+pub fn close() { @is_open = false }
+
+pub fn make(move: Move) {
+  before = copy @draft
+  @history.change(edit @draft, it => it.play(move))
+  changed_from(before)
+}
+
+pub fn take_back() {
+  before = copy @draft
+  if @history.undo(edit @draft) { changed_from(before) }
+}
+
+pub fn redo() {
+  before = copy @draft
+  if @history.redo(edit @draft) { changed_from(before) }
+}
+
+pub fn start_over() {
+  before = copy @draft
+  @history.change(edit @draft, it => it.start_over())
+  changed_from(before)
+}
+
+fn changed_from(before: Draft) {
+  @slot.set(draft_code.write(@draft.design, @draft.game.moves, ""))
+  move = @draft.game.step_from(before.game) else return motion.settle()
+  motion.show(move)
+  sound.of_move(move, motion.duration(move))
+}
