@@ -2,6 +2,7 @@ import ./art/scenery { Scenery }
 import ./atlas { Atlas }
 import ./board { Board }
 import ./commands
+import ./finish { Finish }
 import ./toolbar { Toolbar }
 import ./victory { Victory }
 import ./help { Help }
@@ -25,6 +26,7 @@ view Page() {
     <Toolbar/>
     if commands.panel == :courts { <Atlas/> }
     if commands.panel == :help { <Help/> }
+    if commands.panel == :finish { <Finish/> }
   </main>
 }
 

@@ -4,13 +4,15 @@ import ./grid { Direction }
 import ./hand
 import ./hints
 import ./levels { Level }
+import ./made
 import ./quake
+import ./reply
 import ./saved
 import ./scene
 import ./sharing
 import ./workshop
 
-pub type Panel = courts | help
+pub type Panel = courts | help | finish
 
 pub type Action =
   | step(Direction)
@@ -20,6 +22,7 @@ pub type Action =
   | start_over
   | hint
   | copy_link
+  | finish
   | toggle_sound
   | show(Panel)
 
@@ -61,6 +64,7 @@ pub fn run(wanted: Action) {
     :start_over => scene.start_over()
     :hint => if not workshop.is_open { hints.ask() }
     :copy_link => sharing.copy_link()
+    :finish => finish()
     :toggle_sound => saved.toggle_sound()
     :show(chosen) => @panel = chosen
   }
@@ -83,3 +87,17 @@ pub fn open_workshop() {
 }
 
 pub fn open_any_quake() { open(quake.numbered(1 + Random.below(quake.quake_count))) }
+
+fn finish() {
+  if workshop.draft.game.court.is_restored() {
+    close_panel()
+    reply.refuse("Topple something first.")
+  } else {
+    @panel = :finish
+  }
+}
+
+pub fn open_draft() {
+  // Another tab may have put the temple back up while the name was being typed.
+  open(made.find(made.id_of(workshop.draft, workshop.name)) else return finish())
+}

@@ -91,3 +91,9 @@ pub fn enter_workshop(tab: BrowserTab) {
   tab.click("Courts")
   tab.click("Make a court")
 }
+
+pub fn finish_as(tab: BrowserTab, name: Str) {
+  tab.click("Finish")
+  tab.type("Name", name)
+  tab.click("Finish and play")
+}

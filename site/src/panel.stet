@@ -4,8 +4,8 @@ import widgets/dialog
 import ./commands
 import ./notice { Notice }
 
-pub view Panel(title: Str, detail: Str = "", children: view()) {
-  <dialog.Dialog class="panel" aria-label={title} on.close={commands.close_panel()}>
+pub view Panel(title: Str, detail: Str = "", is_narrow: Bool = false, children: view()) {
+  <dialog.Dialog class="panel" class.slim={is_narrow} aria-label={title} on.close={commands.close_panel()}>
     <div class="heading">
       <h2>{title}</h2>
       <p class="detail">{detail}</p>

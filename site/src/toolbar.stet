@@ -37,7 +37,9 @@ pub view Toolbar() {
         does={:start_over}
         is_ready={not scene.game.moves.is_empty()}
       />
-      if not workshop.is_open {
+      if workshop.is_open {
+        <Tool label="Finish" icon={icons.flag} does={:finish}/>
+      } else {
         <Tool label="Hint" icon={icons.lightbulb} does={:hint} is_ready={not scene.is_won}/>
         if made.is_made(play.level.id) {
           <Tool label="Copy link" icon={icons.link} does={:copy_link}/>

@@ -14,6 +14,7 @@ live slot = storage.slot("columns-that-fall-upward.draft", "", on.outside_change
 
 pub var is_open = router.query("workshop") is not none and router.query("court") is none
 pub var draft = Draft.first()
+pub var name = ""
 var history = undo.History<Draft>.new()
 
 pub live can_undo = @history.can_undo()
@@ -23,7 +24,8 @@ task start { take_up_saved() }
 
 // Goes on with the draft that's saved, by making its moves again so that they can be undone.
 fn take_up_saved() {
-  (kept, _) = draft_code.read(@slot.value) else return
+  (kept, kept_name) = draft_code.read(@slot.value) else return
+  @name = kept_name
   if kept == @draft { return }
 
   @draft = kept
@@ -71,8 +73,17 @@ pub fn start_over() {
   changed_from(before)
 }
 
+pub fn rename(typed: Str) {
+  @name = typed
+  save()
+}
+
+fn save() {
+  @slot.set(draft_code.write(@draft.design, @draft.game.moves, @name))
+}
+
 fn changed_from(before: Draft) {
-  @slot.set(draft_code.write(@draft.design, @draft.game.moves, ""))
+  save()
   move = @draft.game.step_from(before.game) else return motion.settle()
   motion.show(move)
   sound.of_move(move, motion.duration(move))

@@ -1,6 +1,7 @@
 import test_tabs { css, open_blank_tab, role }
 import ./page_helpers {
-  click_tiles, draws, enter_workshop, moves_made, open_still_tab, play_moves, remark, text_of,
+  click_tiles, draws, enter_workshop, finish_as, moves_made, open_still_tab, play_moves, remark,
+  text_of,
 }
 
 with test_tabs
@@ -29,6 +30,8 @@ test "a draft has fifty moves, outlasts a reload and another court, and disturbs
   before = tab.stored(:local, progress_key)
   enter_workshop(tab)
   play_moves(tab, "c1>c3 c1<c3 ".repeat(25))
+  tab.click("Finish")
+  expect remark(tab) == "Topple something first."
   play_moves(tab, "c1>c3")
   expect remark(tab) == "A ruin can take 50 moves, and no more." and moves_made(tab) == "50"
   tab.click("Undo")
@@ -40,6 +43,8 @@ test "a draft has fifty moves, outlasts a reload and another court, and disturbs
   tab.reload()
   enter_workshop(tab)
   expect draws(tab, fallen) and moves_made(tab) == "49"
+  finish_as(tab, "")
+  expect text_of(tab, "#par") == "1"
 }
 
 test "a reload stays in the workshop, where the moves can still be undone" {
