@@ -1,5 +1,7 @@
 // What the keys and the toolbar do.
 import widgets/shortcuts { Command }
+import ./brushes { Brush }
+import ./design { Change }
 import ./grid { Direction }
 import ./hand
 import ./hints
@@ -22,6 +24,8 @@ pub type Action =
   | start_over
   | hint
   | copy_link
+  | pick(Brush?)
+  | build(Change)
   | finish
   | toggle_sound
   | show(Panel)
@@ -41,6 +45,17 @@ pub const commands: List<Command<Action>> = [
   Command { id: :show(:help), label: "How to play", keys: "?" },
 ]
 
+pub const workshop_commands: List<Command<Action>> = [
+  Command { id: :pick(:white), label: "White column", keys: "1" },
+  Command { id: :pick(:red), label: "Red column", keys: "2" },
+  Command { id: :pick(:green), label: "Green column", keys: "3" },
+  Command { id: :pick(:rubble), label: "Rubble", keys: "4" },
+  Command { id: :pick(:water), label: "Water", keys: "5" },
+  Command { id: :pick(:paving), label: "Paving", keys: "6" },
+  Command { id: :pick(none), label: "Topple and raise", keys: "t" },
+  Command { id: :finish, label: "Finish", keys: "f" },
+]
+
 // These work too, for hands that are used to them.
 const habits: List<Command<Action>> = [
   Command { id: :undo, label: "Undo", keys: "mod+z" },
@@ -51,7 +66,8 @@ pub var panel: Panel? = none
 var listener = shortcuts.Listener()
 
 pub fn press(key: KeyEvent) {
-  if @listener.press(key, commands + habits) is some(wanted) { run(wanted) }
+  extras = if workshop.is_open { habits + workshop_commands } else { habits }
+  if @listener.press(key, commands + extras) is some(wanted) { run(wanted) }
 }
 
 pub fn run(wanted: Action) {
@@ -64,6 +80,8 @@ pub fn run(wanted: Action) {
     :start_over => scene.start_over()
     :hint => if not workshop.is_open { hints.ask() }
     :copy_link => sharing.copy_link()
+    :pick(brush) => workshop.pick(brush)
+    :build(change) => hand.build(change)
     :finish => finish()
     :toggle_sound => saved.toggle_sound()
     :show(chosen) => @panel = chosen

@@ -2,6 +2,7 @@
 import ./aim
 import ./camera { Point }
 import ./court { Move, Refusal }
+import ./design { Change }
 import ./draft { Objection }
 import ./grid { Direction, Spot }
 import ./notation { spot_name }
@@ -10,6 +11,7 @@ import ./reply
 import ./scene
 import ./sound
 import ./words
+import ./workshop
 
 // A pointer that went down on some drums, at `start` in the window. `move` is where it's aiming.
 data Press { pointer: Int, spot: Spot, start: Point, move: Move? = none }
@@ -84,9 +86,10 @@ pub fn click(spot: Spot, event: PointerEvent) {
   if not @has_dragged or event.click_count == 0 { choose(spot) }
 }
 
-// Takes hold of what's on a tile, or sends what's held there.
+// Takes hold of what's on a tile, or sends what's held there, or builds on it.
 pub fn choose(spot: Spot) {
   if scene.is_won { return }
+  if scene.brush is some(brush) { return build(brush.change(workshop.draft.design, spot)) }
   if scene.game.court.height(spot) > 0 and allowed_move_to(spot) is none {
     was_held = @held == spot
     let_go()
@@ -102,7 +105,7 @@ pub fn start_press(spot: Spot, event: PointerEvent) {
   is_second_finger = @press is some(press) and press.pointer != event.id
   if event.button != 0 or is_second_finger { return }
   @has_dragged = false
-  if scene.is_won or scene.game.court.height(spot) == 0 { return }
+  if scene.is_won or scene.brush is not none or scene.game.court.height(spot) == 0 { return }
   @press = Press { pointer: event.id, spot, start: Point { x: event.client_x, y: event.client_y } }
 }
 
@@ -165,6 +168,11 @@ fn attempt(move: Move) {
   }
 
   let_go()
+}
+
+pub fn build(change: Change) {
+  let_go()
+  workshop.build(change) catch objection { object(objection) }
 }
 
 fn object(objection: Objection) {

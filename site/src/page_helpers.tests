@@ -97,3 +97,8 @@ pub fn finish_as(tab: BrowserTab, name: Str) {
   tab.type("Name", name)
   tab.click("Finish and play")
 }
+
+// Presses these buttons in turn. A word such as "e1" is a tile.
+pub fn click_each(tab: BrowserTab, steps: Str) {
+  for step in steps.split_text(", ") { tab.click(if step.size == 2 { tile(step) } else { step }) }
+}

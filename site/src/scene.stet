@@ -9,6 +9,8 @@ import ./workshop
 pub live ruin = if workshop.is_open { workshop.draft.temple } else { play.level.ruin }
 pub live game = if workshop.is_open { workshop.draft.game } else { play.game }
 
+pub live brush = if workshop.is_open { workshop.brush } else { none }
+
 // In the workshop, a standing temple is there to be toppled.
 pub live is_won = play.is_won and not workshop.is_open
 

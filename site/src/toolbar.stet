@@ -1,5 +1,6 @@
 // The bar under the court, which says what's going on and has the buttons.
 import icons { Icon }
+import ./bench { Bench }
 import ./commands { Action }
 import ./hand
 import ./hints
@@ -9,10 +10,11 @@ import ./play
 import ./reply
 import ./saved
 import ./scene
+import ./words
 import ./workshop
 
 live advice: Text = if workshop.is_open {
-  "Topple and raise as you would in the game, until it's a ruin worth restoring."
+  words.guide(workshop.draft, workshop.brush)
 } else if scene.is_won {
   "Every column stands on its base again."
 } else {
@@ -25,6 +27,7 @@ pub view Toolbar() {
   <footer class="toolbar">
     // A dialog covers the page, so it shows the notice itself.
     if commands.panel is none { <Notice/> }
+    if workshop.is_open { <Bench/> }
     <p class="remark" class.refusal={hand.obstruction is not none or @is_refused} role="status">
       {hand.remark else reply.latest?.text else @advice}
     </p>

@@ -1,7 +1,8 @@
 // What the page says about drums and moves.
+import ./brushes { Brush }
 import ./court { Court, Move, Refusal }
 import ./design
-import ./draft { Objection }
+import ./draft { Draft, Objection }
 import ./drums { Cut, Drum }
 import ./grid { Spot }
 import ./notation { Ruin, spot_name }
@@ -55,6 +56,21 @@ pub fn object(objection: Objection) -> Text {
     :flawed(:stray_obstacle) => "That tile is off the court."
     :already_toppled => "The temple can only be changed before the first move. Start over to change it."
     :too_many_moves => "A ruin can take {draft.most_moves} moves, and no more."
+  }
+}
+
+// What to do next in the workshop.
+pub fn guide(work: Draft, brush: Brush?) -> Text {
+  is_building = work.game.moves.is_empty()
+  match brush {
+    none if is_building => "Build your temple. Then topple it, as you would a stack in the game."
+    none => "Topple and raise for up to {draft.most_moves} moves, and then choose Finish."
+    some(_) if not is_building => object(:already_toppled)
+    some(chosen) => match chosen.stone {
+      none => "Choose tiles for {chosen.name}. When the temple is ready, choose Topple."
+      some(stone) if work.design.columns.has(stone) => "Choose a tile of the back row to move the {stone.name} column, or its base to take it away."
+      some(stone) => "Choose a tile of the back row for the {stone.name} column."
+    }
   }
 }
 

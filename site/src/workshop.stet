@@ -2,7 +2,9 @@
 import router
 import storage
 import extra/undo
+import ./brushes { Brush }
 import ./court { Move }
+import ./design { Change }
 import ./draft { Draft }
 import ./draft_code
 import ./hand
@@ -16,6 +18,9 @@ pub var is_open = router.query("workshop") is not none and router.query("court")
 pub var draft = Draft.first()
 pub var name = ""
 var history = undo.History<Draft>.new()
+
+// What choosing a tile puts on it. With none, drums are toppled and raised as in the game.
+pub var brush: Brush? = none
 
 pub live can_undo = @history.can_undo()
 pub live can_redo = @history.can_redo()
@@ -51,6 +56,14 @@ pub fn open() {
 
 pub fn close() { @is_open = false }
 
+pub fn pick(chosen: Brush?) { @brush = chosen }
+
+pub fn build(change: Change) {
+  before = copy @draft
+  @history.change(edit @draft, it => it.change(change))
+  changed_from(before)
+}
+
 pub fn make(move: Move) {
   before = copy @draft
   @history.change(edit @draft, it => it.play(move))
@@ -84,6 +97,7 @@ fn save() {
 
 fn changed_from(before: Draft) {
   save()
+  if not @draft.game.moves.is_empty() { @brush = none }
   move = @draft.game.step_from(before.game) else return motion.settle()
   motion.show(move)
   sound.of_move(move, motion.duration(move))
