@@ -14,25 +14,28 @@
 .titles { flex: 1; min-width: 0 }
 h1, h2 { width: fit-content }
 h1 { margin: 0; font-size: 0.8rem; font-weight: 700; letter-spacing: 0.2em; text-transform: uppercase }
-h2 { margin: 0; font: 2rem / 1.2 var(--font-heading) }
+h2 { margin: 0; font: 2rem / 1.2 var(--font-heading); white-space: pre-wrap; overflow-wrap: anywhere }
 
 .score { display: flex; gap: 1.25rem; margin: 0; text-align: center }
 .score dt { color: inherit; font-size: 0.7rem; font-weight: 700; letter-spacing: 0.14em; text-transform: uppercase }
 .score dd { margin: 0; font: 2rem / 1.2 var(--font-heading); font-variant-numeric: lining-nums tabular-nums }
+.score dd.wordy { min-width: 4.75em; font-size: 1.25rem; line-height: 2.4rem; white-space: nowrap }
 .ordinal { opacity: 0.6; font-variant-numeric: lining-nums }
 
 @media (max-width: 44rem) {
   .masthead { gap: 0.75rem; padding: 0.75rem 1rem 0 }
   h1 { font-size: 0.65rem; letter-spacing: 0.12em }
   h2, .score dd { font-size: 1.45rem }
+  .score dd.wordy { font-size: 1rem; line-height: 1.75rem }
   .score { gap: 0.75rem }
   .score dt { font-size: 0.65rem }
 }
 
 /* In a wide window the heading sits on the open sky beside the temple, and the court gets its room.
-   It has to be wide enough that the longest name ends short of a tall stack in the west. */
+   It has to be wide enough that the longest name ends short of a tall stack in the west. A
+   maker's name for a court may be far longer, so that stays above it. */
 @media (min-aspect-ratio: 3 / 2) and (min-width: calc(45rem + 75vh)) {
-  .masthead { height: 0.75rem; padding-top: 0; translate: 0 1rem; pointer-events: none }
+  .masthead:where(:not(.has-own-name)) { height: 0.75rem; padding-top: 0; translate: 0 1rem; pointer-events: none }
 }
 
 /* A phone that's on its side has the toolbar beside the court. */
@@ -42,6 +45,12 @@ h2 { margin: 0; font: 2rem / 1.2 var(--font-heading) }
   .stage { grid-area: 1 / 1 / 3; margin: 0.5rem }
   h1 { font-size: 0.6rem; letter-spacing: 0.1em }
   h2, .score dd { font-size: 1.25rem }
+  .score dd.wordy, .has-own-name h2 { font-size: 1.05rem; line-height: 1.2 }
   .titles { flex-basis: 100% }
+  .score { align-items: baseline }
   .score div { display: flex; align-items: baseline; gap: 0.4rem }
+
+  .workshop { grid-template-columns: minmax(0, 1fr) 20rem }
+  .workshop .masthead { align-items: end }
+  .workshop .titles { flex-basis: 0 }
 }

@@ -6,6 +6,7 @@ import ./finish { Finish }
 import ./toolbar { Toolbar }
 import ./victory { Victory }
 import ./help { Help }
+import ./made
 import ./pars
 import ./play
 import ./scene
@@ -16,7 +17,11 @@ import ./workshop
 with Copier = BrowserCopier {}
 
 view Page() {
-  <main class="game columns-{scene.game.court.bases.size}" on.keydown={commands.press(event)}>
+  <main
+    class="game columns-{scene.game.court.bases.size}"
+    class.workshop={workshop.is_open}
+    on.keydown={commands.press(event)}
+  >
     <Masthead/>
     <div class="stage">
       <Scenery ruin={scene.ruin}/>
@@ -31,7 +36,10 @@ view Page() {
 }
 
 view Masthead() {
-  <header class="masthead">
+  <header
+    class="masthead"
+    class.has-own-name={made.is_made(play.level.id) and not workshop.is_open}
+  >
     <div class="titles">
       <h1>"Columns That Fall Upward"</h1>
       <h2>
@@ -45,7 +53,12 @@ view Masthead() {
     </div>
     <dl class="score">
       <div><dt>"Moves"</dt><dd id="moves">{scene.game.moves.size}</dd></div>
-      if not workshop.is_open { <div><dt>"Par"</dt><dd id="par">{words.par(pars.par)}</dd></div> }
+      if not workshop.is_open {
+        <div>
+          <dt>"Par"</dt>
+          <dd id="par" class.wordy={play.level.par_kind != :fewest}>{words.par(pars.par)}</dd>
+        </div>
+      }
     </dl>
   </header>
 }

@@ -1,5 +1,8 @@
-import test_tabs { BoundingBox, css, open_tab }
-import ./page_helpers { draws, moves_made, play_moves, text_of, tile }
+import test_tabs { BoundingBox, BrowserTab, css, open_tab }
+import ./helpers { too_hard }
+import ./page_helpers {
+  click_each, draws, finish_as, found_par, moves_made, open_still_tab, play_moves, text_of, tile,
+}
 
 with test_tabs
 
@@ -108,5 +111,66 @@ test "the tallest stacks are in the window, and clear of the heading and the too
     for box in tab.bounding_boxes(css(".drums .drum")) {
       expect is_in_window(box, width, height) and not covers.any(cover => cover.overlaps(box))
     }
+  }
+}
+
+const window_sizes = [(1400, 700), (844, 390), (390, 844), (320, 568), (568, 320)]
+
+// The court, the heading and the buttons are all in the window, and none covers another.
+fn expect_fit(tab: BrowserTab, width: Int, height: Int) {
+  court = tab.bounding_boxes(css(".tile-button, .drums .drum"))
+  controls = tab.bounding_boxes(css("h2, .score, .toolbar button, .remark"))
+  covers = tab.bounding_boxes(css("h1, h2, .score, .toolbar"))
+  expect (court + controls).all(box => is_in_window(box, width, height))
+  expect not court.any(box => covers.any(cover => cover.overlaps(box)))
+  expect controls.all(box => controls.count(other => other.overlaps(box)) == 1)
+}
+
+// Chromium refuses a click on something that's covered.
+fn expect_each_tile_takes_a_click(tab: BrowserTab, side: Int) {
+  expect tab.count(css(".tile-button")) == side * side
+  for index in 0..side * side {
+    name = "{Char("abcdefgh"[index % side])}{index / side + 1}"
+    tab.click(tile(name))
+    expect tab.is_focused(tile(name))
+    if tab.count(css("#tile-{name}.has-drums")) == 0 { continue }
+    expect tab.attribute(tile(name), "aria-pressed") == "true"
+    tab.press("escape")
+  }
+}
+
+test "the largest and the smallest made courts fit the window, in the workshop and in play" {
+  set_time_limit(180s)
+  (width, height) = each(window_sizes)
+  (side, steps, columns, moves, par) = each(
+    (
+      8,
+      "More files, More rows, More drums",
+      "White, a1, Red, b1, Green, h1, Topple",
+      "a1>a5 h1>h5",
+      "2",
+    ),
+    (3, "Fewer files, Fewer rows, Fewer drums", "Topple", "c1>c2", "1"),
+  )
+  tab = open_still_tab("/?workshop")
+  tab.resize(width, height)
+  for _ in 0..3 { click_each(tab, steps) }
+  click_each(tab, columns)
+  expect_fit(tab, width, height)
+  expect_each_tile_takes_a_click(tab, side)
+  play_moves(tab, moves)
+  finish_as(tab, "")
+  expect text_of(tab, "#par") == par
+  expect_fit(tab, width, height)
+  expect_each_tile_takes_a_click(tab, side)
+}
+
+test "the widest name and an at-most par fit the window" {
+  set_time_limit(120s)
+  tab = open_still_tab("/?court={too_hard(name: "W".repeat(30))}")
+  expect found_par(tab) == "at most 16"
+  for (width, height) in window_sizes {
+    tab.resize(width, height)
+    expect_fit(tab, width, height)
   }
 }

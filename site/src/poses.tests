@@ -1,4 +1,6 @@
+import ./draft { Draft }
 import ./grid { Direction }
+import ./helpers { design_of }
 import ./levels { levels }
 import ./quake
 
@@ -36,7 +38,20 @@ test "a move is shown from the court before it to the court after it, above the 
 // face.
 test "the frame takes in every stack that could rise, on every tile of every court" {
   number = each(1..=60)
-  ruin = (levels.get(number - 1) else quake.numbered(number)).ruin
+  expect_room_for_stacks((levels.get(number - 1) else quake.numbered(number)).ruin)
+}
+
+test "the frame does so in a made court of any size" {
+  for bases in ["a1", "c1", "a1 b1 c1"] {
+    for size in 0..36 {
+      for height in 2..=5 {
+        expect_room_for_stacks(Draft(design_of(3 + size % 6, 3 + size / 6, height, bases)).temple)
+      }
+    }
+  }
+}
+
+fn expect_room_for_stacks(ruin: Ruin) {
   frame = frame_of(ruin)
   drums = at_rest(ruin.court).size
   for foot, stack in ruin.court.stacks {

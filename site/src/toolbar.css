@@ -36,7 +36,7 @@
   /* The height is fixed so that the court doesn't shift under a finger when the words change. */
   .remark { display: grid; flex: none; place-content: center; height: 3.9em; font-size: 1rem; text-align: center }
   .tools { justify-content: space-evenly; gap: 0 }
-  .tools button { min-width: 0; padding: 0 0.35rem; font-size: 0.7rem }
+  .tools button { flex: auto; min-width: 0; padding: 0; font-size: 0.7rem }
 }
 
 @media (min-width: 36rem) and (max-width: 56rem) {
@@ -48,4 +48,8 @@
   .remark { height: auto; font-size: 0.95rem; text-align: center }
   .tools { display: grid; grid-template-columns: repeat(4, 1fr); gap: 0 }
   .tools button { min-width: 0; padding: 0; font-size: 0.7rem }
+
+  .has-bench .remark { display: grid; flex: none; place-content: center; height: 3.9em }
+  .has-bench .tools { display: flex }
+  .has-bench .tools button { flex: auto }
 }

@@ -24,7 +24,7 @@ live advice: Text = if workshop.is_open {
 live is_refused = hand.remark is none and reply.latest?.is_refusal == true
 
 pub view Toolbar() {
-  <footer class="toolbar">
+  <footer class="toolbar" class.has-bench={workshop.is_open}>
     // A dialog covers the page, so it shows the notice itself.
     if commands.panel is none { <Notice/> }
     if workshop.is_open { <Bench/> }
