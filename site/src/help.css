@@ -6,3 +6,6 @@ figcaption { color: inherit; font-size: 0.95rem }
 h3 { margin: 0 0 0.15rem; font: 1.3rem var(--font-heading) }
 p { margin: 1rem 0; padding: 1rem 0; border-block: 1px solid #e3d5b8 }
 .keys { display: block; margin: 0; columns: 12rem; column-gap: 2.5rem }
+.making { margin-top: 1rem; padding-top: 1rem; border-top: 1px solid #e3d5b8 }
+ol { margin: 0.25rem 0 1rem; padding: 0; list-style: none; font-size: 0.95rem }
+li { margin: 0 }

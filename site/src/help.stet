@@ -4,6 +4,7 @@ import ./art/drum { DrumShape }
 import ./art/marks { Arc }
 import ./art/paving { Base }
 import ./commands
+import ./draft
 import ./notation
 import ./panel { Panel }
 import ./poses
@@ -29,6 +30,24 @@ pub view Help() {
       "In place of dragging, you can click a drum and then where it should go, or use the arrow keys and Enter."
     </p>
     <shortcuts.Sheet class="keys" commands={commands.commands}/>
+    <div class="making">
+      <h3>"Make a court"</h3>
+      <ol class="lessons">
+        <li>
+          <b>"Build. "</b>
+          "In Courts, choose Make a court. Set the court's size and the columns' height. Choose a stone and then a tile of the back row to put its column there, or its own base to take it away. Rubble, water and paving go on any other tile."
+        </li>
+        <li>
+          <b>"Ruin. "</b>
+          "Choose Topple, and make up to {draft.most_moves} moves by the game's own rules. The temple can only be changed before the first move, and Start over takes you back there. Your draft is kept if you leave."
+        </li>
+        <li>
+          <b>"Share. "</b>
+          "Finish opens your ruin as a court, and Copy link gives you its address to send to a friend. If the fewest moves can't be found, par is “at most” the moves that you took, and a friend may beat it."
+        </li>
+      </ol>
+      <shortcuts.Sheet class="keys" commands={commands.workshop_commands}/>
+    </div>
   </Panel>
 }
 
