@@ -1,11 +1,18 @@
 // Opens the eighteen courts, every numbered earthquake, and that of every day up to the end of
-// 2030. Each has to be the court that it has always been, since links to it are shared and scores
-// are saved under its id.
+// 2030, and 200 made courts. Each has to be the court that it has always been, since links to it
+// are shared and scores are saved under its id.
 import codec
 import parallel
+import random
 import sha256 { sha256 }
 import time
+import /site/src/court { Move }
+import /site/src/design { Change }
+import /site/src/draft { Draft }
+import /site/src/drums { Stone }
+import /site/src/grid { Spot, line_between }
 import /site/src/levels { Level }
+import /site/src/made
 import /site/src/quake
 import /site/src/solver { Search }
 
@@ -19,6 +26,7 @@ fn batches() -> List<Batch> {
     Batch { ids: numbers(5001, 7500), fingerprint: "5aa1238d8066ddbf" },
     Batch { ids: numbers(7501, 9999), fingerprint: "ec7872e8dbc9772b" },
     Batch { ids: days("2027-01-01", 1461), fingerprint: "76a42c05efa4b2e6" },
+    Batch { ids: List.filled_by(200, seed => made_id(seed)), fingerprint: "e201ebd7dc72d480" },
   ]
 }
 
@@ -37,8 +45,53 @@ fn days(first: Str, count: Int) -> List<Text> {
   )
 }
 
+// A maker who tries things at random, and passes over whatever is refused.
+fn made_id(seed: Int) -> Text {
+  var dice = random.new(seed), draft = Draft.first()
+  while draft.game.court.is_restored() {
+    var changes: List<Change> = [
+      :files(3 + dice.below(6)),
+      :rows(3 + dice.below(6)),
+      :height(2 + dice.below(4)),
+    ]
+    for stone in Stone.all {
+      changes.push(:column(stone, Spot { x: dice.below(8), y: 0 }))
+      changes.push(
+        :ground(
+          Spot { x: dice.below(8), y: dice.below(8) },
+          if dice.chance(0.5) { :water } else { :rubble },
+        )
+      )
+    }
+
+    draft.start_over()
+    for change in changes {
+      draft.change(change) catch _ { continue }
+    }
+
+    spots = draft.temple.spots()
+    for _ in 0..20_000 {
+      line =
+        line_between(spots[dice.below(spots.size)], spots[dice.below(spots.size)]) else continue
+      draft.play(Move { motion: if dice.chance(0.5) { :fall } else { :rise }, line }) catch _ {
+        continue
+      }
+    }
+  }
+
+  made.id_of(draft, "Court {seed}")
+}
+
+fn with_par(level: Level) -> Level {
+  var search = Search(level.ruin.court, solver.search_limit)
+  made.settled(
+    level,
+    if search.advance(solver.search_limit) is :found(route) { route } else { none },
+  )
+}
+
 fn open(id: Str) -> Opened {
-  found = levels.find(id) else quake.find(id)
+  found = levels.find(id) else quake.find(id) else made.find(id).map(level => with_par(level))
   level = found else return Opened { description: "", fault: "{id} opens no court" }
   Opened { description: describe(level), fault: fault_of(level).map(fault => "{id} {fault}") }
 }
@@ -47,6 +100,7 @@ fn open(id: Str) -> Opened {
 fn describe(level: Level) -> Text {
   ruin = level.ruin
   var text = "{level.id} {level.par()} {ruin.files}x{ruin.rows}"
+  if made.is_made(level.id) { text += " {level.name} {level.par_kind.name}" }
   for spot in ruin.spots() {
     text += " /{ruin.obstacles.get(spot)?.name else ""}/{ruin.court.bases.get(spot)?.name else ""}"
     for drum in ruin.court.stack(spot) { text += "/{drum.stone.name}-{drum.cut.name}" }
@@ -62,7 +116,9 @@ fn fault_of(level: Level) -> Text? {
   }
 
   if not court.is_restored() { return "isn't restored by its solution" }
-  if levels.find(level.id) is none and level.par() < 7 { return "is too easy" }
+  is_quake = levels.find(level.id) is none and not made.is_made(level.id)
+  if is_quake and level.par() < 7 { return "is too easy" }
+  if level.par_kind == :at_most { return none }
   :found(route) = search.advance(250_000) else return "has no hint"
   if route.size != level.par() { return "has a par that isn't the fewest moves" }
   none

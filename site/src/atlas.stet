@@ -94,7 +94,12 @@ view MadeCourts() {
   live courts = @ids.filter_map(id => made.find(id))
 
   <h3>"Made courts"</h3>
-  <button class="plain quake make" aria-label="Make a court" autofocus={workshop.is_open} on.click={commands.open_workshop()}>
+  <button
+    class="plain quake make"
+    aria-label="Make a court"
+    autofocus={workshop.is_open}
+    on.click={commands.open_workshop()}
+  >
     <Icon name={icons.hammer}/>
     <span class="name">"Make a court"</span>
     <small>"Build a temple, ruin it, and send it to a friend."</small>

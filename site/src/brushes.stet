@@ -4,12 +4,12 @@ import ./drums { Stone }
 import ./grid { Spot }
 
 pub table Brush | label: Str | stone: Stone? {
-  white | "White" | :white
-  red | "Red" | :red
-  green | "Green" | :green
-  rubble | "Rubble" | none
-  water | "Water" | none
-  paving | "Paving" | none
+  white         | "White"    | :white
+  red           | "Red"      | :red
+  green         | "Green"    | :green
+  rubble        | "Rubble"   | none
+  water         | "Water"    | none
+  paving        | "Paving"   | none
 }
 
 // A column that's put on its own base is taken away.

@@ -19,7 +19,9 @@ const mark = 64
 
 pub fn write(design: Design, moves: [Move], name: Str) -> Text {
   var bytes: List<u8> = [u8(design.files), u8(design.rows), u8(design.height)]
-  for stone in Stone.all { bytes.push(u8(design.columns.get(stone).map(base => base.x + 1) else 0)) }
+  for stone in Stone.all {
+    bytes.push(u8(design.columns.get(stone).map(base => base.x + 1) else 0))
+  }
 
   bytes.push(u8(design.obstacles.size))
   bytes.extend(design.obstacles.map((spot, kind) => tile_of(spot, kind == :water)).sorted())
@@ -44,7 +46,9 @@ pub fn read(code: [u8]) -> (Draft, Text)? {
   var design = Design { files, rows, height }, moves = List<Move>()
   for index, file in [white, red, green] {
     if file > stride { return none }
-    if file > 0 { design.columns[Stone.all[index]] = Spot { x: file - 1, y: 0 } }
+    if file > 0 {
+      design.columns[Stone.all[index]] = Spot { x: file - 1, y: 0 }
+    }
   }
 
   for tile in bytes[7..obstacles_end] {
@@ -59,6 +63,8 @@ pub fn read(code: [u8]) -> (Draft, Text)? {
   (try Draft.replay(design, moves), try bytes[moves_end..].utf8())
 }
 
-fn tile_of(spot: Spot, is_marked: Bool) -> u8 { u8(spot.y * stride + spot.x + mark * Int(is_marked)) }
+fn tile_of(spot: Spot, is_marked: Bool) -> u8 {
+  u8(spot.y * stride + spot.x + mark * Int(is_marked))
+}
 
 fn spot_of(tile: u8) -> Spot { Spot { x: tile % stride, y: tile % mark / stride } }

@@ -76,4 +76,5 @@ pub fn too_hard(name: Str = "") -> Text {
   made.id_of(draft_of(moves, design: design_of(7, 7, 5, "a1 d1 g1")), name)
 }
 
-pub const fourteen_moves = "f3>d3 b4>b3 g2<f2 g4<g3 b3<b4 b3>c3 d3<f3 d3>d1 d3<b3 g4>g5 d3>d5 d1<d5 g2>g3 g1<g5"
+pub const fourteen_moves =
+  "f3>d3 b4>b3 g2<f2 g4<g3 b3<b4 b3>c3 d3<f3 d3>d1 d3<b3 g4>g5 d3>d5 d1<d5 g2>g3 g1<g5"

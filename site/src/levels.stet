@@ -3,11 +3,19 @@ import ./court { Move }
 import ./notation { Ruin }
 import ./rating { Par }
 
-// Only a made court's par can be more than the fewest moves. It's unsettled until it's searched for.
+// Only a made court's par can be more than the fewest moves. It's unsettled until it's searched
+// for.
 pub type ParKind = fewest | at_most | unsettled
 
 // `id` names a level in its address and in what's saved. The length of `solution` is the par.
-pub data Level { key id: Text, name: Text, advice: Text, ruin: Ruin, solution: List<Move>, par_kind: ParKind = :fewest }
+pub data Level {
+  key id: Text,
+  name: Text,
+  advice: Text,
+  ruin: Ruin,
+  solution: List<Move>,
+  par_kind: ParKind = :fewest,
+}
 
 pub fn Level.par(self) -> Int { @solution.size }
 

@@ -83,7 +83,8 @@ pub fn hint_of(tab: BrowserTab) -> Text {
 // What follows the site's name, in the link that was copied.
 pub fn copied_address(tab: BrowserTab) -> Text {
   link = tab.copied() else panic("nothing was copied")
-  ["http:" | "https:", "", _, query] = link.split('/').list() else panic("{link} isn't a whole link")
+  ["http:" | "https:", "", _, query] =
+    link.split('/').list() else panic("{link} isn't a whole link")
   "/{query}"
 }
 
@@ -100,5 +101,7 @@ pub fn finish_as(tab: BrowserTab, name: Str) {
 
 // Presses these buttons in turn. A word such as "e1" is a tile.
 pub fn click_each(tab: BrowserTab, steps: Str) {
-  for step in steps.split_text(", ") { tab.click(if step.size == 2 { tile(step) } else { step }) }
+  for step in steps.split_text(", ") {
+    tab.click(if step.size == 2 { tile(step) } else { step })
+  }
 }

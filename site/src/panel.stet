@@ -5,7 +5,12 @@ import ./commands
 import ./notice { Notice }
 
 pub view Panel(title: Str, detail: Str = "", is_narrow: Bool = false, children: view()) {
-  <dialog.Dialog class="panel" class.slim={is_narrow} aria-label={title} on.close={commands.close_panel()}>
+  <dialog.Dialog
+    class="panel"
+    class.slim={is_narrow}
+    aria-label={title}
+    on.close={commands.close_panel()}
+  >
     <div class="heading">
       <h2>{title}</h2>
       <p class="detail">{detail}</p>

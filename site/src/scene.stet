@@ -1,4 +1,5 @@
-// What the board shows and the hand moves: the workshop's draft while that's open, or else the game.
+// What the board shows and the hand moves: the workshop's draft while that's open, or else the
+// game.
 import ./court { Move }
 import ./levels { Level }
 import ./motion

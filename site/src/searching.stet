@@ -1,11 +1,8 @@
 // Runs the search a little at a time, between the page's frames.
 import ./court { Court, Move }
-import ./solver { Search }
+import ./solver { Search, search_limit }
 
-// The search holds no more positions than this. A made court's par depends on it, so it can't change.
-const search_limit = 250_000
-
-// It spreads from this many positions in each frame.
+// The search spreads from this many positions in each frame.
 const effort = 400
 
 pub fn shortest_way(court: Court) -> List<Move>? {

@@ -60,6 +60,10 @@ pub fn Flood.way_back(self, position: Position) -> List<Move> {
   moves
 }
 
+// The page's search holds no more positions than this. A made court's par depends on it, so it
+// can't change.
+pub const search_limit = 250_000
+
 pub type Outcome = searching | found(List<Move>) | gave_up
 
 pub type Search { layout: Layout, floods: List<Flood>, turn: Int = 0, limit: Int }

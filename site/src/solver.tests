@@ -1,6 +1,7 @@
-import ./helpers { all_moves, court_of }
+import ./helpers { all_moves, court_of, design_of, draft_of }
 import ./drums { Drum }
-import ./levels { levels }
+import ./levels { Level, levels }
+import ./made
 import ./quake
 
 fn solve(court: Court, limit: Int = 200_000) -> Outcome {
@@ -47,7 +48,31 @@ expect [0, 1, 2, 3].map(moves => within(court_of("w1 wc ."), moves).size) == [1,
 test "a plain search by the proved rules can't beat par" {
   set_time_limit(120s)
   number = each(1..=30)
-  level = levels.get(number - 1) else quake.numbered(number - levels.size)
+  expect_unbeatable(levels.get(number - 1) else quake.numbered(number - levels.size))
+}
+
+test "nor can it beat a made court's par, if that's called the fewest" (
+  shape: u8,
+  picks: [u8; 12],
+) {
+  set_time_limit(120s)
+  designs = [
+    design_of(3, 3, 2, "a1 b1 c1"), design_of(8, 3, 3, "h1 f1"), design_of(3, 8, 4, "c1"),
+    design_of(8, 8, 5, "h1"),
+  ]
+  var draft = draft_of("", design: designs[shape % designs.size])
+  for pick in picks {
+    moves = all_moves(draft.game.court)
+    draft.play(moves[pick % moves.size])
+  }
+
+  level = made.find(made.id_of(draft, "")) else return
+  :found(route) = solve(level.ruin.court) else panic("it wasn't solved")
+  expect made.settled(level, route).par_kind == :fewest
+  expect_unbeatable(made.settled(level, route))
+}
+
+fn expect_unbeatable(level: Level) {
   var temple = copy level.ruin.court
   for move in level.solution { temple.play(move) }
   expect temple.is_restored()

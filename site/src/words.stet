@@ -48,13 +48,15 @@ fn blocker(ruin: Ruin, spot: Spot) -> Text {
 pub fn object(objection: Objection) -> Text {
   match objection {
     :flawed(:size) => "A court has {design.shortest_side} to {design.longest_side} tiles each way."
-    :flawed(:height) => "A column has {design.least_height} to {design.greatest_height} drums, counting its top."
+    :flawed(:height) =>
+      "A column has {design.least_height} to {design.greatest_height} drums, counting its top."
     :flawed(:no_column) => "A temple needs at least one column."
     :flawed(:off_back_row) => "A column has to stand in the back row."
     :flawed(:base_cut_off) => "That would cut off a column's base."
     :flawed(:base_covered) => "That would cover a column's base."
     :flawed(:stray_obstacle) => "That tile is off the court."
-    :already_toppled => "The temple can only be changed before the first move. Start over to change it."
+    :already_toppled =>
+      "The temple can only be changed before the first move. Start over to change it."
     :too_many_moves => "A ruin can take {draft.most_moves} moves, and no more."
   }
 }
@@ -106,5 +108,9 @@ pub fn verdict(moves: Int, goal: Par) -> Text {
 
   if moves > goal.moves { return "It can be done in {goal.moves}." }
   if goal.is_fewest { return "It can't be done in fewer." }
-  if moves == goal.moves { "That matches its maker." } else { "That beats its maker's {goal.moves}." }
+  if moves == goal.moves {
+    "That matches its maker."
+  } else {
+    "That beats its maker's {goal.moves}."
+  }
 }
