@@ -44,7 +44,7 @@ pub view Atlas() {
 }
 
 view Card(level: Level, title: Str) {
-  is_open = scene.is_playing(level)
+  is_open = scene.is_playing(level.id)
 
   <button
     class="plain court"

@@ -94,7 +94,7 @@ pub fn open(level: Level) {
   close_panel()
 
   // Opening a court again would forget Redo, and any game that was started over.
-  if scene.is_playing(level) and not scene.is_won { return }
+  if scene.is_playing(level.id) and not scene.is_won { return }
   hand.let_go()
   scene.open_court(level)
 }

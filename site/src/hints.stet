@@ -1,10 +1,10 @@
 // Shows the next move from wherever the player has got to, by a shortest way if one can be found.
 import ./court { Court, Move }
 import ./play
+import ./scene
 import ./searching
 import ./ways
 import ./words
-import ./workshop
 
 type Answer = searching | ready(way: List<Move>, is_shortest: Bool)
 
@@ -14,9 +14,7 @@ var latest: Hint? = none
 
 // A hint is only about the court that it was asked for. Two makers may leave the same ruin by
 // different ways, so the level has to be the same too.
-live answer: Answer? = if @latest is some(hint)
-    and hint.level_id == play.level.id
-    and hint.court == play.game.court {
+live answer: Answer? = if @latest is some(hint) and scene.is_playing(hint.level_id) and hint.court == play.game.court {
   hint.answer
 } else {
   none
@@ -26,9 +24,8 @@ pub live is_searching = @answer == :searching
 
 // The first court shows its move without being asked, since that's how the gesture is taught.
 pub live suggestion: Move? = match @answer {
-  _ if workshop.is_open => none
   some(:ready(way, _)) => way.first()
-  else => if play.level.id == "1" and play.game.moves.is_empty() {
+  else => if scene.is_playing("1") and play.game.moves.is_empty() {
     play.level.solution.first()
   } else {
     none

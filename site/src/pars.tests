@@ -1,5 +1,5 @@
 import test_tabs { BrowserTab, css }
-import ./helpers { ann_and_bo, fourteen_moves, too_hard }
+import ./helpers { ann_and_bo, draft_of, fourteen_moves, too_hard }
 import ./page_helpers { draws, found_par, hint_of, moves_made, open_still_tab, play_moves, text_of }
 
 with test_tabs
@@ -44,4 +44,21 @@ test "a court can be played while its par is searched for, and the result waits 
   expect moves_made(tab) == "14" and text_of(tab, "#par") == "…" and tab.count(css(".victory")) == 0
   tab.set_frame_rate(60)
   expect found_par(tab) == "at most 16" and tab.is_visible("That beats its maker's 16.")
+}
+
+test "the same ruin at another address has its own hint, game and score" {
+  draft = draft_of("c1>c3 c3<c1")
+  (first, second) = (made.id_of(draft, "A"), made.id_of(draft, "B"))
+  tab = open_still_tab("/?court={first}")
+  tab.visit("/?court={second}")
+  expect hint_of(tab).ends_with("2 moves.")
+  tab.click("Courts")
+  tab.click(css("#court-{first}"))
+  expect tab.count(css(".hint")) == 0
+  play_moves(tab, "c3>c1 c1<c3")
+  tab.click("Undo")
+  tab.click("Courts")
+  expect text_of(tab, ".made small") == "Best 2 · Par 2|Par 2"
+  tab.click(css("#court-{second}"))
+  expect moves_made(tab) == "0"
 }

@@ -26,7 +26,7 @@ task start {
   if workshop.is_open { saved.note_visit(play.level.id) } else { play.resume(copy play.level) }
 }
 
-pub fn is_playing(level: Level) -> Bool { level.id == play.level.id and not workshop.is_open }
+pub fn is_playing(id: Str) -> Bool { id == play.level.id and not workshop.is_open }
 
 pub fn open_court(level: Level) {
   workshop.close()
