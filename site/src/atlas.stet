@@ -90,9 +90,6 @@ view Earthquakes() {
 }
 
 view MadeCourts() {
-  live ids = saved.progress.listed.keys().reversed()
-  live courts = @ids.filter_map(id => made.find(id))
-
   <h3>"Made courts"</h3>
   <button
     class="plain quake make"
@@ -107,17 +104,20 @@ view MadeCourts() {
 
   // This takes the focus when a card is removed.
   <div class="courts" id="made-courts" tabindex="-1">
-    for level in @courts {
-      <div class="made">
-        <Card level={level} title={level.name}/>
-        <button
-          class="ghost small"
-          aria-label="Remove {level.name}"
-          on.click={saved.unlist(level.id)}
-        >
-          "Remove"
-        </button>
-      </div>
-    }
+    for id in saved.progress.listed.keys().reversed() key id { <MadeCard id={id}/> }
+  </div>
+}
+
+// Reading an id replays its moves, so each card reads its own, and does it once.
+view MadeCard(id: Str) {
+  live found = made.find(id)
+
+  level = @found else return
+
+  <div class="made">
+    <Card level={level} title={level.name}/>
+    <button class="ghost small" aria-label="Remove {level.name}" on.click={saved.unlist(id)}>
+      "Remove"
+    </button>
   </div>
 }
