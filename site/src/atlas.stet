@@ -116,7 +116,12 @@ view MadeCard(id: Str) {
 
   <div class="made">
     <Card level={level} title={level.name}/>
-    <button class="ghost small" aria-label="Remove {level.name}" on.click={saved.unlist(id)}>
+    // The second half of a double click would land on the next card.
+    <button
+      class="ghost small"
+      aria-label="Remove {level.name}"
+      on.click={if event.click_count <= 1 { saved.unlist(id) }}
+    >
       "Remove"
     </button>
   </div>

@@ -8,7 +8,11 @@ pub view Finish() {
   live fits = made.name_fits(workshop.name)
 
   <Panel title="Name your court" is_narrow={true}>
-    <form on.submit={commands.open_draft()}>
+    // The Enter that pressed Finish may still be down when the field takes the focus.
+    <form
+      on.submit={commands.open_draft()}
+      on.keydown.enter={if event.repeat { event.prevent_default() }}
+    >
       <label>
         "Name"
         <input

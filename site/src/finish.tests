@@ -80,3 +80,24 @@ test "a court that's removed from the workshop isn't brought back by a reload th
   tab.click("Courts")
   expect tab.count(css(".made")) == 0
 }
+
+test "an Enter that's held from pressing Finish doesn't skip the name" {
+  tab = open_still_tab("/?workshop")
+  play_moves(tab, "c1>c3")
+  tab.focus("Finish")
+  tab.key_down("enter")
+  tab.key_repeat("enter")
+  tab.key_up("enter")
+  expect tab.is_focused("Name")
+}
+
+test "a court can be made and played when nothing can be saved" {
+  tab = open_still_tab("/?workshop")
+  tab.set_storage_full(true)
+  play_moves(tab, "c1>c3")
+  for key in ["f", "a", "enter"] { tab.press(key) }
+  expect text_of(tab, "h2") == "a" and text_of(tab, "#par") == "1"
+  tab.press("c")
+  tab.press_in("Make a court", "enter")
+  expect moves_made(tab) == "1"
+}

@@ -14,7 +14,9 @@ var latest: Hint? = none
 
 // A hint is only about the court that it was asked for. Two makers may leave the same ruin by
 // different ways, so the level has to be the same too.
-live answer: Answer? = if @latest is some(hint) and scene.is_playing(hint.level_id) and hint.court == play.game.court {
+live answer: Answer? = if @latest is some(hint)
+    and scene.is_playing(hint.level_id)
+    and hint.court == play.game.court {
   hint.answer
 } else {
   none

@@ -19,6 +19,7 @@ test "a bad link opens the court that was played last, and says so until a move"
     "court=2027-1-8",
     "court=",
     "cou",
+    "court={id.replace("made-0", "made-%")}",
   )
   tab = open_tab("/?court=3")
   tab.click("Mute")
