@@ -26,11 +26,12 @@ An address whose court can't be found opens the court that a plain visit would. 
 "Make a court", in Courts, opens the workshop.
 
 - **Build the temple.** It has 3 to 8 files and rows, and one to three columns of different stones on the back row, all 2 to 5 drums high. Choose a stone and then a tile to put its column there, or its own base to take it away. Any tile without a base can be rubble, water or paving. A change that would cover or cut off a base, or leave no column, is refused. A column clears the tile that it's put on, and a tile that's cut off comes back paved.
-- **Ruin it,** in up to 50 moves, by the game's own rules. The temple can be changed only before the first move, and Start over returns there. Undo and Redo cover both stages.
+- **Ruin it.** With Topple chosen, make up to 50 moves by the game's own rules. The temple can be changed only before the first move, and Start over returns there. Undo and Redo cover both stages.
 - **Finish** asks for a name, and opens the ruin as a court to play. A name has up to 30 characters, counted as Unicode code points so that no browser counts them differently.
 - **Copy link** copies the court's address, which holds all of it: the temple, the name and the maker's moves without their circles. The moves can't be read at a glance, but they're no secret.
+- In the workshop, 1 to 6 choose what to put on a tile, T is Topple and F is Finish.
 
-There's one draft, which all tabs share, and it's kept apart from the games. It outlasts a reload, another court and Finish. After a reload, or a change in another tab, Undo goes back through its moves but not through its building.
+There's one draft, which all tabs share, and it's kept apart from the games. It outlasts a reload, another court and Finish, and so does its name. The workshop's address is `?workshop`, so a reload stays there. After a reload, or a change in another tab, Undo goes back through its moves but not through its building.
 
 A made court's par is the fewest moves, if the hints' search finds them. Otherwise it's "at most" the maker's moves, leaving out circles. No address is trusted for it, so the search runs when the court is opened. You can play meanwhile: Par shows "…", and a hint or a result waits for it.
 
@@ -62,7 +63,8 @@ The brief left some things open, and they were decided like this:
 
 - **Earthquakes may repeat,** since addresses have to stay as they are. 34 of the days from 2027 to 2030 repeat an earlier one, and the 9,999 numbers give 9,196 different courts.
 - **A drag that ends on a badge means that badge,** even where it could be a short push. The top of a two-drum stack is drawn just beside its north badge, so a short push to the east topples it north if there's room. The preview shows that.
-- **Two tabs that save at nearly the same moment may lose one save,** even in different courts, since everything is kept as one value.
+- **Two tabs that save at nearly the same moment may lose one save,** even in different courts, since everything but the draft is kept as one value.
+- **A long list of made courts is slow to open,** since each card replays its maker's moves. A hundred of the largest take about a second.
 
 ## What's proved
 
@@ -84,17 +86,25 @@ These hold for every court and every move. Making a move never panics, short of 
 | Given the last hint's way, the next is no longer if the drums haven't moved, and is shorter once the hinted move has been made. So following hints restores the temple in no more moves than the first one said. | ways |
 | Keeping a hint's way changes no game, score or setting, and no other court's way. | progress |
 | Par or fewer earns three stars, up to three more moves earn two, and fewer moves never earn fewer stars. | rating |
+| A temple is accepted exactly when its size, its height and its columns are as "Making a court" says, and no base is covered or cut off. It's built standing, with the chosen tiles paved. | design, draft |
+| A draft takes a move exactly when the rules allow it and fewer than 50 have been made. Its temple changes only before the first move. Whatever is refused changes nothing. | draft |
+| Whoever wrote its address, a made court that opens isn't restored yet, and can be restored within its par, both before and after the search. The search never raises that par. | made, draft, ways |
+| A made court's id that's cut short, or has one byte changed, opens no made court. | seal, made |
+| A made court's par is called the fewest only if it's the length of the way that the search found. "It can't be done in fewer." is said exactly when a par that's called the fewest is met. | made, words |
+| Listing a made court puts it on the list once, as the latest, and removing it leaves the others in order. Neither changes a score, a game or a setting. | progress |
 
 The proofs stop at those functions. That the page calls them with the right court, id and move, and draws their answers, is only tested. So is the trip through JSON and the browser's storage.
 
 ## What's only tested
 
 - That an address opens the court that it always has, with the same par. test/addresses.stet compares fingerprints of the eighteen courts, all 9,999 numbered earthquakes and each day from 2027 to 2030. Three other days are written out in quake.tests. These run as native code, and four earthquakes are also read back from the page.
-- That each court in that script can be restored, and that the hints' search finds no way shorter than its par. For the eighteen courts and earthquakes 1 to 12, a plain search by the proved rules confirms the par too.
+- That the address which Finish writes opens, with the maker's ruin and name, and that an "at most" par leaves out the maker's circles. The same script has the fingerprint of 200 made courts, and two addresses are written out in made.tests.
+- That each court in that script can be restored, and that the hints' search finds no way shorter than its par. So that "It can't be done in fewer." is true rests on tests. For the eighteen courts, earthquakes 1 to 12 and generated made courts, a plain search by the proved rules confirms the par too.
 - That a hint without "at most" is the start of a shortest way. The search has its own fast copy of the rules, which tests compare with the proved ones. It gives up after 250,000 positions.
 - That the last hint's way reaches the next hint, across reloads, other courts and other tabs, and that a way which retraces a player's steps leaves out their circles.
-- The notice that progress couldn't be read, and that a held key leaves the result alone.
-- That every stack shows whole. The picture's frame is tested on every tile of the eighteen courts and 42 earthquakes, and three of the tallest stacks in windows of nine sizes.
+- The notices that progress couldn't be read and that a link names no court, and that a held key leaves the result alone.
+- What each change in the workshop does to the temple, its Undo and Redo, how the draft is saved and shared between tabs, the made courts' cards, and Copy link.
+- That every stack shows whole. The picture's frame is tested on every tile of the eighteen courts, 42 earthquakes and made courts of every size, and three of the tallest stacks in windows of nine sizes. Each tile of the largest and the smallest made court is clicked in windows of five sizes.
 - Undo, Redo, starting over, choosing a court, and when a game is saved. Two tabs take generated turns, and are compared with a plain model. They take them one after the other, so saves that overlap aren't tested.
 - That the game on the page is a game of the level that's open, which is a `tested claim` in play.stet.
 - Which tiles a click, a key or a drag means, what's drawn and said, the animation and the layout. The page has only been tried in Chromium.
@@ -108,19 +118,20 @@ It's written in Stet, whose pages are experimental. It needs Node 22.15 or later
 
     stet run --watch       # serves it at http://127.0.0.1:8080
     stet test              # runs the tests
-    stet test --scripts    # also opens every address, in about half a minute
+    stet test --scripts    # also opens every address, in about a minute
     stet prove             # proves the claims
     stet release           # writes the site to site/dist
 
-An address must always open the same court, since links are shared and scores are saved under it. If a test says that one has changed, mend the code. A new way of making courts needs a new kind of address.
+An address must always open the same court, since links are shared and scores are saved under it. If a test says that one has changed, mend the code. A new way of making courts needs a new kind of address. A made court's par also depends on the search's limit, and on the order in which it tries moves.
 
 | In site/src | |
 |-|-|
 | grid, drums, court, game, progress, rating | The rules |
 | notation, levels, quake | The courts, and how they're written and made |
-| packed, solver, ways | The search behind pars, hints and earthquakes, and the way that a hint follows |
+| design, brushes, draft, draft_code, seal, made | The workshop's rules, and a made court's address |
+| packed, solver, searching, ways | The search behind pars, hints and earthquakes, and the way that a hint follows |
 | camera, poses, aim, words | Where things are drawn, what a gesture means, and what's said |
-| play, hand, hints, motion, commands, saved, sound | The page's state |
-| app, board, picture, toolbar, victory, stars, panel, notice, atlas, help, art/ | The views |
+| play, workshop, scene, hand, hints, pars, reply, sharing, motion, commands, saved, sound | The page's state |
+| app, board, picture, toolbar, bench, finish, victory, stars, panel, notice, atlas, help, art/ | The views |
 
-The page uses Stet's look, icons, dialog, shortcuts and extra/undo. It leaves out toasts, since a refusal has to stay beside the court for as long as its mark does, and tooltips, since every button in the toolbar has its name on it.
+The page uses Stet's look, icons, dialog, shortcuts and extra/undo. It leaves out toasts, since a refusal has to stay beside the court for as long as its mark does, and Copy link answers in that same place. It leaves out tooltips, since every button in the toolbar has its name on it, and tabs, since the workshop's brushes have no panels to show.
