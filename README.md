@@ -26,12 +26,14 @@ An address whose court can't be found opens the court that a plain visit would. 
 "Make a court", in Courts, opens the workshop.
 
 - **Build the temple.** It has 3 to 8 files and rows, and one to three columns of different stones on the back row, all 2 to 5 drums high. Choose a stone and then a tile to put its column there, or its own base to take it away. Any tile without a base can be rubble, water or paving. A change that would cover or cut off a base, or leave no column, is refused. A column clears the tile that it's put on, and a tile that's cut off comes back paved.
-- **Ruin it.** With Topple chosen, make up to 50 moves by the game's own rules. The temple can be changed only before the first move, and Start over returns there. Undo and Redo cover both stages.
+- **Ruin it.** With Topple chosen, make up to 50 moves by the game's own rules. Size, height and columns can be changed only before the first move. Start over returns there, and keeps the ground as it now is. Undo and Redo cover both stages.
+- **Change the ground** at any time, even after the fiftieth move. Rubble or water goes on a tile with no drum and no base, and Paving takes either away. A change is one step for Undo and Redo, but it isn't a move, and later moves meet the new ground. The brush stays chosen, until Undo or Redo changes the moves and leaves some.
 - **Finish** asks for a name, and opens the ruin as a court to play. A name has up to 30 characters, counted as Unicode code points so that no browser counts them differently.
-- **Copy link** copies the court's address, which holds all of it: the temple, the name and the maker's moves without their circles. The moves can't be read at a glance, but they're no secret.
+- **If the ground blocks the maker's own way back,** leaving out circles, Finish runs the hints' search for another, which may be longer than 50 moves. If that finds none, Finish is refused and the draft is kept, since every court that opens has to be restorable. The search can give up on a large court that does have a way.
+- **Copy link** copies the court's address, which holds all of it: the temple on its last ground, the name and the maker's moves without their circles, or the search's way if those are blocked. The moves can't be read at a glance, but they're no secret.
 - In the workshop, 1 to 6 choose what to put on a tile, T is Topple and F is Finish.
 
-There's one draft, which all tabs share, and it's kept apart from the games. It outlasts a reload, another court and Finish, and so does its name. The workshop's address is `?workshop`, so a reload stays there. After a reload, or a change in another tab, Undo goes back through its moves but not through its building.
+There's one draft, which all tabs share, and it's kept apart from the games. It outlasts a reload, another court and Finish, and so does its name. The workshop's address is `?workshop`, so a reload stays there. After a reload, or a change in another tab, Undo goes back through its moves and the changes of ground among them, but not through what was built before the first move.
 
 A made court's par is the fewest moves, if the hints' search finds them. Otherwise it's "at most" the maker's moves, leaving out circles. No address is trusted for it, so the search runs when the court is opened. You can play meanwhile: Par shows "…", and a hint or a result waits for it.
 
@@ -43,6 +45,8 @@ These must always hold:
 - "It can't be done in fewer." is only said when it's true.
 - Every address, old or new, always opens the same court, and saved progress still opens.
 - A made court's address that's cut short, or has one character changed, never passes for another court's.
+- Changing the ground never moves a drum, and never changes Moves.
+- A link opens with just the ground and drums that the workshop showed at Finish.
 
 ## The rules
 
