@@ -18,7 +18,7 @@ with Copier = BrowserCopier {}
 
 view Page() {
   <main
-    class="game columns-{scene.game.court.bases.size}"
+    class="game columns-{scene.court.bases.size}"
     class.workshop={workshop.is_open}
     on.keydown={commands.press(event)}
   >
@@ -52,7 +52,7 @@ view Masthead() {
       </h2>
     </div>
     <dl class="score">
-      <div><dt>"Moves"</dt><dd id="moves">{scene.game.moves.size}</dd></div>
+      <div><dt>"Moves"</dt><dd id="moves">{scene.moves.size}</dd></div>
       if not workshop.is_open {
         <div>
           <dt>"Par"</dt>

@@ -39,7 +39,7 @@ pub view Board() {
 
 // An unseen button that covers a tile and whatever stands on it.
 view TileButton(spot: Spot) {
-  height = scene.game.court.height(spot)
+  height = scene.court.height(spot)
   rise = F64(height) * poses.drum_height * camera.upright * unit
   half_turn = "a {drum_rx} {drum_ry} 0 0 0"
 
@@ -49,7 +49,7 @@ view TileButton(spot: Spot) {
     id="tile-{spot_name(spot)}"
     class="tile-button"
     class.has-drums={height > 0 and not scene.is_won}
-    aria-label={words.tile_label(scene.ruin, scene.game.court, spot)}
+    aria-label={words.tile_label(scene.ruin, scene.court, spot)}
     aria-pressed={hand.held == spot}
   >
     <rect

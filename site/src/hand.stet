@@ -30,11 +30,7 @@ var refused: Move? = none
 var focused = Spot { x: 0, y: 0 }
 pub live cursor = if scene.ruin.has(@focused) { @focused } else { Spot { x: 0, y: 0 } }
 
-pub live choices = if @held is some(held) {
-  aim.choices(scene.ruin, scene.game.court, held)
-} else {
-  []
-}
+pub live choices = if @held is some(held) { aim.choices(scene.ruin, scene.court, held) } else { [] }
 
 // The move to show before it's made.
 pub live preview: Move? = if @press is some(press) and @has_dragged {
@@ -45,7 +41,7 @@ pub live preview: Move? = if @press is some(press) and @has_dragged {
   none
 }
 
-live refusal = if @refused is some(move) { scene.game.court.refusal(move) } else { none }
+live refusal = if @refused is some(move) { scene.court.refusal(move) } else { none }
 
 // The tile that stands in the way of the refused move.
 pub live obstruction: Spot? = match @refusal {
@@ -55,9 +51,9 @@ pub live obstruction: Spot? = match @refusal {
 
 // What the page has to say about the hand, if anything.
 pub live remark: Text? = if @refused is some(move) and @refusal is some(why) {
-  words.explain(why, move, scene.ruin, scene.game.court)
+  words.explain(why, move, scene.ruin, scene.court)
 } else if @held is some(spot) {
-  words.prompt(scene.game.court.height(spot), @choices.size)
+  words.prompt(scene.court.height(spot), @choices.size)
 } else {
   none
 }
@@ -90,7 +86,7 @@ pub fn click(spot: Spot, event: PointerEvent) {
 pub fn choose(spot: Spot) {
   if scene.is_won { return }
   if scene.brush is some(brush) { return build(brush.change(workshop.draft.design, spot)) }
-  if scene.game.court.height(spot) > 0 and allowed_move_to(spot) is none {
+  if scene.court.height(spot) > 0 and allowed_move_to(spot) is none {
     was_held = @held == spot
     let_go()
     if not was_held { @held = spot }
@@ -105,7 +101,7 @@ pub fn start_press(spot: Spot, event: PointerEvent) {
   is_second_finger = @press is some(press) and press.pointer != event.id
   if event.button != 0 or is_second_finger { return }
   @has_dragged = false
-  if scene.is_won or scene.brush is not none or scene.game.court.height(spot) == 0 { return }
+  if scene.is_won or scene.brush is not none or scene.court.height(spot) == 0 { return }
   @press = Press { pointer: event.id, spot, start: Point { x: event.client_x, y: event.client_y } }
 }
 
@@ -121,13 +117,13 @@ pub fn drag(event: PointerEvent) {
 
   from = frame.point_at(start, event.width, event.height)
   to = frame.point_at(Point { x: event.x, y: event.y }, event.width, event.height)
-  move = aim.dragged(scene.ruin, scene.game.court, now.spot, from, to)
+  move = aim.dragged(scene.ruin, scene.court, now.spot, from, to)
   if move == now.move { return }
 
   @has_dragged = true
   @held = now.spot
   @press = Press { ..now, move }
-  @refused = if move is some(wanted) and scene.game.court.refusal(wanted) is not none {
+  @refused = if move is some(wanted) and scene.court.refusal(wanted) is not none {
     move
   } else {
     none
@@ -145,13 +141,13 @@ pub fn cancel_press(event: PointerEvent) {
   if @press?.pointer == event.id { let_go() }
 }
 
-fn move_to(spot: Spot) -> Move? { aim.intended(scene.game.court, try @held, spot) }
+fn move_to(spot: Spot) -> Move? { aim.intended(scene.court, try @held, spot) }
 
 // A click on another drum takes hold of it, unless the held line can rise there.
 fn allowed_move_to(spot: Spot) -> Move? {
   move = try move_to(spot)
-  if move.motion == :fall and scene.game.court.height(spot) > 0 { return none }
-  if scene.game.court.refusal(move) is none { move } else { none }
+  if move.motion == :fall and scene.court.height(spot) > 0 { return none }
+  if scene.court.refusal(move) is none { move } else { none }
 }
 
 fn attempt(move: Move) {

@@ -16,9 +16,9 @@ import ./scene
 pub view Picture() {
   live ruin = scene.ruin
   live drums = if motion.flight is some(flight) {
-    poses.in_flight(scene.game.court, flight)
+    poses.in_flight(scene.court, flight)
   } else {
-    poses.at_rest(scene.game.court)
+    poses.at_rest(scene.court)
   }
 
   <defs><Shading/></defs>
@@ -32,7 +32,7 @@ pub view Picture() {
     if motion.flight is some(flight) { <Dust flight={flight}/> }
     <g class="drums">
       for pose in @drums key pose.drum {
-        <DrumShape pose={pose} is_sheer={poses.hides_a_drum(scene.game.court, pose)}/>
+        <DrumShape pose={pose} is_sheer={poses.hides_a_drum(scene.court, pose)}/>
       }
     </g>
     if scene.is_crowned { <g class="crown"><Roof court={@ruin.court}/></g> }
@@ -42,7 +42,7 @@ pub view Picture() {
       <g class="hint"><Arc move={move}/></g>
     }
     if hand.obstruction is some(spot) {
-      <Cross spot={spot} height={scene.game.court.height(spot)}/>
+      <Cross spot={spot} height={scene.court.height(spot)}/>
     }
   </g>
 }
@@ -77,10 +77,10 @@ view Memory(court: Court) {
 
 // Ghosts of the drums that a move would shift, in the places where they'd end up.
 view Preview(move: Move) {
-  now = poses.at_rest(scene.game.court)
+  now = poses.at_rest(scene.court)
 
   <g class="ghosts">
-    for pose in poses.at_rest(scene.game.court.after(move)) key pose.drum {
+    for pose in poses.at_rest(scene.court.after(move)) key pose.drum {
       if not now.has(pose) { <DrumShape pose={pose}/> }
     }
   </g>

@@ -8,7 +8,8 @@ import ./saved
 import ./workshop
 
 pub live ruin = if workshop.is_open { workshop.draft.temple } else { play.level.ruin }
-pub live game = if workshop.is_open { workshop.draft.game } else { play.game }
+pub live court = if workshop.is_open { workshop.draft.game.court } else { play.game.court }
+pub live moves = if workshop.is_open { workshop.draft.game.moves } else { play.game.moves }
 
 pub live brush = if workshop.is_open { workshop.brush } else { none }
 

@@ -38,7 +38,7 @@ pub view Toolbar() {
         label="Start over"
         icon={icons.rotate_ccw}
         does={:start_over}
-        is_ready={not scene.game.moves.is_empty()}
+        is_ready={not scene.moves.is_empty()}
       />
       if workshop.is_open {
         <Tool label="Finish" icon={icons.flag} does={:finish}/>
