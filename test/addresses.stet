@@ -79,7 +79,7 @@ fn made_id(seed: Int) -> Text {
     }
   }
 
-  made.id_of(draft, "Court {seed}")
+  made.id_of(draft.design, draft.way_home(), "Court {seed}")
 }
 
 fn with_par(level: Level) -> Level {

@@ -158,7 +158,7 @@ test "a listed id that has been damaged has no card" {
 
 test "a double click on Remove takes just one court off the list" {
   tab = open_still_tab("/?court={untitled()}")
-  tab.visit("/?court={made.id_of(helpers.draft_of("c1>c3"), "Mine")}")
+  tab.visit("/?court={helpers.made_id(helpers.draft_of("c1>c3"), "Mine")}")
   tab.click("Courts")
   tab.double_click("Remove Mine")
   expect made_cards(tab) == "Untitled court|Par 3"

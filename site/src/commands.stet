@@ -117,5 +117,6 @@ fn finish() {
 
 pub fn open_draft() {
   // Another tab may have put the temple back up while the name was being typed.
-  open(made.find(made.id_of(workshop.draft, workshop.name)) else return finish())
+  id = made.id_of(workshop.draft.design, workshop.draft.way_home(), workshop.name)
+  open(made.find(id) else return finish())
 }

@@ -62,18 +62,20 @@ pub fn draft_of(moves: Str, design: Design = Design.first()) -> Draft {
   Draft.replay(design, moves.words().list().map(move_of)) else panic("that isn't a draft")
 }
 
+pub fn made_id(draft: Draft, name: Str) -> Text { made.id_of(draft.design, draft.way_home(), name) }
+
 // The id of a made court that c3<e3 c3>c1 c1<c3 restores.
-pub fn untitled() -> Text { made.id_of(draft_of("c1>c3 c3<c1 c3>e3"), "") }
+pub fn untitled() -> Text { made_id(draft_of("c1>c3 c3<c1 c3>e3"), "") }
 
 // The id of a made court whose maker took five moves, and whose par is 3.
 pub fn ann_and_bo() -> Text {
-  made.id_of(draft_of("c1>a1 b1<a1 b1>b2 b2<b1 b2>c2"), "<b>Ann & Bo's</b> 柱?#")
+  made_id(draft_of("c1>a1 b1<a1 b1>b2 b2<b1 b2>c2"), "<b>Ann & Bo's</b> 柱?#")
 }
 
 // The id of a made court that's too hard for the search. Its maker took 16 moves, and 14 will do.
 pub fn too_hard(name: Str = "") -> Text {
   moves = "g1>g5 g2<g3 g4<g5 d1>d5 g4>g5 d3<d5 g4<g5 d3>b3 d3<d1 d3>f3 b3<c3 b3>b4 g4>g3 g2>f2 b4<b3 f3<d3"
-  made.id_of(draft_of(moves, design: design_of(7, 7, 5, "a1 d1 g1")), name)
+  made_id(draft_of(moves, design: design_of(7, 7, 5, "a1 d1 g1")), name)
 }
 
 pub const fourteen_moves =

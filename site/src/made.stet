@@ -2,7 +2,7 @@
 // the par, which could then be a lie.
 import unicode
 import ./court { Move, restores }
-import ./draft { Draft }
+import ./design { Design }
 import ./draft_code
 import ./game { Game }
 import ./levels { Level }
@@ -24,9 +24,10 @@ pub fn name_fits(name: Str) -> Bool { name.char_count() <= longest_name }
 
 fn is_blank(name: Str) -> Bool { unicode.trim(name).is_empty() }
 
-pub fn id_of(draft: Draft, name: Str) -> Text {
-  moves = draft.way_home().reversed().map(move => move.rewound())
-  prefix + seal.seal(draft_code.write(draft.design, moves, if is_blank(name) { "" } else { name }))
+// A ruin is written as the moves that lead to it from the standing temple.
+pub fn id_of(design: Design, way_home: [Move], name: Str) -> Text {
+  moves = way_home.reversed().map(move => move.rewound())
+  prefix + seal.seal(draft_code.write(design, moves, if is_blank(name) { "" } else { name }))
 }
 
 pub fn find(id: Str) -> Level? {
@@ -38,17 +39,21 @@ pub fn find(id: Str) -> Level? {
   claim if result is some(level) { level.id == id and level.par_kind == :unsettled }
   claim if result is not none { id.starts_with("made-") and seal.is_sealed(id.bytes[5..]) }
 
-  (draft, name) = try draft_code.read(try seal.unseal(try id.strip_prefix(prefix)))
-  if draft.game.court.is_restored() or not name_fits(name) { return none }
+  (design, moves, name) = try draft_code.read(try seal.unseal(try id.strip_prefix(prefix)))
+  if design.flaw() is not none or not name_fits(name) { return none }
+  temple = design.build()
+  game = Game.replay(temple.court, moves)
+  if game.moves != moves or game.court.is_restored() { return none }
 
   // With another spelling, one court would have its scores under several ids.
-  if id_of(draft, name) != id { return none }
+  solution = ways.choose(game, [], [], none)
+  if id_of(design, solution, name) != id { return none }
   Level {
     id,
     name: if is_blank(name) { untitled } else { name },
     advice: "Someone has pulled this temple down. Put it back up.",
-    ruin: draft.temple.with_court(draft.game.court),
-    solution: draft.way_home(),
+    ruin: temple.with_court(game.court),
+    solution,
     par_kind: :unsettled,
   }
 }

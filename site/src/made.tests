@@ -1,8 +1,9 @@
 import codec
 import ./design { Change, Design }
+import ./draft { Draft }
 import ./drums { Stone }
 import ./grid { Spot }
-import ./helpers { all_moves, ann_and_bo, design_of, draft_of, played, ruin_of, spot_of }
+import ./helpers { all_moves, ann_and_bo, design_of, draft_of, made_id, played, ruin_of, spot_of }
 import ./notation { Obstacle, write_moves }
 
 // Links and scores depend on these, so if one differs, mend the code. They were spelled by another
@@ -21,9 +22,9 @@ test "an address opens the court that it always has" {
 test "a name is kept just as it was typed, unless it's blank or too long" {
   draft = draft_of("c1>c3")
   name = each("  two  spaces ", "🏛".repeat(30), "100% +=&/\\\"")
-  expect find(id_of(draft, name))?.name == name
-  expect find(id_of(draft, each("", "  ", "\u{3000}")))?.name == "Untitled court"
-  expect find(id_of(draft, "x".repeat(31))) is none
+  expect find(made_id(draft, name))?.name == name
+  expect find(made_id(draft, each("", "  ", "\u{3000}")))?.name == "Untitled court"
+  expect find(made_id(draft, "x".repeat(31))) is none
 }
 
 test "an address that's cut short, or has any one character changed, opens nothing" {
@@ -54,6 +55,37 @@ test "a hand-written address opens nothing that the workshop couldn't have made"
   ] {
     expect forged(first.after(change), "c1>c3") is none
   }
+}
+
+// Moves without a circle, which walk a column of two drums to and fro along the rows from a1.
+fn long_walk(count: Int) -> Text {
+  tiles = List.filled_by(64, i => notation.spot_name(Spot {
+    x: if i / 8 % 2 == 0 { i % 8 } else { 7 - i % 8 },
+    y: i / 8,
+  }))
+
+  List
+    .filled_by(count, i => {
+      (from, to) = (tiles[i / 2], tiles[i / 2 + 1])
+      if i % 2 == 0 { "{from}>{to}" } else { "{to}<{from}" }
+    })
+    .join(" ")
+}
+
+test "an address holds a way home of more than fifty moves" {
+  count = each(50, 51, 126)
+  level = forged(design_of(8, 8, 2, "a1"), long_walk(count)) else panic("it didn't open")
+  expect level.par() == count
+  expect played(level.ruin.court, write_moves(level.solution)).is_restored()
+}
+
+// These too were spelled by another program. The second has its count in one byte.
+test "a long way has one spelling, and an address that was refused for its length still is" {
+  long = "made-00966a4f9283CAgCAQAAAP8AMwABQQABAkIBAgNDAgMERAMEBUUEBQZGBQYHRwYHD08HDw5ODw4NTQ4NDEwNDAtLDAsKSgsKCUkKCQhICQgQUAgQEVEQERJSERITUxITFFQTFBVVFBUWVhUWF1cWFx9fFx8eXh8eHQ"
+  expect find(long)?.par() == 51
+
+  refused = "made-00931924c9bcCAgCAQAAADMAAUEAAQJCAQIDQwIDBEQDBAVFBAUGRgUGB0cGBw9PBw8OTg8ODU0ODQxMDQwLSwwLCkoLCglJCgkISAkIEFAIEBFREBESUhESE1MSExRUExQVVRQVFlYVFhdXFhcfXxcfHl4fHh0"
+  expect ends_in_id(refused) and find(refused) is none
 }
 
 test "whatever is written under a good seal, a court that opens can be restored" (
@@ -90,7 +122,7 @@ test "whatever the workshop makes, its address opens that ruin" (
     if not moves.is_empty() { draft.play(moves[pick % moves.size]) }
   }
 
-  level = find(id_of(draft, "Mine"))
+  level = find(made_id(draft, "Mine"))
   expect (level is none) == draft.game.court.is_restored()
   if level is some(opened) {
     expect opened.ruin.court == draft.game.court and opened.ruin.obstacles == draft.design.obstacles
@@ -99,7 +131,7 @@ test "whatever the workshop makes, its address opens that ruin" (
 }
 
 test "par is what the search found, or else at most the maker's moves without their circles" {
-  level = find(id_of(draft_of("c1>c3 c1<c3 c1>a1 b1<a1 b1>b2 b2<b1 b2>c2"), ""))
+  level = find(made_id(draft_of("c1>c3 c1<c3 c1>a1 b1<a1 b1>b2 b2<b1 b2>c2"), ""))
     else panic("it didn't open")
   found = settled(level, notation.read_moves("c2<b2 c2>c3 c1<c3"))
   expect found.par() == 3 and found.par_kind == :fewest

@@ -1,5 +1,5 @@
 import test_tabs { BrowserTab, css }
-import ./helpers { ann_and_bo, draft_of, fourteen_moves, too_hard }
+import ./helpers { ann_and_bo, draft_of, fourteen_moves, made_id, too_hard }
 import ./page_helpers { draws, found_par, hint_of, moves_made, open_still_tab, play_moves, text_of }
 
 with test_tabs
@@ -48,7 +48,7 @@ test "a court can be played while its par is searched for, and the result waits 
 
 test "the same ruin at another address has its own hint, game and score" {
   draft = draft_of("c1>c3 c3<c1")
-  (first, second) = (made.id_of(draft, "A"), made.id_of(draft, "B"))
+  (first, second) = (made_id(draft, "A"), made_id(draft, "B"))
   tab = open_still_tab("/?court={first}")
   tab.visit("/?court={second}")
   expect hint_of(tab).ends_with("2 moves.")

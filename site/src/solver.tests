@@ -1,4 +1,4 @@
-import ./helpers { all_moves, court_of, design_of, draft_of }
+import ./helpers { all_moves, court_of, design_of, draft_of, made_id }
 import ./drums { Drum }
 import ./levels { Level, levels }
 import ./made
@@ -66,7 +66,7 @@ test "nor can it beat a made court's par, if that's called the fewest" (
     draft.play(moves[pick % moves.size])
   }
 
-  level = made.find(made.id_of(draft, "")) else return
+  level = made.find(made_id(draft, "")) else return
   :found(route) = solve(level.ruin.court) else panic("it wasn't solved")
   expect made.settled(level, route).par_kind == :fewest
   expect_unbeatable(made.settled(level, route))

@@ -29,7 +29,8 @@ task start { take_up_saved() }
 
 // Goes on with the draft that's saved, by making its moves again so that they can be undone.
 fn take_up_saved() {
-  (kept, kept_name) = draft_code.read(@slot.value) else return
+  (design, moves, kept_name) = draft_code.read(@slot.value) else return
+  kept = Draft.replay(design, moves) else return
   @name = kept_name
   if kept == @draft { return }
 
