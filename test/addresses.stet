@@ -48,7 +48,7 @@ fn days(first: Str, count: Int) -> List<Text> {
 // A maker who tries things at random, and passes over whatever is refused.
 fn made_id(seed: Int) -> Text {
   var dice = random.new(seed), draft = Draft.first()
-  while draft.game.court.is_restored() {
+  while draft.court.is_restored() {
     var changes: List<Change> = [
       :files(3 + dice.below(6)),
       :rows(3 + dice.below(6)),
@@ -79,7 +79,7 @@ fn made_id(seed: Int) -> Text {
     }
   }
 
-  made.id_of(draft.design, draft.way_home(), "Court {seed}")
+  made.id_of(draft.design, draft.way_home() else panic("its way home is blocked"), "Court {seed}")
 }
 
 fn with_par(level: Level) -> Level {

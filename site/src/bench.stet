@@ -9,7 +9,7 @@ pub view Bench() {
   live design = workshop.draft.design
 
   // Once something is toppled these stay enabled, so that a refusal can give its reason.
-  <div class="bench" class.locked={not workshop.draft.game.moves.is_empty()}>
+  <div class="bench" class.locked={not workshop.draft.moves().is_empty()}>
     <div class="sizes">
       <Stepper label="Files" noun="files" count={@design.files} on.choose={build(:files(value))}/>
       <Stepper label="Rows" noun="rows" count={@design.rows} on.choose={build(:rows(value))}/>

@@ -1,14 +1,11 @@
-import test_tabs { BrowserTab, css, open_blank_tab }
+import test_tabs { css, open_blank_tab }
 import ./helpers { too_hard }
 import ./page_helpers {
-  click_each, draws, finish_as, moves_made, open_still_tab, play_moves, remark, text_of, tile,
+  click_each, draws, finish_as, label_of, moves_made, open_still_tab, play_moves, refusal, remark,
+  text_of, tile,
 }
 
 with test_tabs
-
-fn label_of(tab: BrowserTab, name: Str) -> Text { tab.attribute(tile(name), "aria-label") else "" }
-
-fn refusal(tab: BrowserTab) -> Text { text_of(tab, ".refusal") }
 
 test "a temple is built before the first move, and Undo and Redo cover both stages" {
   tab = open_still_tab("/?workshop")
@@ -23,10 +20,10 @@ test "a temple is built before the first move, and Undo and Redo cover both stag
   expect refusal(tab) == "No room to fall: there's water in the way."
 
   play_moves(tab, "e1>e3")
-  click_each(tab, "Rubble, a5")
-  expect refusal(tab).starts_with("The temple can only be changed before the first move.")
-  expect label_of(tab, "a5") == "a5: clear"
-  click_each(tab, "Start over, a5")
+  click_each(tab, "Green, a1")
+  expect refusal(tab).starts_with("Size, height and columns can be changed only before the first")
+  expect label_of(tab, "a1") == "a1: clear"
+  click_each(tab, "Rubble, Start over, a5")
   expect label_of(tab, "a5") == "a5: rubble" and refusal(tab) == ""
   click_each(tab, "Undo, Undo")
   expect label_of(tab, "a5") == "a5: clear"

@@ -12,6 +12,7 @@ import ./reply
 import ./saved
 import ./scene
 import ./sharing
+import ./words
 import ./workshop
 
 pub type Panel = courts | help | finish
@@ -107,16 +108,21 @@ pub fn open_workshop() {
 pub fn open_any_quake() { open(quake.numbered(1 + Random.below(quake.quake_count))) }
 
 fn finish() {
-  if workshop.draft.game.court.is_restored() {
-    close_panel()
-    reply.refuse("Topple something first.")
+  if workshop.draft.court.is_restored() {
+    refuse("Topple something first.")
   } else {
     @panel = :finish
   }
 }
 
+fn refuse(reason: Str) {
+  close_panel()
+  reply.refuse(reason)
+}
+
 pub fn open_draft() {
+  way = workshop.draft.way_home() else return refuse(words.no_way_home)
+
   // Another tab may have put the temple back up while the name was being typed.
-  id = made.id_of(workshop.draft.design, workshop.draft.way_home(), workshop.name)
-  open(made.find(id) else return finish())
+  open(made.find(made.id_of(workshop.draft.design, way, workshop.name)) else return finish())
 }

@@ -1,7 +1,7 @@
 import test_tabs { css }
 import ./page_helpers {
-  copied_address, draws, enter_workshop, finish_as, hint_of, moves_made, open_still_tab, play_moves,
-  remark, text_of,
+  click_each, copied_address, draws, ground_of, refusal, enter_workshop, finish_as, hint_of,
+  moves_made, open_still_tab, play_moves, remark, text_of,
 }
 
 with test_tabs
@@ -44,6 +44,20 @@ test "a friend's browser shows the very name, ruin and par" {
   expect draws(friend, ". . w1 / . wc w2")
   play_moves(friend, "c2<b2 c2>c3 c1<c3")
   expect text_of(friend, ".victory h3") == "Restored in 3 moves"
+}
+
+test "a ruin that can't be restored isn't finished, until its way is paved again" {
+  tab = open_still_tab("/?workshop")
+  play_moves(tab, "c1>c3 c3<c1")
+  click_each(tab, "Rubble, b1, c2, d1")
+  finish_as(tab, "Walled in")
+  expect refusal(tab).starts_with("No way was found to restore the temple on this ground.")
+  expect text_of(tab, "h2") == "Workshop" and moves_made(tab) == "2"
+  expect ground_of(tab) == "b1: rubble, d1: rubble, c2: rubble"
+  click_each(tab, "Paving, c2, Finish, Finish and play")
+  expect text_of(tab, "h2") == "Walled in" and text_of(tab, "#par") == "2"
+  tab.click("Courts")
+  expect tab.count(css(".made")) == 1
 }
 
 test "a name of 31 characters is refused, and one of 30 outlasts a reload" {

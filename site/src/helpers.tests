@@ -1,7 +1,8 @@
 import random
 import ./court { Court, Move }
 import ./design { Design }
-import ./draft { Draft }
+import ./draft { Draft, Step }
+import ./draft_text
 import ./drums { Stone }
 import ./grid { Spot, line_between }
 import ./made
@@ -15,6 +16,8 @@ pub fn ruin_of(rows: Str) -> notation.Ruin {
 pub fn court_of(rows: Str) -> Court { ruin_of(rows).court }
 
 pub fn move_of(word: Str) -> Move { notation.read_move(word) else panic("that isn't a move") }
+
+pub fn step_of(word: Str) -> Step { draft_text.read_step(word) else panic("that isn't a step") }
 
 pub fn spot_of(name: Str) -> Spot { notation.read_spot(name) else panic("that isn't a tile") }
 
@@ -58,11 +61,14 @@ pub fn design_of(files: Int, rows: Int, height: Int, bases: Str) -> Design {
   design
 }
 
-pub fn draft_of(moves: Str, design: Design = Design.first()) -> Draft {
-  Draft.replay(design, moves.words().list().map(move_of)) else panic("that isn't a draft")
+// Among the moves, "c3#" is rubble, "c3~" is water and "c3." is paving.
+pub fn draft_of(steps: Str, design: Design = Design.first()) -> Draft {
+  Draft.replay(design, steps.words().list().map(step_of)) else panic("that isn't a draft")
 }
 
-pub fn made_id(draft: Draft, name: Str) -> Text { made.id_of(draft.design, draft.way_home(), name) }
+pub fn made_id(draft: Draft, name: Str) -> Text {
+  made.id_of(draft.design, draft.way_home() else panic("its way home is blocked"), name)
+}
 
 // The id of a made court that c3<e3 c3>c1 c1<c3 restores.
 pub fn untitled() -> Text { made_id(draft_of("c1>c3 c3<c1 c3>e3"), "") }

@@ -92,7 +92,7 @@ test "whatever is written under a good seal, a court that opens can be restored"
   edits: List<(u8, u8)>,
 ) {
   draft = draft_of("a1>a3 c1>c3 a2<a3 a2>b2", design: design_of(6, 6, 3, "a1 c1"))
-  code = draft_code.write(draft.design, draft.game.moves, "Zoë")
+  code = draft_code.write(draft.design, draft.moves(), "Zoë")
   var bytes = codec.from_base64(code) else panic("that isn't base64")
   for (at, byte) in edits {
     bytes[at % bytes.size] = byte
@@ -118,14 +118,14 @@ test "whatever the workshop makes, its address opens that ruin" (
   }
 
   for pick in picks[..min(picks.size, 50)] {
-    moves = all_moves(draft.game.court)
+    moves = all_moves(draft.court)
     if not moves.is_empty() { draft.play(moves[pick % moves.size]) }
   }
 
   level = find(made_id(draft, "Mine"))
-  expect (level is none) == draft.game.court.is_restored()
+  expect (level is none) == draft.court.is_restored()
   if level is some(opened) {
-    expect opened.ruin.court == draft.game.court and opened.ruin.obstacles == draft.design.obstacles
+    expect opened.ruin.court == draft.court and opened.ruin.obstacles == draft.design.obstacles
     expect (opened.ruin.files, opened.ruin.rows) == (draft.design.files, draft.design.rows)
   }
 }

@@ -1,5 +1,6 @@
 import test_tabs { BrowserTab, becomes_true, css, open_tab, wait }
 import ./court { Court }
+import ./grid { Spot }
 import ./helpers { court_of, move_of }
 import ./notation { spot_name }
 
@@ -46,6 +47,19 @@ pub fn click_tiles(tab: BrowserTab, names: Str) {
 pub fn text_of(tab: BrowserTab, selector: Str) -> Text { tab.texts(css(selector)).join("|") }
 
 pub fn remark(tab: BrowserTab) -> Text { text_of(tab, ".remark") }
+
+pub fn refusal(tab: BrowserTab) -> Text { text_of(tab, ".refusal") }
+
+pub fn label_of(tab: BrowserTab, name: Str) -> Text {
+  tab.attribute(tile(name), "aria-label") else ""
+}
+
+// Names each tile that has rubble or water, from the back of the court to the front.
+pub fn ground_of(tab: BrowserTab) -> Text {
+  names = List.filled_by(64, i => spot_name(Spot { x: i % 8, y: i / 8 }))
+  labels = names.filter(name => tab.count(tile(name)) > 0).map(name => label_of(tab, name))
+  labels.filter(label => label.ends_with("rubble") or label.ends_with("water")).join(", ")
+}
 
 pub fn moves_made(tab: BrowserTab) -> Text { text_of(tab, "#moves") }
 

@@ -8,8 +8,8 @@ import ./saved
 import ./workshop
 
 pub live ruin = if workshop.is_open { workshop.draft.temple } else { play.level.ruin }
-pub live court = if workshop.is_open { workshop.draft.game.court } else { play.game.court }
-pub live moves = if workshop.is_open { workshop.draft.game.moves } else { play.game.moves }
+pub live court = if workshop.is_open { workshop.draft.court } else { play.game.court }
+pub live moves = if workshop.is_open { workshop.draft.moves() } else { play.game.moves }
 
 pub live brush = if workshop.is_open { workshop.brush } else { none }
 

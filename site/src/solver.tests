@@ -62,7 +62,7 @@ test "nor can it beat a made court's par, if that's called the fewest" (
   ]
   var draft = draft_of("", design: designs[shape % designs.size])
   for pick in picks {
-    moves = all_moves(draft.game.court)
+    moves = all_moves(draft.court)
     draft.play(moves[pick % moves.size])
   }
 

@@ -54,7 +54,7 @@ fn without_circles(start: Court, way: [Move]) -> List<Move> {
   kept
 }
 
-fn does_restore(start: Court, way: [Move]) -> Bool {
+pub fn does_restore(start: Court, way: [Move]) -> Bool {
   claim result == restores(start, way)
 
   var court = start

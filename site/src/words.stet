@@ -55,15 +55,18 @@ pub fn object(objection: Objection) -> Text {
     :flawed(:base_cut_off) => "That would cut off a column's base."
     :flawed(:base_covered) => "That would cover a column's base."
     :flawed(:stray_obstacle) => "That tile is off the court."
-    :already_toppled =>
-      "The temple can only be changed before the first move. Start over to change it."
+    :already_toppled => "Size, height and columns can be changed only before the first move. Start over to change them."
+    :drum_in_the_way => "There's a drum on that tile."
     :too_many_moves => "A ruin can take {draft.most_moves} moves, and no more."
   }
 }
 
+pub const no_way_home =
+  "No way was found to restore the temple on this ground. Pave the tiles that your moves crossed."
+
 // What to do next in the workshop.
 pub fn guide(work: Draft, brush: Brush?) -> Text {
-  is_building = work.game.moves.is_empty()
+  is_building = work.moves().is_empty()
   match brush {
     none if is_building => "Build your temple. Then topple it, as you would a stack in the game."
     none => "Topple and raise for up to {draft.most_moves} moves, and then choose Finish."

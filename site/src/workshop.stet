@@ -6,7 +6,7 @@ import ./brushes { Brush }
 import ./court { Move }
 import ./design { Change }
 import ./draft { Draft }
-import ./draft_code
+import ./draft_text
 import ./hand
 import ./motion
 import ./sound
@@ -27,19 +27,17 @@ pub live can_redo = @history.can_redo()
 
 task start { take_up_saved() }
 
-// Goes on with the draft that's saved, by making its moves again so that they can be undone.
+// Goes on with the draft that's saved, by taking its steps again so that they can be undone.
 fn take_up_saved() {
-  (design, moves, kept_name) = draft_code.read(@slot.value) else return
-  kept = Draft.replay(design, moves) else return
+  (kept, kept_name) = draft_text.read(@slot.value) else return
   @name = kept_name
   if kept == @draft { return }
 
-  @draft = kept
-  @draft.start_over()
+  @draft = Draft(kept.origin) catch _ { panic("a draft refused its own temple") }
   @history.clear()
-  for move in kept.game.moves {
-    @history.change(edit @draft, it => it.play(move)) catch _ {
-      panic("a draft refused its own move")
+  for step in kept.steps {
+    @history.change(edit @draft, it => it.apply(step)) catch _ {
+      panic("a draft refused its own step")
     }
   }
 
@@ -92,14 +90,12 @@ pub fn rename(typed: Str) {
   save()
 }
 
-fn save() {
-  @slot.set(draft_code.write(@draft.design, @draft.game.moves, @name))
-}
+fn save() { @slot.set(draft_text.write(@draft, @name)) }
 
 fn changed_from(before: Draft) {
   save()
-  if not @draft.game.moves.is_empty() { @brush = none }
-  move = @draft.game.step_from(before.game) else return motion.settle()
+  if @draft.moves() != before.moves() and not @draft.moves().is_empty() { @brush = none }
+  move = @draft.move_from(before) else return motion.settle()
   motion.show(move)
   sound.of_move(move, motion.duration(move))
 }
