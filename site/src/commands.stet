@@ -1,6 +1,7 @@
 // What the keys and the toolbar do.
 import widgets/shortcuts { Command }
 import ./brushes { Brush }
+import ./court { Move }
 import ./design { Change }
 import ./grid { Direction }
 import ./hand
@@ -120,9 +121,9 @@ fn refuse(reason: Str) {
   reply.refuse(reason)
 }
 
-pub fn open_draft() {
-  way = workshop.draft.way_home() else return refuse(words.no_way_home)
+pub fn open_draft(way_home: List<Move>?) {
+  way = way_home else return refuse(words.no_way_home)
 
   // Another tab may have put the temple back up while the name was being typed.
-  open(made.find(made.id_of(workshop.draft.design, way, workshop.name)) else return finish())
+  open(made.finished(workshop.draft, way, workshop.name) else return finish())
 }

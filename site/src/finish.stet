@@ -2,15 +2,28 @@
 import ./commands
 import ./made
 import ./panel { Panel }
+import ./searching
 import ./workshop
 
 pub view Finish() {
   live fits = made.name_fits(workshop.name)
+  var is_submitted = false
+
+  // If the ground blocks the maker's own way home, the link needs another. Closing the dialog ends
+  // the search, and a change in another tab begins it again.
+  task open_court {
+    run while @is_submitted
+    restart on workshop.draft
+
+    way = workshop.draft.way_home() else await searching.shortest_way(copy workshop.draft.court)
+    commands.open_draft(way)
+    @is_submitted = false
+  }
 
   <Panel title="Name your court" is_narrow={true}>
     // The Enter that pressed Finish may still be down when the field takes the focus.
     <form
-      on.submit={commands.open_draft()}
+      on.submit={@is_submitted = true}
       on.keydown.enter={if event.repeat { event.prevent_default() }}
     >
       <label>
@@ -27,7 +40,9 @@ pub view Finish() {
         />
       </label>
       <p id="name-rule" class.refusal={not @fits} role="status">
-        if @fits {
+        if @fits and @is_submitted {
+          "Looking for a way to restore the temple on this ground…"
+        } else if @fits {
           "Up to {made.longest_name} characters, or leave it blank."
         } else {
           "That's too long. A name has up to {made.longest_name} characters."

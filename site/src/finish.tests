@@ -1,7 +1,8 @@
-import test_tabs { css }
+import test_tabs { becomes_true, css, wait }
+import ./helpers { design_of, draft_of, too_hard_draft }
 import ./page_helpers {
-  click_each, copied_address, draws, ground_of, refusal, enter_workshop, finish_as, hint_of,
-  moves_made, open_still_tab, play_moves, remark, text_of,
+  click_each, copied_address, draws, found_par, ground_of, open_draft, refusal, enter_workshop,
+  finish_as, hint_of, moves_made, open_still_tab, play_moves, remark, text_of,
 }
 
 with test_tabs
@@ -44,6 +45,96 @@ test "a friend's browser shows the very name, ruin and par" {
   expect draws(friend, ". . w1 / . wc w2")
   play_moves(friend, "c2<b2 c2>c3 c1<c3")
   expect text_of(friend, ".victory h3") == "Restored in 3 moves"
+}
+
+test "rubble blocks a shortcut, and the court that was finished before it stays as it was" {
+  tab = open_still_tab("/?workshop")
+  play_moves(tab, "c1>a1 b1<a1 b1>b2 b2<b1 b2>c2")
+  finish_as(tab, "")
+  first_link = tab.address()
+  expect text_of(tab, "#par") == "3"
+  play_moves(tab, "c2<b2 c2>c3 c1<c3")
+
+  enter_workshop(tab)
+  click_each(tab, "Rubble, c3")
+  expect moves_made(tab) == "5" and draws(tab, ". . w1 / . wc w2")
+  finish_as(tab, "")
+  second_link = tab.address()
+  expect text_of(tab, "#par") == "5"
+  play_moves(tab, "b2<c2 b2>b1 b1<b2 b1>a1 c1<a1")
+  expect tab.count(css(".victory .earned")) == 3
+  expect text_of(tab, ".victory p") == "It can't be done in fewer."
+  tab.click("Courts")
+  expect text_of(tab, ".made small") == "Best 5 · Par 5|Best 3 · Par 3"
+
+  friend = open_still_tab(first_link, browser: "friend")
+  expect ground_of(friend) == "" and text_of(friend, "#par") == "3"
+  friend.visit(second_link)
+  expect ground_of(friend) == "c3: rubble" and text_of(friend, "#par") == "5"
+  expect draws(friend, ". . w1 / . wc w2")
+}
+
+test "a court that's too hard for the search keeps its maker's par on new ground" {
+  set_time_limit(120s)
+  tab = open_draft(too_hard_draft())
+  click_each(tab, "Water, a7, b7, b6, Rubble, f6")
+  finish_as(tab, "")
+  expect found_par(tab) == "at most 16"
+  expect ground_of(tab) == "b6: water, f6: rubble, a7: water, b7: water"
+}
+
+test "if the ground blocks the maker's way home, the court opens with the search's" {
+  tab = open_still_tab("/?workshop")
+  play_moves(tab, "c1>c3 c3<c1")
+  click_each(tab, "Rubble, c2")
+  finish_as(tab, "")
+  friend = open_still_tab(tab.address(), browser: "friend")
+  expect ground_of(friend) == "c2: rubble" and draws(friend, ". . . / . . . / . . wcw2w1")
+  expect text_of(friend, "#par") == "6"
+  play_moves(friend, "c3>a3 a3<c3 a3>a1 a1<a3 a1>c1 c1<a1")
+  expect text_of(friend, ".victory p") == "It can't be done in fewer."
+  enter_workshop(tab)
+  expect moves_made(tab) == "2"
+}
+
+// The column walks to a8. The walls then leave it 35 tiles from home, at two moves a tile.
+test "a maze that's built round the drums may have a par of more than fifty" {
+  walk = List.filled_by(7, i => "a{i + 1}>a{i + 2} a{i + 2}<a{i + 1}").join(" ")
+  walls = "a2# b2# c2# d2# e2# f2# g2# b4# c4# d4# e4# f4# g4# h4# a6# b6# c6# d6# e6# f6# g6#"
+  tab = open_draft(draft_of("{walk} {walls}", design: design_of(8, 8, 2, "a1")))
+  finish_as(tab, "")
+  expect becomes_true(20s, () => text_of(tab, "h2") == "Untitled court")
+  expect found_par(tab) == "70"
+}
+
+const looking = "Looking for a way to restore the temple on this ground…"
+
+test "Finish is refused if the maker's way is blocked and the search gives up" {
+  set_time_limit(120s)
+  tab = open_draft(too_hard_draft(later_steps: "g5#"))
+  finish_as(tab, "")
+  expect tab.is_visible(looking)
+  expect becomes_true(20s, () => refusal(tab).starts_with("No way was found"))
+  expect text_of(tab, "h2") == "Workshop" and ground_of(tab) == "g5: rubble"
+}
+
+test "closing the dialog ends the search, and another tab's change begins it again" {
+  set_time_limit(120s)
+  tab = open_draft(too_hard_draft(later_steps: "g5#"))
+  other = open_still_tab("/?workshop")
+  tab.set_frame_rate(1)
+  finish_as(tab, "")
+  tab.click("Close")
+  click_each(other, "Paving, g5")
+  wait(2s)
+  expect text_of(tab, "h2") == "Workshop" and refusal(tab) == ""
+
+  other.click("Undo")
+  finish_as(tab, "")
+  click_each(other, "Water, a7")
+  expect tab.is_visible(looking)
+  click_each(other, "Paving, g5")
+  expect text_of(tab, "h2") == "Untitled court" and ground_of(tab) == "a7: water"
 }
 
 test "a ruin that can't be restored isn't finished, until its way is paved again" {

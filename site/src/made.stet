@@ -3,6 +3,7 @@
 import unicode
 import ./court { Move, restores }
 import ./design { Design }
+import ./draft { Draft }
 import ./draft_code
 import ./game { Game }
 import ./levels { Level }
@@ -56,6 +57,22 @@ pub fn find(id: Str) -> Level? {
     solution,
     par_kind: :unsettled,
   }
+}
+
+// The court that a draft's link opens. `way_home` has to restore the draft, without a circle.
+pub fn finished(draft: Draft, way_home: [Move], name: Str) -> Level? {
+  claim (result is none) == (draft.court.is_restored() or not name_fits(name))
+  claim if result is some(level) {
+    level.ruin.court == draft.court and level.ruin.obstacles == draft.temple.obstacles
+  }
+
+  if draft.court.is_restored() or not name_fits(name) { return none }
+  level = find(id_of(draft.design, way_home, name)) else panic("a draft's link opens nothing")
+  if level.ruin != draft.temple.with_court(draft.court) {
+    panic("a draft's link opens another ruin")
+  }
+
+  level
 }
 
 // Gives a court its par. `found` is what the search found from its start, if anything.

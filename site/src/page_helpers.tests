@@ -1,5 +1,7 @@
-import test_tabs { BrowserTab, becomes_true, css, open_tab, wait }
+import test_tabs { BrowserTab, becomes_true, css, open_blank_tab, open_tab, wait }
 import ./court { Court }
+import ./draft { Draft }
+import ./draft_text
 import ./grid { Spot }
 import ./helpers { court_of, move_of }
 import ./notation { spot_name }
@@ -105,6 +107,15 @@ pub fn copied_address(tab: BrowserTab) -> Text {
 pub fn enter_workshop(tab: BrowserTab) {
   tab.click("Courts")
   tab.click("Make a court")
+}
+
+// Opens the workshop on a draft that was saved earlier.
+pub fn open_draft(draft: Draft) -> BrowserTab {
+  tab = open_blank_tab()
+  tab.store(:local, "columns-that-fall-upward.draft", "\"{draft_text.write(draft, "")}\"")
+  tab.visit("/?workshop")
+  tab.set_reduced_motion(true)
+  tab
 }
 
 pub fn finish_as(tab: BrowserTab, name: Str) {
