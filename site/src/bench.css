@@ -10,7 +10,7 @@ output { font: 1.35rem / 1 var(--font-heading); font-variant-numeric: lining-num
 .pick { flex: 1; flex-direction: column; gap: 0.15rem; min-width: 0; height: 3.25rem; padding: 0; font-size: 0.75rem }
 .pick[aria-pressed=true] { background: #fff3d6; box-shadow: inset 0 0 0 2px var(--primary) }
 .pick :global(svg) { flex: none; width: 1.4rem; height: 1.4rem }
-.locked .swatch, .locked .stepper button { opacity: 0.35 }
+.locked .pillar, .locked .stepper button { opacity: 0.35 }
 
 .swatch path { stroke-linecap: round; stroke-linejoin: round }
 .pillar { fill: var(--stone); stroke: var(--stone-line) }

@@ -8,7 +8,8 @@ import ./workshop
 pub view Bench() {
   live design = workshop.draft.design
 
-  // Once something is toppled these stay enabled, so that a refusal can give its reason.
+  // Once something is toppled the sizes and the stones look locked. They stay enabled, so that a
+  // refusal can give its reason.
   <div class="bench" class.locked={not workshop.draft.moves().is_empty()}>
     <div class="sizes">
       <Stepper label="Files" noun="files" count={@design.files} on.choose={build(:files(value))}/>

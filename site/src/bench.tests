@@ -33,6 +33,20 @@ test "a temple is built before the first move, and Undo and Redo cover both stag
   expect label_of(tab, "c3") == "c3: clear" and draws(tab, ". . w1w2wc . r1r2rc")
 }
 
+test "after the first move, the guidance says that the stones are locked and the ground isn't" {
+  tab = open_still_tab("/?workshop")
+  play_moves(tab, "c1>c3")
+  expect remark(tab).ends_with("The ground can still be changed.")
+  for brush in ["Rubble", "Water", "Paving"] {
+    tab.click(brush)
+    expect remark(tab)
+      == "Choose tiles for {brush.lower_ascii()}. Then choose Topple to go on, or Finish."
+  }
+
+  tab.click("Red")
+  expect remark(tab).starts_with("Size, height and columns can be changed only before the first")
+}
+
 test "each size stops at its limits, and says why" {
   tab = open_still_tab("/?workshop")
   for _ in 0..4 { click_each(tab, "More drums, Fewer files, More rows") }

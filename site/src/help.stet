@@ -39,11 +39,11 @@ pub view Help() {
         </li>
         <li>
           <b>"Ruin. "</b>
-          "Choose Topple, and make up to {draft.most_moves} moves by the game's own rules. The temple can only be changed before the first move, and Start over takes you back there. Your draft is kept if you leave."
+          "Choose Topple, and make up to {draft.most_moves} moves by the game's own rules. Size, height and columns can be changed only before the first move, and Start over takes you back there. The ground can be changed at any time, wherever there's no drum or base, so rubble can block a shortcut. Your draft is kept if you leave."
         </li>
         <li>
           <b>"Share. "</b>
-          "Finish opens your ruin as a court, and Copy link gives you its address to send to a friend. If the fewest moves can't be found, par is “at most” the moves that you took, and a friend may beat it."
+          "Finish opens your ruin as a court, so long as a way is found to restore it. Copy link gives you its address to send to a friend. If the fewest moves can't be found, par is “at most” the moves that you took, and a friend may beat it."
         </li>
       </ol>
       <shortcuts.Sheet class="keys" commands={commands.workshop_commands}/>

@@ -69,10 +69,12 @@ pub fn guide(work: Draft, brush: Brush?) -> Text {
   is_building = work.moves().is_empty()
   match brush {
     none if is_building => "Build your temple. Then topple it, as you would a stack in the game."
-    none => "Topple and raise for up to {draft.most_moves} moves, and then choose Finish."
-    some(_) if not is_building => object(:already_toppled)
+    none => "Topple and raise for up to {draft.most_moves} moves, and then choose Finish. The ground can still be changed."
     some(chosen) => match chosen.stone {
-      none => "Choose tiles for {chosen.name}. When the temple is ready, choose Topple."
+      none if is_building =>
+        "Choose tiles for {chosen.name}. When the temple is ready, choose Topple."
+      none => "Choose tiles for {chosen.name}. Then choose Topple to go on, or Finish."
+      some(_) if not is_building => object(:already_toppled)
       some(stone) if work.design.columns.has(stone) => "Choose a tile of the back row to move the {stone.name} column, or its base to take it away."
       some(stone) => "Choose a tile of the back row for the {stone.name} column."
     }
