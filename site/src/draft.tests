@@ -1,5 +1,8 @@
-import ./helpers { draft_of, move_of, ruin_of, spot_of, step_of }
+import ./draft_text
+import ./helpers { all_moves, design_of, draft_of, move_of, ruin_of, spot_of, step_of }
+import ./made
 import ./notation { write_moves }
+import ./solver
 
 test "size, height and columns can be changed only before the first move, even if it stands again" {
   var draft = draft_of(each("c1>c3", "c1>c3 c1<c3"))
@@ -42,4 +45,61 @@ test way_home_after {
   "c1>c3 c3<c1 c2# c2."       => "c3>c1 c1<c3"
   "c1>c3 c1<c3 c2~ c1>a1"     => "c1<a1"
   "c2# c1>a1 c1<a1 c2. c1>c3" => "c1<c3"
+}
+
+type Place = Int where 0 <= it < 4
+type Deed = pick(u8) | lay(Place, Place, Obstacle?) | start_over
+
+// A court that's written out from the drums and the ground, with nothing of a draft in it.
+fn plain_court(drums: Court, ground: Map<Spot, Obstacle>) -> Court {
+  spots = List.filled_by(16, i => Spot { x: i % 4, y: i / 4 }).filter(spot => not ground.has(spot))
+  Court(Map.of(spots, spot => (spot, drums.stack(spot).map(drum => drum))), drums.bases)
+}
+
+test "a draft agrees with a plain court, is saved whole, and finishes as it looks" (
+  deeds: List<Deed>,
+) {
+  set_time_limit(120s)
+  var draft = draft_of("a1>a2 c1>c2 a2<a1 c2<c1", design: design_of(4, 4, 2, "a1 c1"))
+  var court = copy draft.court, ground = Map<Spot, Obstacle>(), count = 4
+  for deed in deeds {
+    match deed {
+      :pick(pick) => {
+        moves = all_moves(court)
+        if moves.is_empty() or count == 50 { continue }
+        draft.play(moves[pick % moves.size])
+        court.play(moves[pick % moves.size])
+        count += 1
+      }
+      :lay(x, y, obstacle) => {
+        spot = Spot { x, y }
+        if obstacle is not none and (court.bases.has(spot) or court.height(spot) > 0) {
+          expect draft.change(:ground(spot, obstacle)) fails
+        } else {
+          draft.change(:ground(spot, obstacle))
+          if obstacle is some(kind) { ground[spot] = kind } else { _ = ground.swap_remove(spot) }
+        }
+      }
+      :start_over => {
+        draft.start_over()
+        court = helpers.court_of("Ww1wc . Rr1rc .")
+        count = 0
+      }
+    }
+
+    court = plain_court(court, ground)
+    expect draft.court == court and draft.court.stacks.keys() == court.stacks.keys()
+    expect draft.temple.obstacles == ground and draft.moves().size == count
+  }
+
+  expect draft_text.read(draft_text.write(draft, "Mine")) == (draft, "Mine")
+
+  var search = solver.Search(court, solver.search_limit)
+  found = if search.advance(solver.search_limit) is :found(route) { route } else { none }
+  way = draft.way_home() else found else return
+  level = made.finished(draft, way, "Mine") else return
+  expect made.find(level.id) == level
+    and level.ruin.court == court
+    and level.ruin.obstacles == ground
+  expect made.settled(level, found).par() == found?.size
 }
