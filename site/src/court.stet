@@ -183,7 +183,7 @@ pub proof fn goes_on(before: Court, move: Move, after: Court, rest: [Move]) {
     if other.follows(before, move) { restores(other, rest) == restores(after, rest) }
   } by {
     if other.follows(before, move) {
-      same_stacks(before, move, after, other)
+      same_stacks(before, before, move, after, other)
       alike_restore(after, other, rest)
     }
   }
@@ -200,8 +200,26 @@ pub proof fn goes_back(before: Court, move: Move, after: Court, way: [Move]) {
   goes_on(after, move.rewound(), before, way)
 }
 
-proof fn same_stacks(before: Court, move: Move, one: Court, other: Court) {
-  require one.follows(before, move) and other.follows(before, move)
+// Ground that isn't on a move's line makes no difference to it.
+pub proof fn goes_on_wherever_paved(before: Court, move: Move, after: Court, rest: [Move]) {
+  require before.allows(move) and after.follows(before, move)
+  claim if restores_wherever_paved(after, rest) { restores_wherever_paved(before, [move] + rest) }
+
+  prove every other: Court {
+    every next: Court {
+      if other.has_drums_of(before) and next.follows(other, move) { next.has_drums_of(after) }
+    }
+  } by {
+    if other.has_drums_of(before) and next.follows(other, move) {
+      same_stacks(before, other, move, after, next)
+    }
+  }
+}
+
+// Where a move leaves the drums depends only on where they were.
+pub proof fn same_stacks(before: Court, other_before: Court, move: Move, one: Court, other: Court) {
+  require every spot: Spot { before.stack(spot) == other_before.stack(spot) }
+  require one.follows(before, move) and other.follows(other_before, move)
   claim every spot: Spot { one.stack(spot) == other.stack(spot) }
 
   prove every spot: Spot {
@@ -231,6 +249,19 @@ pub spec fn restores(court: Court, way: [Move]) -> Bool {
   }
 }
 
+// The way restores these drums on any ground that has each of its lines paved.
+pub spec fn restores_wherever_paved(court: Court, way: [Move]) -> Bool {
+  every other: Court {
+    if other.has_drums_of(court) and (every move in way { other.paves(move.line) }) {
+      restores(other, way)
+    }
+  }
+}
+
+pub spec fn Court.has_drums_of(self, other: Court) -> Bool {
+  identical(@bases, other.bases) and every spot: Spot { @stack(spot) == other.stack(spot) }
+}
+
 pub spec fn Court.allows(self, move: Move) -> Bool {
   line = move.line
   match move.motion {
@@ -251,6 +282,10 @@ pub spec fn Court.follows(self, before: Court, move: Move) -> Bool {
 
   // Nothing else changes, and no drum is created or lost.
   keeps_order and @rearranges(before, line)
+}
+
+pub spec fn Court.paves(self, line: Line) -> Bool {
+  every index in 0..line.length() { @stacks.has(line.at(index)) }
 }
 
 // A stack is on the line's foot, and each of its other drums has a clear, paved tile to land on.

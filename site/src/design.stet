@@ -94,6 +94,8 @@ pub fn Design.build(self) -> Ruin {
     result.court.bases.get(base) == stone and result.court.height(base) == @height
   }
 
+  claim every spot: Spot { result.court.bases.has(spot) == @has_base(spot) }
+
   var stacks = @paving(), bases = Map<Spot, Stone>()
   for stone, base in @columns {
     bases[base] = stone
@@ -142,4 +144,8 @@ pub spec fn Design.is_sound(self) -> Bool {
       every other, spot in @columns { other == stone or spot != base }
     })
     and every spot, _ in @obstacles { 0 <= spot.x < @files and 0 <= spot.y < @rows }
+}
+
+pub spec fn Design.has_base(self, spot: Spot) -> Bool {
+  any _, base in @columns { base == spot }
 }

@@ -1,5 +1,5 @@
 // A court in the making: a temple, and the moves and changes of ground that have ruined it so far.
-import ./court { Court, Move, restores }
+import ./court { Court, Move, restores, same_stacks }
 import ./design { Change, Design, Flaw }
 import ./game { Game }
 import ./grid { Spot }
@@ -26,6 +26,12 @@ pub type Draft {
 }
   claim @design.is_sound()
   claim @paved.start.is_restored() and @paved.moves.size <= 50
+  claim every spot: Spot { @paved.start.stacks.has(spot) == @design.has(spot) }
+  claim every spot: Spot { @paved.start.bases.has(spot) == @design.has_base(spot) }
+  // The drums are just where the moves have put them from the standing temple, whatever the ground.
+  claim is_on_ground(@temple.court, @paved.start, @design.obstacles)
+  claim is_on_ground(@court, @paved.court, @design.obstacles)
+  claim identical(@temple.obstacles, @design.obstacles)
 
 pub fn Draft.new(design: Design) -> Draft {
   claim succeeds == design.is_sound()
@@ -34,8 +40,8 @@ pub fn Draft.new(design: Design) -> Draft {
   }
 
   if design.flaw() is some(flaw) { fail Objection.flawed(flaw) }
-  temple = design.build()
   paved = Game(Design { ..design, obstacles: Map() }.build().court)
+  temple = temple_of(design, paved.start)
   Draft { design, temple, court: temple.court, paved, origin: design, steps: [] }
 }
 
@@ -69,22 +75,50 @@ pub fn Draft.change(edit self, change: Change) {
   claim if fails { identical(self, old self) }
   claim if succeeds and change is not :ground(_, _) { old @moves().is_empty() }
 
-  if @moves().is_empty() {
-    self = Draft(@design.after(change))
-    return
+  // Changing the ground never moves a drum, and isn't a move.
+  claim @moves() == old @moves()
+  claim if change is :ground(_, _) {
+    every spot: Spot { @court.stack(spot) == old @court.stack(spot) }
   }
 
-  :ground(spot, obstacle) = change else fail Objection.already_toppled
-  design = @design.after(change)
+  // Rubble and water go on any tile that has no base and no drum, and paving goes anywhere.
+  claim if change is :ground(spot, obstacle) {
+    succeeds
+      == (obstacle is none
+        or (old @design.has(spot)
+          and not old @court.bases.has(spot)
+          and old @court.height(spot) == 0))
+  }
+
+  claim if succeeds and change is :ground(spot, obstacle) {
+    every other: Spot {
+      @design.obstacles.get(other)
+        == if other == spot { obstacle } else { old @design.obstacles.get(other) }
+    }
+  }
+
+  if change is :ground(spot, obstacle) { return @lay(spot, obstacle) }
+  if not @moves().is_empty() { fail Objection.already_toppled }
+  self = Draft(@design.after(change))
+}
+
+fn Draft.lay(edit self, spot: Spot, obstacle: Obstacle?) {
+  design = @design.after(:ground(spot, obstacle))
   if design.flaw() is some(flaw) { fail Objection.flawed(flaw) }
   if obstacle is not none and @court.height(spot) > 0 { fail Objection.drum_in_the_way }
 
   // Undo has no use for a step that did nothing.
   if obstacle == @design.obstacles.get(spot) { return }
-  @temple = design.build()
+  @temple = temple_of(design, @paved.start)
   @court = on_ground(@paved.court, design.obstacles)
   @design = design
-  @steps.push(:ground(spot, obstacle))
+  if @moves().is_empty() { @origin = design } else { @steps.push(:ground(spot, obstacle)) }
+}
+
+fn temple_of(design: Design, standing: Court) -> Ruin {
+  proved require notation.has_named_tiles(standing)
+
+  Ruin(design.files, design.rows, design.obstacles, on_ground(standing, design.obstacles))
 }
 
 // The tiles keep their order, on which the search depends.
@@ -97,16 +131,23 @@ fn on_ground(paved: Court, obstacles: Map<Spot, Obstacle>) -> Court {
 pub fn Draft.play(edit self, move: Move) {
   claim succeeds == (old @moves().size < 50 and (old @court).allows(move))
   claim if succeeds { @moves() == old @moves() + [move] } else { identical(self, old self) }
+  claim if succeeds { @court.follows(old @court, move) }
   claim identical(@design, old @design)
 
   if @moves().size >= most_moves { fail Objection.too_many_moves }
   @court.play(move)
   @paved.play(move)
+  proof same_stacks(old @court, old @paved.court, move, @court, @paved.court)
   @steps.push(:move(move))
 }
 
 pub fn Draft.start_over(edit self) {
-  self = Draft(copy @design) catch _ { panic("a draft's temple has a flaw") }
+  claim @court.is_restored() and @moves().is_empty() and identical(@design, old @design)
+
+  @paved = Game(copy @paved.start)
+  @court = @temple.court
+  @origin = @design
+  @steps.clear()
 }
 
 // The maker's moves, run backward, unless the ground now blocks them. They're the way that a hint
@@ -114,6 +155,16 @@ pub fn Draft.start_over(edit self) {
 pub fn Draft.way_home(self) -> List<Move>? {
   claim if result is some(way) { restores(@court, way) and way.size <= @moves().size }
 
+  // Paving every tile that the moves crossed always brings it back.
+  claim if every move in @moves() { @court.paves(move.line) } { result is not none }
+
   way = ways.choose(@paved, [], [], none)
   if ways.does_restore(@court, way) { way } else { none }
+}
+
+// The court is the paved one without the obstacles' tiles, and no drum or base was on any of those.
+spec fn is_on_ground(court: Court, paved: Court, obstacles: Map<Spot, Obstacle>) -> Bool {
+  court.has_drums_of(paved) and every spot: Spot {
+    court.stacks.has(spot) == (paved.stacks.has(spot) and not obstacles.has(spot))
+  }
 }

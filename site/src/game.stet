@@ -1,5 +1,5 @@
 // One attempt at a court.
-import ./court { Court, Move, goes_back, restores }
+import ./court { Court, Move, goes_back, goes_on_wherever_paved, restores, restores_wherever_paved }
 
 pub type Game {
   pub readonly start: Court,
@@ -15,6 +15,7 @@ pub type Game {
   }
   // A player can always get home by retracing their steps.
   claim retraces(@start, @moves, @court)
+  claim if @start.is_restored() { restores_wherever_paved(@court, rewinding(@moves)) }
 
 pub fn Game.new(start: Court) -> Game {
   claim identical(result.start, start)
@@ -41,6 +42,9 @@ proof fn can_be_retraced(start: Court, moves: [Move], before: Court, move: Move,
   require before.allows(move) and after.follows(before, move)
   require retraces(start, moves, before)
   claim retraces(start, moves + [move], after)
+  claim if restores_wherever_paved(before, rewinding(moves)) {
+    restores_wherever_paved(after, rewinding(moves + [move]))
+  }
 
   prove rewinding(moves + [move]) == [move.rewound()] + rewinding(moves)
   prove every way: List<Move> {
@@ -48,6 +52,10 @@ proof fn can_be_retraced(start: Court, moves: [Move], before: Court, move: Move,
   } by {
     if restores(start, way) { goes_back(before, move, after, rewinding(moves) + way) }
   }
+
+  prove before.follows(after, move.rewound())
+
+  goes_on_wherever_paved(after, move.rewound(), before, rewinding(moves))
 }
 
 // Makes these moves in turn, and stops at the first that the rules refuse.

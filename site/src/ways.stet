@@ -1,5 +1,5 @@
 // Chooses the way that a hint follows. A way is a list of moves that restores the temple.
-import ./court { Court, Move, goes_on, restores }
+import ./court { Court, Move, goes_on, goes_on_wherever_paved, restores, restores_wherever_paved }
 import ./drums { Drum }
 import ./game { Game }
 
@@ -11,6 +11,17 @@ pub fn choose(game: Game, solution: [Move], hinted: [Move], found: List<Move>?) 
   claim if restores(game.start, solution) { restores(game.court, result) }
   claim result.size <= solution.size + game.moves.size
   claim if found is some(way) and restores(game.court, way) { result.size <= way.size }
+
+  // With nothing else to go by, the way keeps to lines that the player has used.
+  claim if solution.is_empty() and hinted.is_empty() and found is none {
+    every move in result {
+      any made in game.moves { made.line == move.line }
+    }
+  }
+
+  claim if solution.is_empty() and game.start.is_restored() {
+    restores_wherever_paved(game.court, result)
+  }
 
   // Asking twice never makes the way longer, and making the hinted move always makes it shorter.
   claim if restores(game.court, hinted) { result.size <= hinted.size }
@@ -36,6 +47,8 @@ fn prefer(edit best: List<Move>, way: [Move], court: Court) {
 
 // Leaves out each stretch of a way that ends with the drums just where it began.
 fn without_circles(start: Court, way: [Move]) -> List<Move> {
+  claim every move in result { way.has(move) }
+
   var court = start, arrangements: List<List<List<Drum>>> = [start.stacks.values()]
   for move in way {
     court.play(move) catch _ { panic("the rules refuse a move of a known way") }
@@ -56,15 +69,18 @@ fn without_circles(start: Court, way: [Move]) -> List<Move> {
 
 pub fn does_restore(start: Court, way: [Move]) -> Bool {
   claim result == restores(start, way)
+  claim if result { restores_wherever_paved(start, way) }
 
   var court = start
   for done, move in way {
     // What's left of the way has to do the rest.
     invariant restores(court, way[done..]) == restores(start, way)
+    invariant if restores_wherever_paved(court, way[done..]) { restores_wherever_paved(start, way) }
 
     spec before = court
     court.play(move) catch _ { return false }
     proof goes_on(before, move, court, way[done + 1..])
+    proof goes_on_wherever_paved(before, move, court, way[done + 1..])
   }
 
   court.is_restored()
