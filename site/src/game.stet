@@ -53,8 +53,6 @@ proof fn can_be_retraced(start: Court, moves: [Move], before: Court, move: Move,
     if restores(start, way) { goes_back(before, move, after, rewinding(moves) + way) }
   }
 
-  prove before.follows(after, move.rewound())
-
   goes_on_wherever_paved(after, move.rewound(), before, rewinding(moves))
 }
 
