@@ -81,6 +81,10 @@ pub fn Draft.change(edit self, change: Change) {
     every spot: Spot { @court.stack(spot) == old @court.stack(spot) }
   }
 
+  claim if change is :ground(_, _) {
+    identical(@design, Design { ..old @design, obstacles: @design.obstacles })
+  }
+
   // Rubble and water go on any tile that has no base and no drum, and paving goes anywhere.
   claim if change is :ground(spot, obstacle) {
     succeeds
