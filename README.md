@@ -68,6 +68,7 @@ The brief left some things open, and they were decided like this:
 - **Earthquakes may repeat,** since addresses have to stay as they are. 34 of the days from 2027 to 2030 repeat an earlier one, and the 9,999 numbers give 9,196 different courts.
 - **A drag that ends on a badge means that badge,** even where it could be a short push. The top of a two-drum stack is drawn just beside its north badge, so a short push to the east topples it north if there's room. The preview shows that.
 - **Two tabs that save at nearly the same moment may lose one save,** even in different courts, since everything but the draft is kept as one value.
+- **Finish may refuse a large ruin that could be restored,** if the ground blocks the maker's way back and the search gives up. Paving the tiles that the moves crossed always mends that.
 - **A long list of made courts is slow to open,** since each card replays its maker's moves. A hundred of the largest take about a second.
 
 ## What's proved
@@ -91,7 +92,9 @@ These hold for every court and every move. Making a move never panics, short of 
 | Keeping a hint's way changes no game, score or setting, and no other court's way. | progress |
 | Par or fewer earns three stars, up to three more moves earn two, and fewer moves never earn fewer stars. | rating |
 | A temple is accepted exactly when its size, its height and its columns are as "Making a court" says, and no base is covered or cut off. It's built standing, with the chosen tiles paved. | design, draft |
-| A draft takes a move exactly when the rules allow it and fewer than 50 have been made. Its temple changes only before the first move. Whatever is refused changes nothing. | draft |
+| A draft takes a move exactly when the rules allow it on the ground as it now is, and fewer than 50 have been made. Its size, height and columns change only before the first move. Whatever is refused changes nothing. | draft |
+| A draft takes rubble or water exactly on a tile of the court with no base and no drum, and always takes paving. That changes the one tile, moves no drum and isn't a move. Start over stands the temple up on the same ground. | draft |
+| The maker's way back, if the draft gives one, restores the temple on the ground as it now is. It always gives one if each tile that the moves crossed is paved. | draft, ways, game, court |
 | Whoever wrote its address, a made court that opens isn't restored yet, and can be restored within its par, both before and after the search. The search never raises that par. | made, draft, ways |
 | A made court's id that's cut short, or has one byte changed, opens no made court. | seal, made |
 | A made court's par is called the fewest only if it's the length of the way that the search found. "It can't be done in fewer." is said exactly when a par that's called the fewest is met. | made, words |
@@ -102,19 +105,20 @@ The proofs stop at those functions. That the page calls them with the right cour
 ## What's only tested
 
 - That an address opens the court that it always has, with the same par. test/addresses.stet compares fingerprints of the eighteen courts, all 9,999 numbered earthquakes and each day from 2027 to 2030. Three other days are written out in quake.tests. These run as native code, and four earthquakes are also read back from the page.
-- That the address which Finish writes opens, with the maker's ruin and name, and that an "at most" par leaves out the maker's circles. The same script has the fingerprint of 200 made courts, and two addresses are written out in made.tests.
+- That the address which Finish writes opens, with the maker's name, and that an "at most" par leaves out the maker's circles. The same script has the fingerprint of 200 made courts, and three addresses are written out in made.tests.
+- That rubble or water which blocks only a circle leaves the maker's way back, and that Finish searches for another way when it has to.
 - That each court in that script can be restored, and that the hints' search finds no way shorter than its par. So that "It can't be done in fewer." is true rests on tests. For the eighteen courts, earthquakes 1 to 12 and generated made courts, a plain search by the proved rules confirms the par too.
 - That a hint without "at most" is the start of a shortest way. The search has its own fast copy of the rules, which tests compare with the proved ones. It gives up after 250,000 positions.
 - That the last hint's way reaches the next hint, across reloads, other courts and other tabs, and that a way which retraces a player's steps leaves out their circles.
 - The notices that progress couldn't be read and that a link names no court, and that a held key leaves the result alone.
-- What each change in the workshop does to the temple, its Undo and Redo, how the draft is saved and shared between tabs, the made courts' cards, and Copy link.
+- What a change of size, height or columns does to the temple, the workshop's Undo and Redo, how the draft is saved and shared between tabs, the made courts' cards, and Copy link.
 - That every stack shows whole. The picture's frame is tested on every tile of the eighteen courts, 42 earthquakes and made courts of every size, and three of the tallest stacks in windows of nine sizes. Each tile of the largest and the smallest made court is clicked in windows of five sizes.
 - Undo, Redo, starting over, choosing a court, and when a game is saved. Two tabs take generated turns, and are compared with a plain model. They take them one after the other, so saves that overlap aren't tested.
 - That the game on the page is a game of the level that's open, which is a `tested claim` in play.stet.
 - Which tiles a click, a key or a drag means, what's drawn and said, the animation and the layout. The page has only been tried in Chromium.
 - The sounds play in the tests without an error, but no test listens to them.
 
-No rule is left to a check at run time.
+One rule is checked on every call: Finish reads its own address back, and opens the court only if it has just the draft's ground and drums.
 
 ## Working on it
 
@@ -126,13 +130,13 @@ It's written in Stet, whose pages are experimental. It needs Node 22.15 or later
     stet prove             # proves the claims
     stet release           # writes the site to site/dist
 
-An address must always open the same court, since links are shared and scores are saved under it. If a test says that one has changed, mend the code. A new way of making courts needs a new kind of address. A made court's par also depends on the search's limit, and on the order in which it tries moves.
+An address must always open the same court, since links are shared and scores are saved under it. If a test says that one has changed, mend the code. A new way of making courts needs a new kind of address. A made court's par also depends on the search's limit, and on the order in which it tries moves. So does the address that Finish writes when the maker's way is blocked.
 
 | In site/src | |
 |-|-|
 | grid, drums, court, game, progress, rating | The rules |
 | notation, levels, quake | The courts, and how they're written and made |
-| design, brushes, draft, draft_code, seal, made | The workshop's rules, and a made court's address |
+| design, brushes, draft, draft_code, draft_text, seal, made | The workshop's rules, the saved draft, and a made court's address |
 | packed, solver, searching, ways | The search behind pars, hints and earthquakes, and the way that a hint follows |
 | camera, poses, aim, words | Where things are drawn, what a gesture means, and what's said |
 | play, workshop, scene, hand, hints, pars, reply, sharing, motion, commands, saved, sound | The page's state |
