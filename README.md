@@ -73,7 +73,9 @@ The brief left some things open, and they were decided like this:
 
 ## What's proved
 
-These hold for every court and every move. Making a move never panics, short of running out of memory. The other claims say nothing about a call that does.
+The proofs are about the functions behind the page, for every court and every move. That the page gives them the right court and move, draws their answers and keeps them in the browser is only tested. A move in a game is proved never to crash, short of running out of memory. Everything else, a move in the workshop included, is proved right so long as it doesn't crash.
+
+A "way" is a list of moves that restores the temple.
 
 | What's proved | In site/src |
 |-|-|
@@ -82,31 +84,29 @@ These hold for every court and every move. Making a move never panics, short of 
 | However long a game goes on, it has the same drums, paving and bases that it began with (rule 2), and each drum is just where the counted moves have put it. | game |
 | Any move can be run backward, which puts every drum back. So no move makes a court impossible. | court |
 | A court counts as restored exactly when each base has a stack of its own stone that gets thinner all the way up to a carved top, and no drum is anywhere else. | court, drums |
-| Any allowed move can be asked for, by the tile that's held and the tile where its top drum lands. | aim |
-| An unfinished game that's recorded and then resumed is the very same game, move for move. After a win, the court starts afresh. This needs a court of at most 8 by 8 tiles, and every level's is proved to be one. | progress, notation |
-| Recording a game leaves other courts' games, their best scores and the settings alone. | progress |
-| Recording a game never loses a best score or makes one worse. A restored temple sets one unless there's a better one, and nothing else does. | progress |
+| Any allowed move can be asked for with two tiles: the one whose top drum is held, and the one where that drum lands. | aim |
+| An unfinished game that's saved and then resumed is the very same game, move for move. After a win, the court starts afresh. | progress, notation |
+| Saving a game leaves other courts' games, their best scores and the settings alone. | progress |
+| Saving a game never loses a best score or makes one worse. A restored temple sets one unless there's a better one, and nothing else does. | progress |
 | Saved moves, even damaged ones, are only made as far as the rules allow. | game |
-| The way that's chosen for a hint is made of allowed moves and restores the temple, so long as the level's own solution does. It's never longer than par plus the moves made, or than a good way that the search found. | ways, game, court |
-| Given the last hint's way, the next is no longer if the drums haven't moved, and is shorter once the hinted move has been made. So following hints restores the temple in no more moves than the first one said. | ways |
-| Keeping a hint's way changes no game, score or setting, and no other court's way. | progress |
+| A hint follows a way that's never longer than par plus the moves made, or than any way that the search found. This rests on the court's own solution being right, which is proved for made courts and only tested for the others. | ways, game, court |
+| Following hints restores the temple in no more moves than the first one said. Asking again without moving never raises the number, and making the hinted move lowers it. This rests on each hint being handed the last one's way, which is only tested. | ways |
+| Saving a hint's way changes no game, score or setting, and no other court's hint. | progress |
 | Par or fewer earns three stars, up to three more moves earn two, and fewer moves never earn fewer stars. | rating |
-| A temple is accepted exactly when its size, its height and its columns are as "Making a court" says, and no base is covered or cut off. It's built standing, with the chosen tiles paved. | design, draft |
+| A draft's temple always has a size, height and columns that "Making a court" allows, with no base covered or cut off, and any such temple can be built. That the workshop takes each allowed change of size, height or columns is only tested. | design, draft |
 | A draft takes a move exactly when the rules allow it on the ground as it now is, and fewer than 50 have been made. Its size, height and columns change only before the first move. Whatever is refused changes nothing. | draft |
-| A draft takes rubble or water exactly on a tile of the court with no base and no drum, and always takes paving. That changes the one tile, moves no drum and isn't a move. Start over stands the temple up on the same ground. | draft |
-| The maker's way back, if the draft gives one, restores the temple on the ground as it now is. It always gives one if each tile that the moves crossed is paved. | draft, ways, game, court |
-| Whoever wrote its address, a made court that opens isn't restored yet, and can be restored within its par, both before and after the search. The search never raises that par. | made, draft, ways |
-| A made court's id that's cut short, or has one byte changed, opens no made court. | seal, made |
-| A made court's par is called the fewest only if it's the length of the way that the search found. "It can't be done in fewer." is said exactly when a par that's called the fewest is met. | made, words |
+| Rubble or water can go on any tile with no base and no drum, and nowhere else. Paving is never refused. Either changes just that tile, moves no drum and isn't a move. Start over stands the temple up on the same ground. | draft |
+| When Finish uses the maker's own way back, it restores the temple on the ground as it now is. That way is always there if every tile that the moves crossed is paved, circles included. | draft, ways, game, court |
+| Whoever wrote its address, a made court that opens isn't restored yet, and can be restored within its par. The search never raises that par. | made, ways |
+| If the part of a made court's address after `court=` is cut short, or has one byte changed, it names no made court. | seal, made |
+| A made court's par loses its "at most" only if it's the length of a way that the search found. "It can't be done in fewer." is said exactly when a par without "at most" is met. That no shorter way exists is only tested. | made, words |
 | Listing a made court puts it on the list once, as the latest, and removing it leaves the others in order. Neither changes a score, a game or a setting. | progress |
-
-The proofs stop at those functions. That the page calls them with the right court, id and move, and draws their answers, is only tested. So is the trip through JSON and the browser's storage.
 
 ## What's only tested
 
 - That an address opens the court that it always has, with the same par. test/addresses.stet compares fingerprints of the eighteen courts, all 9,999 numbered earthquakes and each day from 2027 to 2030. Three other days are written out in quake.tests. These run as native code, and four earthquakes are also read back from the page.
 - That the address which Finish writes opens, with the maker's name, and that an "at most" par leaves out the maker's circles. The same script has the fingerprint of 200 made courts, and three addresses are written out in made.tests.
-- That rubble or water which blocks only a circle leaves the maker's way back, and that Finish searches for another way when it has to.
+- That rubble or water which blocks only a circle leaves the maker's way back, and that Finish searches for another way when it has to. REVIEWS.md has a case where the first of these fails.
 - That each court in that script can be restored, and that the hints' search finds no way shorter than its par. So that "It can't be done in fewer." is true rests on tests. For the eighteen courts, earthquakes 1 to 12 and generated made courts, a plain search by the proved rules confirms the par too.
 - That a hint without "at most" is the start of a shortest way. The search has its own fast copy of the rules, which tests compare with the proved ones. It gives up after 250,000 positions.
 - That the last hint's way reaches the next hint, across reloads, other courts and other tabs, and that a way which retraces a player's steps leaves out their circles.
