@@ -37,3 +37,41 @@ Below, "the large ruin" is case 6 of TICKET.md before its ground is changed. Tha
 - Names with markup, `&`, `#`, right-to-left marks, only spaces, or 30 emoji. Links that were cut, changed or added to, and the dates 0000-01-01, 9999-12-31 and 2027-02-29.
 - A draft that another tab changed, the Back button to an older page, full storage, keys pressed while a dialog is open, and a phone's screen both ways up.
 - Two limits that the owner has already accepted are as README.md says. A short push east on the top of a two-drum stack topples it north. Two tabs that move at the same instant lose a save, and 20 ms apart they don't.
+
+## 2027-01-09, second review, of commit a7970b7
+
+One small bug, and three more questions for the owner. All were seen in the released page, in Chromium. The code hasn't changed since the review above, so its bug still stands. This one looked at the pointer, the game outside the workshop, and the earthquakes.
+
+### Bug: stacks can hide a tile, so that no click or tap changes its ground
+
+**Input.** In a new workshop, set Files to 8 and Height to 5. Leave white on c1, and put red on d1 and green on h1. Then:
+
+1. Make `c1>c5 c4<c2 d1>d5 d4<d2 h1>h5 h5<h2 h5>e5`.
+2. Put rubble on c3.
+3. Make `d5<h5`. There are now stacks of three on c4 and d4, and one of five on d5.
+4. Finish. It's refused, with "Pave the tiles that your moves crossed."
+5. Choose Paving, and click or tap c3.
+
+**The right answer.** c3 is paved. README.md says that the ground can be changed "at any time", and that Paving takes rubble away. The page has just asked for it, too.
+
+**What it did.** The click went to d5, nothing changed, and nothing said why. No pixel of the page belongs to c3, at 1280 by 800 or at 390 by 780. The rubble can't be seen either, so the court looks paved all over while Finish asks for paving.
+
+With step 2 left out, c3 is clear, and can't be given rubble. Of 81 taps on and round it, 79 were refused with "There's a drum on that tile.", and two put rubble on c2. The keyboard does reach c3. On a phone, the maker has to take a stack down first.
+
+### For the owner to decide
+
+1. **Should a drum that shows through a sheer stack be the one that's dragged?** In court 16, make `e3<f3 e3>e2 b5<b1 b5>f5 f5<b5`. The red II on e3 shows through the stack on f5. Drag it by the middle of its top to the white top on e2, and the stack topples north instead, with a mouse or a finger. The drum can be held only by a thin rim, or by its tile's corners. No hint that I tried asked for such a drum.
+2. **Should the workshop work in a small, squarish window?** The toolbar keeps its height, the court gets what's left, and the page doesn't scroll. A tile is 12 pixels wide at 512 by 384, and 6 at 360 by 350, which is about half of a phone's split screen. At 320 by 256, which is 1280 by 1024 zoomed to 400%, there's no court at all, and Undo, Finish and Courts are cut off.
+3. **Should there be a way back to a game that was left?**
+   - Choose "Any earthquake", make some moves, and open another court. The game is saved, but Courts doesn't list it, and it has no entry in the browser's history for Back. Only its number opens it again.
+   - Make some moves in a court, start over, visit the workshop, and come back. Undo no longer brings the game back. README.md warns of this only for a reload or another court.
+
+### What else was tried, and held
+
+- The page's par for 500 earthquakes, against a search that was written for this review: the 365 days from 2027-01-09, and 135 numbered ones. All matched, and none took a second to open. Today's earthquake is the local day's in four time zones.
+- Following hints to the end of the eighteen courts and those 365 days. Each of the 2,802 hints gave the right count, and named a drum that could be held.
+- A shortest way through each of the eighteen courts and 20 earthquakes, by dragging and by clicking on the drums where they're drawn, with a mouse and with a phone's touch. All 1,028 gestures made the move that was meant.
+- About 10,000 random steps in two tabs with the animation on, with keys, dialogs and reloads in the middle of drags and flights. Nothing crashed, and whenever the drums were checked at rest, they were drawn in their places.
+- Hand-written addresses of up to 24,000 moves, and a draft with 1,500 changes of ground. Each opened within a second.
+- Names with a byte order mark, a NUL, half of an emoji or 70,000 characters. Addresses with broken `%` escapes, huge numbers or two courts.
+- Storage that's denied, a frozen tab that wakes after another has saved, a slow script, dark mode and forced colors. Keys after the focused button is disabled or gone, and a double tap on Remove.
