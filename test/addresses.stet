@@ -1,6 +1,6 @@
 // Opens the eighteen courts, every numbered earthquake, and that of every day up to the end of
-// 2030, and 200 made courts. Each has to be the court that it has always been, since links to it
-// are shared and scores are saved under its id.
+// 2030, and the made courts of 200 drafts. Each has to be the court that it has always been, since
+// links to it are shared and scores are saved under its id.
 import codec
 import parallel
 import random
@@ -16,6 +16,10 @@ import /site/src/made
 import /site/src/quake
 import /site/src/solver { Search }
 
+// What Finish wrote for the drafts below when the workshop was first published. These have to open
+// whatever it writes for them now.
+const first_made_ids: Str = embed "made_ids.txt"
+
 // The fingerprints were taken from the page as it was first published. If one differs, then mend
 // the code, and not the fingerprint. A new way of shaking needs a new kind of id.
 fn batches() -> List<Batch> {
@@ -26,6 +30,7 @@ fn batches() -> List<Batch> {
     Batch { ids: numbers(5001, 7500), fingerprint: "5aa1238d8066ddbf" },
     Batch { ids: numbers(7501, 9999), fingerprint: "ec7872e8dbc9772b" },
     Batch { ids: days("2027-01-01", 1461), fingerprint: "76a42c05efa4b2e6" },
+    Batch { ids: first_made_ids.lines().map(id => "{id}"), fingerprint: "e201ebd7dc72d480" },
     Batch { ids: List.filled_by(200, seed => made_id(seed)), fingerprint: "e201ebd7dc72d480" },
   ]
 }
