@@ -83,6 +83,32 @@ test "a court that's too hard for the search keeps its maker's par on new ground
   expect ground_of(tab) == "b6: water, f6: rubble, a7: water, b7: water"
 }
 
+test "rubble that blocks only one of two overlapping circles doesn't stop Finish" {
+  set_time_limit(120s)
+  tab = open_draft(too_hard_draft(later_steps: "b4>c4 c4<b4 c4>c5 c5<c4 c5>c4 c4<c5 c4>b4 b4<c4"))
+  click_each(tab, "Rubble, c4, Topple")
+  play_moves(tab, "b4>b5 b5<b4 b5>c5 c5<b5")
+  expect moves_made(tab) == "28"
+  finish_as(tab, "")
+  expect becomes_true(20s, () => text_of(tab, "h2") == "Untitled court")
+  for opened in [tab, open_still_tab(tab.address(), browser: "friend")] {
+    expect ground_of(opened) == "c4: rubble" and found_par(opened) == "at most 20"
+  }
+}
+
+test "par leaves out the circles that leave the fewest moves, and an older link keeps its par" {
+  set_time_limit(120s)
+  circle = "b4>b5 b5<b4 b5>c5 c5<b5 c5>c4 c4<c5 c4>c5 c5<c4 c5>b5 b5<c5 b5>b4 b4<b5"
+  tab = open_draft(too_hard_draft(later_steps: "{circle} b4>c4 c4<b4"))
+  expect moves_made(tab) == "30"
+  finish_as(tab, "")
+  expect found_par(tab) == "at most 18"
+  tab.visit(
+    "/?court=made-00464780b8aaBwcFAQQHABYGJk4WXiYDIx4mUyNeJhMRUwMTFVESERkeFg4NWRFVExkhYRkhImIhIhpaIg"
+  )
+  expect found_par(tab) == "at most 22"
+}
+
 test "if the ground blocks the maker's way home, the court opens with the search's" {
   tab = open_still_tab("/?workshop")
   play_moves(tab, "c1>c3 c3<c1")
