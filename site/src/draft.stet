@@ -1,7 +1,8 @@
 // A court in the making: a temple, and the moves and changes of ground that have ruined it so far.
+import ./circles { skips_only_circles }
 import ./court { Court, Move, restores, same_stacks }
 import ./design { Change, Design, Flaw }
-import ./game { Game }
+import ./game { Game, rewinding }
 import ./grid { Spot }
 import ./notation { Obstacle, Ruin }
 import ./ways
@@ -158,6 +159,14 @@ pub fn Draft.start_over(edit self) {
 // would retrace, circles left out.
 pub fn Draft.way_home(self) -> List<Move>? {
   claim if result is some(way) { restores(@court, way) and way.size <= @moves().size }
+
+  // Ground that blocks only circles doesn't stop it, and no choice of circles leaves fewer moves.
+  claim every way: List<Move> {
+    if skips_only_circles(@paved.court, rewinding(@moves()), way, 0)
+        and (every move in way { @court.paves(move.line) }) {
+      result is some(found) and found.size <= way.size
+    }
+  }
 
   // Paving every tile that the moves crossed always brings it back.
   claim if every move in @moves() { @court.paves(move.line) } { result is not none }

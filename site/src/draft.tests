@@ -1,5 +1,8 @@
+import random
 import ./draft_text
-import ./helpers { all_moves, design_of, draft_of, move_of, ruin_of, spot_of, step_of }
+import ./helpers {
+  all_moves, design_of, draft_of, move_of, ruin_of, spot_of, step_of, with_circles_cut,
+}
 import ./made
 import ./notation { write_moves }
 import ./solver
@@ -45,6 +48,35 @@ test way_home_after {
   "c1>c3 c3<c1 c2# c2."       => "c3>c1 c1<c3"
   "c1>c3 c1<c3 c2~ c1>a1"     => "c1<a1"
   "c2# c1>a1 c1<a1 c2. c1>c3" => "c1<c3"
+}
+
+// In so small a court the moves keep coming back to where they've been, so their circles overlap.
+// None of them simply takes back the last, since those circles would crowd out the others.
+fn tangled_draft(seed: Int) -> Draft {
+  var draft = draft_of("a3# b3# c3#", design: design_of(3, 3, 2, "a1")), dice = random.new(seed)
+  for _ in 0..12 + dice.below(16) {
+    moves = all_moves(draft.court).filter(move => draft.moves().last() != move.rewound())
+    draft.play(dice.choice(moves) else panic("there's no move"))
+  }
+
+  draft
+}
+
+test "the way home is the shortest that any choice of circles leaves, whatever the ground" (
+  seed: u16,
+) {
+  clear = tangled_draft(seed)
+  backward = clear.moves().reversed().map(move => move.rewound())
+  choices = with_circles_cut(clear.court, backward)
+  for ground in ["a3.", "b1#", "c1~", "a2#", "b2~", "c2#", "b1# c2~", "a2# c1#"] {
+    draft =
+      Draft.replay(clear.origin, clear.steps + ground.words().list().map(step_of)) else continue
+    open = choices.filter(way => ways.does_restore(draft.court, way))
+    expect draft.way_home()?.size == open.map(way => way.size).min()
+    way = draft.way_home() else continue
+    expect open.has(way)
+    expect made.finished(draft, way, "")?.par() == if way.is_empty() { none } else { way.size }
+  }
 }
 
 type Place = Int where 0 <= it < 4

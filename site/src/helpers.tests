@@ -54,6 +54,27 @@ pub fn wander(start: Court, length: Int, seed: Int) -> List<Move> {
   moves
 }
 
+// Every list of moves that's left when circles are cut out of these, one after another.
+pub fn with_circles_cut(start: Court, moves: [Move]) -> List<List<Move>> {
+  var lists: List<List<Move>> = [moves], known = Set.of(lists), done = 0
+  while done < lists.size {
+    list = copy lists[done]
+    var courts: List<Court> = [start]
+    for move in list { courts.push(courts[courts.size - 1].after(move)) }
+    for to in 0..courts.size {
+      for from in 0..to {
+        if courts[from] != courts[to] or known.has(list[..from] + list[to..]) { continue }
+        known.add(list[..from] + list[to..])
+        lists.push(list[..from] + list[to..])
+      }
+    }
+
+    done += 1
+  }
+
+  lists
+}
+
 // `bases` names the white column's tile, and then any red one's and green one's.
 pub fn design_of(files: Int, rows: Int, height: Int, bases: Str) -> Design {
   var design = Design { files, rows, height }
