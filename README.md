@@ -29,13 +29,14 @@ An address whose court can't be found opens the court that a plain visit would. 
 - **Ruin it.** With Topple chosen, make up to 50 moves by the game's own rules. Size, height and columns can be changed only before the first move. Start over returns there, and keeps the ground as it now is. Undo and Redo cover both stages.
 - **Change the ground** at any time, even after the fiftieth move. Rubble or water goes on a tile with no drum and no base, and Paving takes either away. A change is one step for Undo and Redo, but it isn't a move, and later moves meet the new ground. The brush stays chosen, until Undo or Redo changes the moves and leaves some.
 - **Finish** asks for a name, and opens the ruin as a court to play. A name has up to 30 characters, counted as Unicode code points so that no browser counts them differently.
-- **If the ground blocks the maker's own way back,** leaving out circles, Finish runs the hints' search for another, which may be longer than 50 moves. If that finds none, Finish is refused and the draft is kept, since every court that opens has to be restorable. The search can give up on a large court that does have a way.
-- **Copy link** copies the court's address, which holds all of it: the temple on its last ground, the name and the maker's moves without their circles, or the search's way if those are blocked. The moves can't be read at a glance, but they're no secret.
+- **The maker's own way back** is their moves run backward, without circles. A circle is a run of moves that ends with every drum where it began. Circles may overlap, so Finish leaves out whichever ones give the shortest way on the present ground.
+- **If the ground blocks every such way,** Finish runs the hints' search for another, which may be longer than 50 moves. If that finds none, Finish is refused and the draft is kept, since every court that opens has to be restorable. The search can give up on a large court that does have a way.
+- **Copy link** copies the court's address, which holds all of it: the temple on its last ground, the name and the maker's own way back, or the search's if that's blocked. The moves can't be read at a glance, but they're no secret.
 - In the workshop, 1 to 6 choose what to put on a tile, T is Topple and F is Finish.
 
 There's one draft, which all tabs share, and it's kept apart from the games. It outlasts a reload, another court and Finish, and so does its name. The workshop's address is `?workshop`, so a reload stays there. After a reload, or a change in another tab, Undo goes back through its moves and the changes of ground among them, but not through what was built before the first move.
 
-A made court's par is the fewest moves, if the hints' search finds them. Otherwise it's "at most" the maker's moves, leaving out circles. No address is trusted for it, so the search runs when the court is opened. You can play meanwhile: Par shows "…", and a hint or a result waits for it.
+A made court's par is the fewest moves, if the hints' search finds them. Otherwise it's "at most" the length of the way in its address. An older link may hold a longer way than Finish now writes for the same draft, and it keeps its own par and scores. No address is trusted for it, so the search runs when the court is opened. You can play meanwhile: Par shows "…", and a hint or a result waits for it.
 
 Courts lists the made courts that were finished or opened here, the latest first. They don't count toward the 54 stars. Remove takes one off the list and keeps its score and game. It's listed again whenever it's opened, as it is by a plain visit if it was played last.
 
@@ -46,6 +47,7 @@ These must always hold:
 - Every address, old or new, always opens the same court, and saved progress still opens.
 - A made court's address that's cut short, or has one character changed, never passes for another court's.
 - Changing the ground never moves a drum, and never changes Moves.
+- Ground that blocks only a circle never stops Finish.
 - A link opens with just the ground and drums that the workshop showed at Finish.
 
 ## The rules
@@ -96,7 +98,7 @@ A "way" is a list of moves that restores the temple.
 | A draft's temple always has a size, height and columns that "Making a court" allows, with no base covered or cut off, and any such temple can be built. That the workshop takes each allowed change of size, height or columns is only tested. | design, draft |
 | A draft takes a move exactly when the rules allow it on the ground as it now is, and fewer than 50 have been made. Its size, height and columns change only before the first move. Whatever is refused changes nothing. | draft |
 | Rubble or water can go on any tile with no base and no drum, and nowhere else. Paving is never refused. Either changes just that tile, moves no drum and isn't a move. Start over stands the temple up on the same ground. | draft |
-| When Finish uses the maker's own way back, it restores the temple on the ground as it now is. That way is always there if every tile that the moves crossed is paved, circles included. | draft, ways, game, court |
+| When Finish uses the maker's own way back, it restores the temple on the ground as it now is. That way is there whenever some choice of circles to leave out keeps clear of the rubble and water, and no such choice leaves fewer moves. So it's always there if every tile that the moves crossed is paved. | draft, circles, game, court |
 | Whoever wrote its address, a made court that opens isn't restored yet, and can be restored within its par. The search never raises that par. | made, ways |
 | If the part of a made court's address after `court=` is cut short, or has one byte changed, it names no made court. | seal, made |
 | A made court's par loses its "at most" only if it's the length of a way that the search found. "It can't be done in fewer." is said exactly when a par without "at most" is met. That no shorter way exists is only tested. | made, words |
@@ -105,8 +107,8 @@ A "way" is a list of moves that restores the temple.
 ## What's only tested
 
 - That an address opens the court that it always has, with the same par. test/addresses.stet compares fingerprints of the eighteen courts, all 9,999 numbered earthquakes and each day from 2027 to 2030. Three other days are written out in quake.tests. These run as native code, and four earthquakes are also read back from the page.
-- That the address which Finish writes opens, with the maker's name, and that an "at most" par leaves out the maker's circles. The same script has the fingerprint of 200 made courts, and three addresses are written out in made.tests.
-- That rubble or water which blocks only a circle leaves the maker's way back, and that Finish searches for another way when it has to. REVIEWS.md has a case where the first of these fails.
+- That the address which Finish writes opens, with the maker's name, and that an "at most" par is the length of the way that Finish put there. The same script has fingerprints of what Finish writes for 200 drafts, and of the 200 addresses that it first wrote for them, which are in test/made_ids.txt. Four more are written out in made.tests and finish.tests.
+- That Finish takes the maker's own way back when there is one, and searches for another when there isn't.
 - That each court in that script can be restored, and that the hints' search finds no way shorter than its par. So that "It can't be done in fewer." is true rests on tests. For the eighteen courts, earthquakes 1 to 12 and generated made courts, a plain search by the proved rules confirms the par too.
 - That a hint without "at most" is the start of a shortest way. The search has its own fast copy of the rules, which tests compare with the proved ones. It gives up after 250,000 positions.
 - That the last hint's way reaches the next hint, across reloads, other courts and other tabs, and that a way which retraces a player's steps leaves out their circles.
@@ -137,7 +139,7 @@ An address must always open the same court, since links are shared and scores ar
 | grid, drums, court, game, progress, rating | The rules |
 | notation, levels, quake | The courts, and how they're written and made |
 | design, brushes, draft, draft_code, draft_text, seal, made | The workshop's rules, the saved draft, and a made court's address |
-| packed, solver, searching, ways | The search behind pars, hints and earthquakes, and the way that a hint follows |
+| packed, solver, searching, ways, circles | The search behind pars, hints and earthquakes, the way that a hint follows, and the circles that a way leaves out |
 | camera, poses, aim, words | Where things are drawn, what a gesture means, and what's said |
 | play, workshop, scene, hand, hints, pars, reply, sharing, motion, commands, saved, sound | The page's state |
 | app, board, picture, toolbar, bench, finish, victory, stars, panel, notice, atlas, help, art/ | The views |

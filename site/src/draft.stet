@@ -3,9 +3,8 @@ import ./circles { skips_only_circles }
 import ./court { Court, Move, restores, same_stacks }
 import ./design { Change, Design, Flaw }
 import ./game { Game, rewinding }
-import ./grid { Spot }
+import ./grid { Spot, has_only_its_own_tiles }
 import ./notation { Obstacle, Ruin }
-import ./ways
 
 pub const most_moves = 50
 
@@ -155,8 +154,7 @@ pub fn Draft.start_over(edit self) {
   @steps.clear()
 }
 
-// The maker's moves, run backward, unless the ground now blocks them. They're the way that a hint
-// would retrace, circles left out.
+// The maker's moves, run backward, without whichever circles leave the shortest way on this ground.
 pub fn Draft.way_home(self) -> List<Move>? {
   claim if result is some(way) { restores(@court, way) and way.size <= @moves().size }
 
@@ -171,8 +169,22 @@ pub fn Draft.way_home(self) -> List<Move>? {
   // Paving every tile that the moves crossed always brings it back.
   claim if every move in @moves() { @court.paves(move.line) } { result is not none }
 
-  way = ways.choose(@paved, [], [], none)
-  if ways.does_restore(@court, way) { way } else { none }
+  backward = @moves().reversed().map(move => move.rewound())
+  avoided = @design.obstacles.keys()
+  prove backward == rewinding(@moves()) and restores(@paved.court, backward)
+  prove every move: Move {
+    if @court.paves(move.line) { circles.avoids(move, avoided) }
+  } by {
+    prove every spot in avoided { not move.line.has(spot) } by {
+      if move.line.has(spot) { has_only_its_own_tiles(move.line, spot) }
+    }
+  }
+
+  prove every move in backward {
+    if circles.avoids(move, avoided) { @court.paves(move.line) }
+  }
+
+  circles.leave_out(@paved.court, backward, avoided: avoided)
 }
 
 // The court is the paved one without the obstacles' tiles, and no drum or base was on any of those.

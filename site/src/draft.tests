@@ -6,6 +6,7 @@ import ./helpers {
 import ./made
 import ./notation { write_moves }
 import ./solver
+import ./ways
 
 test "size, height and columns can be changed only before the first move, even if it stands again" {
   var draft = draft_of(each("c1>c3", "c1>c3 c1<c3"))

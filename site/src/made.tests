@@ -47,7 +47,7 @@ fn forged(design: Design, moves: Str) -> Level? {
 test "a hand-written address opens nothing that the workshop couldn't have made" {
   first = Design.first()
   expect forged(first, "c1>c3") is not none
-  expect forged(first, each("", "c1>c4", "c1>c3 c1<c3", "c1>c3 a1<a2")) is none
+  expect forged(first, each("", "c1>c4", "c1>c3 c1<c3", "c1>c3 c1<c3 c1>a1", "c1>c3 a1<a2")) is none
   for change in [
     Change.files(9), :height(6), :column(:white, none), :column(:red, spot_of("c1")),
     :column(:red, spot_of("f1")), :ground(spot_of("c1"), :water), :ground(spot_of("c2"), :water),

@@ -1,6 +1,6 @@
 // Chooses the way that a hint follows. A way is a list of moves that restores the temple.
+import ./circles
 import ./court { Court, Move, goes_on, goes_on_wherever_paved, restores, restores_wherever_paved }
-import ./drums { Drum }
 import ./game { Game }
 
 // `solution` is a way from the game's start, and `found` is what the search found, if anything.
@@ -34,7 +34,7 @@ pub fn choose(game: Game, solution: [Move], hinted: [Move], found: List<Move>?) 
   }
 
   var best = game.moves.reversed().map(move => move.rewound()) + solution
-  proposed = found else without_circles(game.court, best)
+  proposed = found else circles.leave_out(game.court, best) else panic("no tile is avoided")
   prefer(edit best, hinted, game.court)
   if not hinted.is_empty() { prefer(edit best, hinted[1..], game.court) }
   prefer(edit best, proposed, game.court)
@@ -43,28 +43,6 @@ pub fn choose(game: Game, solution: [Move], hinted: [Move], found: List<Move>?) 
 
 fn prefer(edit best: List<Move>, way: [Move], court: Court) {
   if way.size <= best.size and does_restore(court, way) { best = way }
-}
-
-// Leaves out each stretch of a way that ends with the drums just where it began.
-fn without_circles(start: Court, way: [Move]) -> List<Move> {
-  claim every move in result { way.has(move) }
-
-  var court = start, arrangements: List<List<List<Drum>>> = [start.stacks.values()]
-  for move in way {
-    court.play(move) catch _ { panic("the rules refuse a move of a known way") }
-    arrangements.push(court.stacks.values())
-  }
-
-  var last_visit = Map<List<List<Drum>>, Int>()
-  for index, arrangement in arrangements { last_visit[arrangement] = index }
-
-  var kept = List<Move>(), at = last_visit[arrangements[0]]
-  while at < way.size {
-    kept.push(way[at])
-    at = last_visit[arrangements[at + 1]]
-  }
-
-  kept
 }
 
 pub fn does_restore(start: Court, way: [Move]) -> Bool {

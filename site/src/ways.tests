@@ -1,5 +1,5 @@
 import random
-import ./helpers { wander }
+import ./helpers { court_of, wander }
 import ./levels { levels }
 import ./notation { read_moves, write_moves }
 import ./quake
@@ -35,6 +35,13 @@ test "a way that retraces the player's steps leaves out their circles" (number: 
   }
 
   expect court.is_restored()
+}
+
+// The stack goes round by c1 to b2, back to c1 and b1, and then straight to b2.
+test "of two circles that overlap, it leaves out the one that leaves the shorter way" {
+  round = "b1>c1 c1<b1 c1>c2 c2<c1 c2>b2 b2<c2 b2>c2 c2<b2 c2>c1 c1<c2 c1>b1 b1<c1"
+  game = Game.replay(court_of("W wcw1 . / . . ."), moves_of("{round} b1>b2 b2<b1"))
+  expect write_moves(choose(game, moves_of("b1>a1 a1<b1"), [], none)) == "b2>b1 b1<b2 b1>a1 a1<b1"
 }
 
 // The limit is low and keeps changing, so the search often gives up on a way that it had found.
