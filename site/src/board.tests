@@ -1,6 +1,10 @@
 // Dragging needs a real layout, so these run in Chromium. Points are in the picture's own units.
 import test_tabs { BrowserTab, css, open_tab, wait }
-import ./page_helpers { click_tiles, draws, moves_made, remark }
+import ./helpers { hidden_rubble_draft }
+import ./page_helpers {
+  click_tiles, draws, finish_as, floor_of, found_par, ground_of, moves_made, open_draft, press_at,
+  refusal, remark, tile,
+}
 
 with test_tabs
 
@@ -125,4 +129,31 @@ test "a finger drags too, and a second finger doesn't take over" {
   tab.finger_up()
   wait(2s)
   expect draws(tab, ". . / . . / . wcw2w1") and moves_made(tab) == "1"
+}
+
+test "a click or a tap on a floor that three stacks hide paves it" {
+  set_time_limit(120s)
+  (width, height, by_finger) = each((1280, 800, false), (390, 780, true))
+  tab = open_draft(hidden_rubble_draft())
+  tab.resize(width, height)
+  tab.click("Paving")
+  press_at(tab, floor_of("c3"), by_finger: by_finger)
+  expect ground_of(tab) == "" and moves_made(tab) == "8"
+  finish_as(tab, "")
+  expect found_par(tab) == "8"
+}
+
+test "Water means the floor under a click, and Topple means the stack that stands in front" {
+  tab = open_draft(hidden_rubble_draft())
+  tab.press("6")
+  tab.press_in(tile("c3"), "enter")
+  tab.click("Water")
+  press_at(tab, floor_of("c3"))
+  expect ground_of(tab) == "c3: water"
+  press_at(tab, floor_of("d5"))
+  expect refusal(tab) == "There's a drum on that tile."
+  tab.click("Topple")
+  (x, y) = floor_of("d5")
+  press_at(tab, (x, y - 5.0 * 33.42))
+  expect tab.attribute(tile("d5"), "aria-pressed") == "true"
 }

@@ -109,3 +109,9 @@ pub fn too_hard(name: Str = "") -> Text { made_id(too_hard_draft(), name) }
 
 pub const fourteen_moves =
   "f3>d3 b4>b3 g2<f2 g4<g3 b3<b4 b3>c3 d3<f3 d3>d1 d3<b3 g4>g5 d3>d5 d1<d5 g2>g3 g1<g5"
+
+// A draft with rubble on c3, which its way home needs and which three stacks stand in front of.
+pub fn hidden_rubble_draft() -> Draft {
+  steps = "c1>c5 c4<c2 d1>d5 d4<d2 h1>h5 h5<h2 h5>e5 c3# d5<h5"
+  draft_of(steps, design: design_of(8, 5, 5, "c1 d1 h1"))
+}

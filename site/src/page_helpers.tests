@@ -3,7 +3,7 @@ import ./court { Court }
 import ./draft { Draft }
 import ./draft_text
 import ./grid { Spot }
-import ./helpers { court_of, move_of }
+import ./helpers { court_of, move_of, spot_of }
 import ./notation { spot_name }
 
 // Whether a layer of the picture has just these drums, each in its place. The places are worked out
@@ -43,6 +43,24 @@ pub fn click_tiles(tab: BrowserTab, names: Str) {
   for name in names.words() {
     badge = css(".choice[data-tile={name}]")
     tab.click(if tab.count(badge) > 0 { badge } else { tile(name) })
+  }
+}
+
+// The point of the picture that's on a tile's floor, this far east and south of its middle.
+pub fn floor_of(name: Str, east: F64 = 0.0, south: F64 = 0.0) -> (F64, F64) {
+  (x, y) = (F64(spot_of(name).x) + east, F64(spot_of(name).y) + south)
+  (91.35 * x - 40.67 * y, 25.6 * x + 57.49 * y)
+}
+
+// Clicks or taps whatever is at a point of the picture.
+pub fn press_at(tab: BrowserTab, point: (F64, F64), by_finger: Bool = false) {
+  if by_finger {
+    tab.finger_down(css(".board"), point.0, point.1)
+    tab.finger_up()
+  } else {
+    tab.point_at(css(".board"), point.0, point.1)
+    tab.pointer_down()
+    tab.pointer_up()
   }
 }
 
