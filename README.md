@@ -27,7 +27,7 @@ An address whose court can't be found opens the court that a plain visit would. 
 
 - **Build the temple.** It has 3 to 8 files and rows, and one to three columns of different stones on the back row, all 2 to 5 drums high. Choose a stone and then a tile to put its column there, or its own base to take it away. Any tile without a base can be rubble, water or paving. A change that would cover or cut off a base, or leave no column, is refused. A column clears the tile that it's put on, and a tile that's cut off comes back paved.
 - **Ruin it.** With Topple chosen, make up to 50 moves by the game's own rules. Size, height and columns can be changed only before the first move. Start over returns there, and keeps the ground as it now is. Undo and Redo cover both stages.
-- **Change the ground** at any time, even after the fiftieth move. Rubble or water goes on a tile with no drum and no base, and Paving takes either away. A change is one step for Undo and Redo, but it isn't a move, and later moves meet the new ground. The brush stays chosen, until Undo or Redo changes the moves and leaves some.
+- **Change the ground** at any time, even after the fiftieth move. Rubble or water goes on a tile with no drum and no base, and Paving takes either away. A change is one step for Undo and Redo, but it isn't a move, and later moves meet the new ground. The brush stays chosen, until Undo or Redo changes the moves and leaves some. While it's Rubble, Water or Paving, the ground shows through the drums, and a click or a tap means the tile whose floor is under it, whatever stands in front.
 - **Finish** asks for a name, and opens the ruin as a court to play. A name has up to 30 characters, counted as Unicode code points so that no browser counts them differently.
 - **The maker's own way back** is their moves run backward, without circles. A circle is a run of moves that ends with every drum where it began. Circles may overlap, so Finish leaves out whichever ones give the shortest way on the present ground.
 - **If the ground blocks every such way,** Finish runs the hints' search for another, which may be longer than 50 moves. If that finds none, Finish is refused and the draft is kept, since every court that opens has to be restorable. The search can give up on a large court that does have a way.
@@ -117,7 +117,7 @@ A "way" is a list of moves that restores the temple.
 - That every stack shows whole. The picture's frame is tested on every tile of the eighteen courts, 42 earthquakes and made courts of every size, and three of the tallest stacks in windows of nine sizes. Each tile of the largest and the smallest made court is clicked in windows of five sizes.
 - Undo, Redo, starting over, choosing a court, and when a game is saved. Two tabs take generated turns, and are compared with a plain model. They take them one after the other, so saves that overlap aren't tested.
 - That the game on the page is a game of the level that's open, which is a `tested claim` in play.stet.
-- Which tiles a click, a key or a drag means, what's drawn and said, the animation and the layout. The page has only been tried in Chromium.
+- Which tiles a click, a key or a drag means, what's drawn and said, the animation and the layout. With a ground brush, every floor of three ruins with tall stacks is clicked or tapped. The page has only been tried in Chromium.
 - The sounds play in the tests without an error, but no test listens to them.
 
 One rule is checked on every call: Finish reads its own address back, and opens the court only if it has just the draft's ground and drums.

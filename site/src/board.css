@@ -3,5 +3,6 @@
 .tile-button { fill: transparent; outline: none }
 .tile-button.has-drums { cursor: grab }
 .tile-button:focus-visible .floor { stroke: #1440c4; stroke-width: 6 }
+.floor.exact { pointer-events: fill }
 .backdrop { fill: transparent }
 .badge-button { outline: none }

@@ -37,7 +37,8 @@ pub view Board() {
   </svg>
 }
 
-// An unseen button that covers a tile and whatever stands on it.
+// An unseen button that covers a tile and whatever stands on it. While ground is being laid, it
+// covers just the floor, and all of that.
 view TileButton(spot: Spot) {
   height = scene.court.height(spot)
   rise = F64(height) * poses.drum_height * camera.upright * unit
@@ -54,14 +55,15 @@ view TileButton(spot: Spot) {
   >
     <rect
       class="floor"
+      class.exact={scene.is_laying_ground}
       transform={camera.flat_at(camera.center(spot))}
       x="-50"
       y="-50"
       width="100"
       height="100"
-      rx="6"
+      rx={if scene.is_laying_ground { 0 } else { 6 }}
     />
-    if height > 0 {
+    if height > 0 and not scene.is_laying_ground {
       <path
         transform={camera.standing_at(camera.center(spot))}
         d="M {-drum_rx} 0 {half_turn} {2.0 * drum_rx} 0 v {-rise} {half_turn} {-2.0 * drum_rx} 0 Z"

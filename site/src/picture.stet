@@ -30,7 +30,7 @@ pub view Picture() {
     <Shadows drums={@drums}/>
     if not scene.is_crowned { <Memory court={@ruin.court}/> }
     if motion.flight is some(flight) { <Dust flight={flight}/> }
-    <g class="drums">
+    <g class="drums" class.faint={scene.is_laying_ground}>
       for pose in @drums key pose.drum {
         <DrumShape pose={pose} is_sheer={poses.hides_a_drum(scene.court, pose)}/>
       }

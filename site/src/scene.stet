@@ -13,6 +13,9 @@ pub live moves = if workshop.is_open { workshop.draft.moves() } else { play.game
 
 pub live brush = if workshop.is_open { workshop.brush } else { none }
 
+// Rubble, water or paving is chosen, so it's the floors that matter and not what stands on them.
+pub live is_laying_ground = @brush is some(brush) and brush.stone is none
+
 // In the workshop, a standing temple is there to be toppled.
 pub live is_won = play.is_won and not workshop.is_open
 
