@@ -1,7 +1,10 @@
 import test_tabs { BrowserTab, becomes_true, css, open_blank_tab, open_tab, wait }
 import ./helpers { ann_and_bo, too_hard, untitled }
 import ./notation { write_moves }
-import ./page_helpers { click_tiles, draws, moves_made, open_still_tab, play_moves, text_of }
+import ./page_helpers {
+  click_tiles, draws, enter_workshop, finish_as, moves_made, open_still_tab, play_moves, remove,
+  text_of,
+}
 
 with test_tabs
 
@@ -162,4 +165,35 @@ test "a double click on Remove takes just one court off the list" {
   tab.click("Courts")
   tab.double_click("Remove Mine")
   expect made_cards(tab) == "Untitled court|Par 3"
+}
+
+fn question(tab: BrowserTab) -> Text { text_of(tab, "dialog.confirm") }
+
+test "Remove asks first, and the link lists the court again with its score and its game" {
+  tab = open_still_tab("/?workshop")
+  play_moves(tab, "c1>c3 c3<c1 c3>e3")
+  finish_as(tab, "First")
+  link = tab.address()
+  play_moves(tab, "c3<e3 c3>c1 c1<c3")
+  tab.click("Start over")
+  play_moves(tab, "c3<e3")
+  enter_workshop(tab)
+  tab.click("Start over")
+  play_moves(tab, "c1>a1 b1<a1 b1>b2 b2<b1 b2>c2")
+  finish_as(tab, "Second")
+  tab.click("Courts")
+  for decline in ["escape", "enter", "space"] {
+    tab.click("Remove First")
+    expect made_cards(tab) == "Second|Par 3|First|Best 3 · Par 3"
+    expect question(tab).contains("First")
+      and question(tab).contains("Only its link can open it again.")
+    tab.press(decline)
+    expect question(tab) == "" and made_cards(tab) == "Second|Par 3|First|Best 3 · Par 3"
+  }
+
+  remove(tab, "First")
+  expect made_cards(tab) == "Second|Par 3"
+  tab.visit(link)
+  tab.click("Courts")
+  expect made_cards(tab) == "First|Best 3 · Par 3|Second|Par 3" and moves_made(tab) == "1"
 }

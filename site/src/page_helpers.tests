@@ -142,6 +142,12 @@ pub fn finish_as(tab: BrowserTab, name: Str) {
   tab.click("Finish and play")
 }
 
+// Presses Remove under a made court, and agrees.
+pub fn remove(tab: BrowserTab, name: Str) {
+  tab.click("Remove {name}")
+  tab.click(css("dialog.confirm .danger"))
+}
+
 // Presses these buttons in turn. A word such as "e1" is a tile.
 pub fn click_each(tab: BrowserTab, steps: Str) {
   for step in steps.split_text(", ") {
