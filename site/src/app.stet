@@ -1,3 +1,4 @@
+import widgets/dialog
 import ./art/scenery { Scenery }
 import ./atlas { Atlas }
 import ./board { Board }
@@ -9,12 +10,16 @@ import ./help { Help }
 import ./made
 import ./pars
 import ./play
+import ./saved
 import ./scene
 import ./sharing { BrowserCopier, Copier }
 import ./words
 import ./workshop
 
 with Copier = BrowserCopier {}
+
+// A made court that's off the list may be gone for good, so nothing takes one off without a yes.
+claim before saved.unlist(_) { dialog.confirm returned true }
 
 view Page() {
   <main

@@ -1,5 +1,5 @@
 import test_tabs { BrowserTab, becomes_true, css, open_blank_tab, open_tab, wait }
-import ./helpers { ann_and_bo, too_hard, untitled }
+import ./helpers { ann_and_bo, draft_of, made_id, too_hard, untitled }
 import ./notation { write_moves }
 import ./page_helpers {
   click_tiles, draws, enter_workshop, finish_as, moves_made, open_still_tab, play_moves, remove,
@@ -159,14 +159,6 @@ test "a listed id that has been damaged has no card" {
   expect made_cards(tab) == "Untitled court|Par 3"
 }
 
-test "a double click on Remove takes just one court off the list" {
-  tab = open_still_tab("/?court={untitled()}")
-  tab.visit("/?court={helpers.made_id(helpers.draft_of("c1>c3"), "Mine")}")
-  tab.click("Courts")
-  tab.double_click("Remove Mine")
-  expect made_cards(tab) == "Untitled court|Par 3"
-}
-
 fn question(tab: BrowserTab) -> Text { text_of(tab, "dialog.confirm") }
 
 test "Remove asks first, and the link lists the court again with its score and its game" {
@@ -196,4 +188,73 @@ test "Remove asks first, and the link lists the court again with its score and i
   tab.visit(link)
   tab.click("Courts")
   expect made_cards(tab) == "First|Best 3 · Par 3|Second|Par 3" and moves_made(tab) == "1"
+}
+
+// Opens Courts on a list of made courts that are named by their numbers.
+fn open_long_list(count: Int) -> BrowserTab {
+  ids = List.filled_by(count, i => made_id(draft_of("c1>c3"), "No. {i}"))
+  tab = open_blank_tab()
+  tab.store(
+    :local,
+    "columns-that-fall-upward",
+    `{"listed": {` + ids.map(id => "\"{id}\": null").join(",") + "}}",
+  )
+  tab.resize(390, 400)
+  tab.visit("/")
+  tab.set_reduced_motion(true)
+  tab.click("Courts")
+  tab
+}
+
+test "a double click or tap on Remove doesn't answer, whatever its second half lands on" {
+  set_time_limit(120s)
+  by_finger = each(false, true)
+  tab = open_long_list(12)
+  tab.click("Remove No. 7")
+  boxes = tab.bounding_boxes(css("dialog.confirm button"))
+  tab.press("escape")
+
+  // The list is scrolled to bring a Remove under each of the question's buttons, and then clear of
+  // it.
+  for (x, y) in boxes.map(box => (box.x + box.width / 2.0, box.y + box.height / 2.0))
+      + [(70.0, 370.0)] {
+    name = ["Remove No. 8", "Remove No. 7", "Remove No. 6"].first_where(label => {
+      box = tab.bounding_box(label)
+      box.x <= x <= box.x + box.width
+    }) else panic("no Remove is in line with it")
+
+    tab.scroll_by(css("dialog"), 0.0, tab.bounding_box(name).y + 10.0 - y)
+    wait(1s)
+    if by_finger {
+      for target in [name, css("dialog.confirm")] {
+        under = tab.bounding_box(target)
+        tab.finger_down(target, x - under.x, y - under.y)
+        tab.finger_up()
+      }
+    } else {
+      box = tab.bounding_box(name)
+      tab.point_at(name, x - box.x, y - box.y)
+      tab.double_click(name)
+    }
+
+    expect question(tab) != "" and tab.count(css(".made")) == 12
+    tab.press("escape")
+  }
+}
+
+test "a key that's held on Remove doesn't answer, and nor does it ask again once it has answered" {
+  key = each("enter", "space")
+  tab = open_long_list(2)
+  tab.focus("Remove No. 1")
+  for is_asked in [true, false] {
+    tab.key_down(key)
+    for _ in 0..5 {
+      wait(300ms)
+      tab.key_repeat(key)
+      expect key == "space" or (question(tab) != "") == is_asked
+    }
+
+    tab.key_up(key)
+    expect (question(tab) != "") == is_asked and tab.count(css(".made")) == 2
+  }
 }

@@ -32,7 +32,8 @@ pub type Action =
   | toggle_sound
   | show(Panel)
 
-pub const commands: List<Command<Action>> = [
+// As constants, these lists would keep the claim in app.stet from being proved.
+pub live commands: List<Command<Action>> = [
   Command { id: :step(:north), label: "Go north", keys: "up" },
   Command { id: :step(:east), label: "Go east", keys: "right" },
   Command { id: :step(:south), label: "Go south", keys: "down" },
@@ -47,7 +48,7 @@ pub const commands: List<Command<Action>> = [
   Command { id: :show(:help), label: "How to play", keys: "?" },
 ]
 
-pub const workshop_commands: List<Command<Action>> = [
+pub live workshop_commands: List<Command<Action>> = [
   Command { id: :pick(:white), label: "White column", keys: "1" },
   Command { id: :pick(:red), label: "Red column", keys: "2" },
   Command { id: :pick(:green), label: "Green column", keys: "3" },
@@ -59,7 +60,7 @@ pub const workshop_commands: List<Command<Action>> = [
 ]
 
 // These work too, for hands that are used to them.
-const habits: List<Command<Action>> = [
+live habits: List<Command<Action>> = [
   Command { id: :undo, label: "Undo", keys: "mod+z" },
   Command { id: :redo, label: "Redo", keys: "mod+shift+z" },
 ]
@@ -68,8 +69,8 @@ pub var panel: Panel? = none
 var listener = shortcuts.Listener()
 
 pub fn press(key: KeyEvent) {
-  extras = if workshop.is_open { habits + workshop_commands } else { habits }
-  if @listener.press(key, commands + extras) is some(wanted) { run(wanted) }
+  extras = if workshop.is_open { @habits + @workshop_commands } else { @habits }
+  if @listener.press(key, @commands + extras) is some(wanted) { run(wanted) }
 }
 
 pub fn run(wanted: Action) {
