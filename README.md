@@ -38,7 +38,7 @@ There's one draft, which all tabs share, and it's kept apart from the games. It 
 
 A made court's par is the fewest moves, if the hints' search finds them. Otherwise it's "at most" the length of the way in its address. An older link may hold a longer way than Finish now writes for the same draft, and it keeps its own par and scores. No address is trusted for it, so the search runs when the court is opened. You can play meanwhile: Par shows "…", and a hint or a result waits for it.
 
-Courts lists the made courts that were finished or opened here, the latest first. They don't count toward the 54 stars. Remove takes one off the list and keeps its score and game. It's listed again whenever it's opened, as it is by a plain visit if it was played last.
+Courts lists the made courts that were finished or opened here, the latest first. They don't count toward the 54 stars. Remove asks first, and neither a double click nor a held key answers. It takes the court off the list and keeps its score and game. It's listed again whenever it's opened, as it is by a plain visit if it was played last.
 
 These must always hold:
 
@@ -103,6 +103,7 @@ A "way" is a list of moves that restores the temple.
 | If the part of a made court's address after `court=` is cut short, or has one byte changed, it names no made court. | seal, made |
 | A made court's par loses its "at most" only if it's the length of a way that the search found. "It can't be done in fewer." is said exactly when a par without "at most" is met. That no shorter way exists is only tested. | made, words |
 | Listing a made court puts it on the list once, as the latest, and removing it leaves the others in order. Neither changes a score, a game or a setting. | progress |
+| The page takes a made court off the list only after a question has been answered yes. That the question names that court, and can't be answered by accident, is only tested. | app |
 
 ## What's only tested
 

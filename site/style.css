@@ -28,3 +28,7 @@
   --sky-high: #b9a8d0; --sky-low: #ffc392; --hills: #967a9f; --sun-height: -16px;
   --sea-far: #f0b9a0; --sea-middle: #6489a8; --sea-near: #27426e;
 }
+
+/* The question that Remove asks. A court's name may be one long word. */
+dialog.confirm { border-radius: 1rem; background: var(--paper); color: var(--ink); overflow-wrap: anywhere }
+dialog.confirm h2 { font: 1.35rem / 1.2 var(--font-heading) }

@@ -37,6 +37,7 @@ view Page() {
     if commands.panel == :courts { <Atlas/> }
     if commands.panel == :help { <Help/> }
     if commands.panel == :finish { <Finish/> }
+    <dialog.ConfirmDialog/>
   </main>
 }
 

@@ -1,6 +1,7 @@
 // The dialog in which to choose a court.
 import icons { Icon }
 import time
+import widgets/dialog
 import ./art/plan { Plan }
 import ./commands
 import ./levels { Level, levels }
@@ -116,13 +117,26 @@ view MadeCard(id: Str) {
 
   <div class="made">
     <Card level={level} title={level.name}/>
-    // The second half of a double click would land on the next card.
     <button
       class="ghost small"
       aria-label="Remove {level.name}"
-      on.click={if event.click_count <= 1 { saved.unlist(id) }}
+      on.click={ask_to_remove(id, level.name)}
     >
       "Remove"
     </button>
   </div>
+}
+
+// The name is set between Unicode's isolates, so that one in Arabic can't reorder the question.
+action ask_to_remove(id: Text, name: Text) {
+  skip if running
+
+  is_agreed = await dialog.confirm(
+    "Remove “\u{2068}{name}\u{2069}”?",
+    detail: "Only its link can open it again.",
+    accept: "Remove",
+    decline: "Keep it",
+    is_destructive: true,
+  )
+  if is_agreed { saved.unlist(id) }
 }

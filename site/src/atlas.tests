@@ -118,9 +118,9 @@ test "made courts are listed once, the latest first, and Remove keeps their scor
 
   tab.click(css("#court-1"))
   tab.click("Courts")
-  tab.click("Remove {ann_and_bos}")
+  remove(tab, ann_and_bos)
   expect made_cards(tab) == "Untitled court|Best 3 · Par 3" and tab.is_focused(css("#made-courts"))
-  tab.click("Remove Untitled court")
+  remove(tab, "Untitled court")
   tab.reload()
   tab.click("Courts")
   expect made_cards(tab) == ""
@@ -142,7 +142,7 @@ test "a court that's left during its search gets its par, and one that's removed
   tab.visit("/?court={too_hard(name: "Dropped")}")
   tab.click("Courts")
   expect made_cards(tab) == "Dropped|Par …|Kept|Par …"
-  tab.click("Remove Dropped")
+  remove(tab, "Dropped")
   expect becomes_true(30s, () => made_cards(tab) == "Kept|Par at most 16")
   expect text_of(tab, "#par") == "at most 16"
 }

@@ -2,7 +2,7 @@ import test_tabs { becomes_true, css, wait }
 import ./helpers { design_of, draft_of, too_hard_draft }
 import ./page_helpers {
   click_each, copied_address, draws, found_par, ground_of, open_draft, refusal, enter_workshop,
-  finish_as, hint_of, moves_made, open_still_tab, play_moves, remark, text_of,
+  finish_as, hint_of, moves_made, open_still_tab, play_moves, remark, remove, text_of,
 }
 
 with test_tabs
@@ -206,7 +206,7 @@ test "a court that's removed from the workshop isn't brought back by a reload th
   finish_as(tab, "Trial")
   enter_workshop(tab)
   tab.click("Courts")
-  tab.click("Remove Trial")
+  remove(tab, "Trial")
   tab.reload()
   tab.click("Courts")
   expect tab.count(css(".made")) == 0
