@@ -1,8 +1,8 @@
-import test_tabs { becomes_true, css, wait }
-import ./helpers { design_of, draft_of, too_hard_draft }
+import test_tabs { BrowserTab, becomes_true, css, wait }
+import ./helpers { design_of, draft_of, hidden_rubble_draft, too_hard_draft }
 import ./page_helpers {
   click_each, copied_address, draws, found_par, ground_of, open_draft, refusal, enter_workshop,
-  finish_as, hint_of, moves_made, open_still_tab, play_moves, remark, remove, text_of,
+  finish_as, hint_of, marked_tiles, moves_made, open_still_tab, play_moves, remark, remove, text_of,
 }
 
 with test_tabs
@@ -231,4 +231,34 @@ test "a court can be made and played when nothing can be saved" {
   tab.press("c")
   tab.press_in("Make a court", "enter")
   expect moves_made(tab) == "1"
+}
+
+fn expect_refused(tab: BrowserTab) {
+  finish_as(tab, "")
+  expect becomes_true(20s, () => refusal(tab).starts_with("No way was found"))
+}
+
+test "a refused Finish marks the crossed rubble and water, and each mark goes when it's paved" {
+  set_time_limit(180s)
+  tab = open_draft(too_hard_draft())
+  click_each(tab, "Rubble, d4, f6, Water, e3, a7")
+  expect marked_tiles(tab) == ""
+  expect_refused(tab)
+  expect marked_tiles(tab) == "e3 d4" and refusal(tab).contains("Pave the marked tiles")
+  tab.click("Paving")
+  expect marked_tiles(tab) == "e3 d4"
+  click_each(tab, "d4")
+  expect marked_tiles(tab) == "e3"
+  expect_refused(tab)
+  click_each(tab, "e3")
+  expect marked_tiles(tab) == ""
+  finish_as(tab, "")
+  expect found_par(tab) == "at most 16" and ground_of(tab) == "f6: rubble, a7: water"
+}
+
+test "a mark shows on a tile that three stacks hide" {
+  set_time_limit(120s)
+  tab = open_draft(hidden_rubble_draft())
+  expect_refused(tab)
+  expect marked_tiles(tab) == "c3"
 }

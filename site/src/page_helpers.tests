@@ -76,9 +76,28 @@ pub fn label_of(tab: BrowserTab, name: Str) -> Text {
 
 // Names each tile that has rubble or water, from the back of the court to the front.
 pub fn ground_of(tab: BrowserTab) -> Text {
+  labels = tiles_named(tab, ["rubble", "water"]).map(name => label_of(tab, name))
+  labels.map(label => "{label.cut(',').0}").join(", ")
+}
+
+// The tiles whose labels have any of these words.
+fn tiles_named(tab: BrowserTab, words: [Str]) -> List<Text> {
+  selector = words.map(word => "[aria-label*={word}]").join(", ")
   names = List.filled_by(64, i => spot_name(Spot { x: i % 8, y: i / 8 }))
-  labels = names.filter(name => tab.count(tile(name)) > 0).map(name => label_of(tab, name))
-  labels.filter(label => label.ends_with("rubble") or label.ends_with("water")).join(", ")
+  names.filter(name => tab.count(css("#tile-{name}:is({selector})")) > 0)
+}
+
+// Names the tiles that a screen reader calls marked, and checks that just those have a mark drawn
+// on them, over the drums.
+pub fn marked_tiles(tab: BrowserTab) -> Text {
+  names = tiles_named(tab, ["marked"])
+  expect tab.count(css(".drums ~ .paving-mark")) == names.size
+  for index in 1..=names.size {
+    (x, y) = position(tab, ":nth-child({index} of .paving-mark) > .sign")
+    expect names.any(other => (floor_of(other).0 - x).hypot(floor_of(other).1 - y) < 0.2)
+  }
+
+  names.join(" ")
 }
 
 pub fn moves_made(tab: BrowserTab) -> Text { text_of(tab, "#moves") }
