@@ -1,8 +1,11 @@
-import test_tabs { BrowserTab, becomes_true, css, wait }
-import ./helpers { design_of, draft_of, hidden_rubble_draft, too_hard_draft }
+import test_tabs { BrowserTab, becomes_true, css, open_blank_tab, open_tab, wait }
+import ./draft { Draft }
+import ./draft_text
+import ./helpers { design_of, draft_of, hidden_rubble_draft, spot_of, too_hard_draft }
 import ./page_helpers {
-  click_each, copied_address, draws, found_par, ground_of, open_draft, refusal, enter_workshop,
-  finish_as, hint_of, marked_tiles, moves_made, open_still_tab, play_moves, remark, remove, text_of,
+  click_each, click_tiles, tile, copied_address, draws, found_par, ground_of, open_draft, refusal,
+  enter_workshop, finish_as, hint_of, marked_tiles, moves_made, open_still_tab, play_moves, remark,
+  remove, text_of,
 }
 
 with test_tabs
@@ -261,4 +264,61 @@ test "a mark shows on a tile that three stacks hide" {
   tab = open_draft(hidden_rubble_draft())
   expect_refused(tab)
   expect marked_tiles(tab) == "c3"
+}
+
+type Tile = c2 | c3 | d3 | a5
+type Ground = rubble | water | paving
+type Deed = lay(Ground, Tile) | choose_stone | move | undo | redo | start_over
+
+// Each deed is done in the tab that was refused, or else in another.
+type Deeds = List<(Deed, Bool)> where it.size <= 8
+
+fn do_deed(tab: BrowserTab, deed: Deed) {
+  match deed {
+    :lay(ground, name) => {
+      tab.press("{4 + Int(ground)}")
+      tab.click(tile(name.name))
+    }
+    :choose_stone => tab.press("2")
+    :move => {
+      tab.press("t")
+      click_tiles(tab, "e3 e5")
+    }
+    :undo => tab.press("z")
+    :redo => tab.press("y")
+    :start_over => tab.press("r")
+  }
+}
+
+fn saved_draft(tab: BrowserTab) -> Draft {
+  text = tab.stored(:local, "columns-that-fall-upward.draft") else panic("no draft is saved")
+  (draft_text.read(text.replace("\"", "")) else panic("that isn't a draft")).0
+}
+
+test "until the moves change, just the crossed ground is marked, and paving that is enough" (
+  deeds: Deeds,
+) {
+  set_time_limit(120s)
+  refused = draft_of("c1>c3 c3<c1 c3>e3 b1# d1# c2# e3<c3 d3~")
+  tab = open_blank_tab()
+  tab.store(:local, "columns-that-fall-upward.draft", "\"{draft_text.write(refused, "")}\"")
+  tab.visit("/?workshop")
+  tab.click("Mute")
+  other = open_tab("/?workshop")
+  expect_refused(tab)
+  var has_moved = false
+  for (deed, is_elsewhere) in deeds {
+    do_deed(if is_elsewhere { other } else { tab }, deed)
+    draft = saved_draft(tab)
+    has_moved = has_moved or draft.moves() != refused.moves()
+    blocked = ["c2", "c3", "d3"].filter(name => draft.design.obstacles.has(spot_of(name)))
+    expect marked_tiles(tab) == if has_moved { "" } else { blocked.join(" ") }
+  }
+
+  if has_moved { return }
+  tab.click("Paving")
+  click_tiles(tab, marked_tiles(tab))
+  expect saved_draft(tab).way_home() is not none
+  finish_as(tab, "Cleared")
+  expect text_of(tab, "h2") == "Cleared" and marked_tiles(tab) == ""
 }
