@@ -31,6 +31,7 @@ An address whose court can't be found opens the court that a plain visit would. 
 - **Finish** asks for a name, and opens the ruin as a court to play. A name has up to 30 characters, counted as Unicode code points so that no browser counts them differently.
 - **The maker's own way back** is their moves run backward, without circles. A circle is a run of moves that ends with every drum where it began. Circles may overlap, so Finish leaves out whichever ones give the shortest way on the present ground.
 - **If the ground blocks every such way,** Finish runs the hints' search for another, which may be longer than 50 moves. If that finds none, Finish is refused and the draft is kept, since every court that opens has to be restorable. The search can give up on a large court that does have a way.
+- **A refused Finish marks the rubble and water that the moves crossed,** circles included, and asks for them to be paved. The marks are drawn over the drums, and a screen reader hears them as a list and in each tile's name. They follow the ground: one goes when its tile is paved, and a crossed tile that's blocked again is marked again. They all go when the moves change, on a reload, or on leaving the workshop.
 - **Copy link** copies the court's address, which holds all of it: the temple on its last ground, the name and the maker's own way back, or the search's if that's blocked. The moves can't be read at a glance, but they're no secret.
 - In the workshop, 1 to 6 choose what to put on a tile, T is Topple and F is Finish.
 
@@ -48,6 +49,7 @@ These must always hold:
 - A made court's address that's cut short, or has one character changed, never passes for another court's.
 - Changing the ground never moves a drum, and never changes Moves.
 - Ground that blocks only a circle never stops Finish.
+- Paving all the marked tiles always clears the maker's way back.
 - A link opens with just the ground and drums that the workshop showed at Finish.
 
 ## The rules
@@ -70,7 +72,7 @@ The brief left some things open, and they were decided like this:
 - **Earthquakes may repeat,** since addresses have to stay as they are. 34 of the days from 2027 to 2030 repeat an earlier one, and the 9,999 numbers give 9,196 different courts.
 - **A drag that ends on a badge means that badge,** even where it could be a short push. The top of a two-drum stack is drawn just beside its north badge, so a short push to the east topples it north if there's room. The preview shows that.
 - **Two tabs that save at nearly the same moment may lose one save,** even in different courts, since everything but the draft is kept as one value.
-- **Finish may refuse a large ruin that could be restored,** if the ground blocks the maker's way back and the search gives up. Paving the tiles that the moves crossed always mends that.
+- **Finish may refuse a large ruin that could be restored,** if the ground blocks the maker's way back and the search gives up. Paving the marked tiles always mends that.
 - **A long list of made courts is slow to open,** since each card replays its maker's moves. A hundred of the largest take about a second.
 
 ## What's proved
@@ -99,6 +101,7 @@ A "way" is a list of moves that restores the temple.
 | A draft takes a move exactly when the rules allow it on the ground as it now is, and fewer than 50 have been made. Its size, height and columns change only before the first move. Whatever is refused changes nothing. | draft |
 | Rubble or water can go on any tile with no base and no drum, and nowhere else. Paving is never refused. Either changes just that tile, moves no drum and isn't a move. Start over stands the temple up on the same ground. | draft |
 | When Finish uses the maker's own way back, it restores the temple on the ground as it now is. That way is there whenever some choice of circles to leave out keeps clear of the rubble and water, and no such choice leaves fewer moves. So it's always there if every tile that the moves crossed is paved. | draft, circles, game, court |
+| The tiles to mark are just the rubble and water that the moves crossed, and once there are none, the maker's way back is clear. When the marks come and go, and how they're shown, is only tested. | draft |
 | Whoever wrote its address, a made court that opens isn't restored yet, and can be restored within its par. The search never raises that par. | made, ways |
 | If the part of a made court's address after `court=` is cut short, or has one byte changed, it names no made court. | seal, made |
 | A made court's par loses its "at most" only if it's the length of a way that the search found. "It can't be done in fewer." is said exactly when a par without "at most" is met. That no shorter way exists is only tested. | made, words |

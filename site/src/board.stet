@@ -9,6 +9,7 @@ import ./picture { Picture }
 import ./poses
 import ./scene
 import ./words
+import ./workshop
 
 pub view Board() {
   live ruin = scene.ruin
@@ -50,7 +51,7 @@ view TileButton(spot: Spot) {
     id="tile-{spot_name(spot)}"
     class="tile-button"
     class.has-drums={height > 0 and not scene.is_won}
-    aria-label={words.tile_label(scene.ruin, scene.court, spot)}
+    aria-label={words.tile_label(scene.ruin, scene.court, spot, workshop.marked.has(spot))}
     aria-pressed={hand.held == spot}
   >
     <rect

@@ -123,7 +123,10 @@ fn refuse(reason: Str) {
 }
 
 pub fn open_draft(way_home: List<Move>?) {
-  way = way_home else return refuse(words.no_way_home)
+  way = way_home else {
+    workshop.mark_blocked_tiles()
+    return refuse(words.no_way_home)
+  }
 
   // Another tab may have put the temple back up while the name was being typed.
   open(made.finished(workshop.draft, way, workshop.name) else return finish())

@@ -154,6 +154,16 @@ pub fn Draft.start_over(edit self) {
   @steps.clear()
 }
 
+// The rubble and water that the moves crossed, from the back of the court to the front.
+pub fn Draft.blocked_tiles(self) -> List<Spot> {
+  claim every spot: Spot {
+    result.has(spot) == (@design.obstacles.has(spot) and any move in @moves() { move.line.has(spot) })
+  }
+
+  crossed = @design.obstacles.keys().filter(spot => @moves().any(move => move.line.has(spot)))
+  crossed.sorted_by(spot => (spot.y, spot.x))
+}
+
 // The maker's moves, run backward, without whichever circles leave the shortest way on this ground.
 pub fn Draft.way_home(self) -> List<Move>? {
   claim if result is some(way) { restores(@court, way) and way.size <= @moves().size }
@@ -168,6 +178,7 @@ pub fn Draft.way_home(self) -> List<Move>? {
 
   // Paving every tile that the moves crossed always brings it back.
   claim if every move in @moves() { @court.paves(move.line) } { result is not none }
+  claim if @blocked_tiles().is_empty() { result is not none }
 
   backward = @moves().reversed().map(move => move.rewound())
   avoided = @design.obstacles.keys()

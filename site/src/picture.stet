@@ -1,7 +1,7 @@
 // The court as it stands now, in layers from the paving up.
 import ./art/drum { DrumShape, Shading, Shadow }
 import ./art/dust { Dust }
-import ./art/marks { Arc, Cross, LineMark, TileMark }
+import ./art/marks { Arc, Cross, LineMark, PavingMark, TileMark }
 import ./art/paving { Paving }
 import ./art/roof { Roof }
 import ./camera { Vector, unit }
@@ -12,6 +12,7 @@ import ./motion
 import ./packed { Layout }
 import ./poses { Pose }
 import ./scene
+import ./workshop
 
 pub view Picture() {
   live ruin = scene.ruin
@@ -35,6 +36,7 @@ pub view Picture() {
         <DrumShape pose={pose} is_sheer={poses.hides_a_drum(scene.court, pose)}/>
       }
     </g>
+    for spot in workshop.marked key (spot.x, spot.y) { <PavingMark spot={spot}/> }
     if scene.is_crowned { <g class="crown"><Roof court={@ruin.court}/></g> }
     if hand.preview is some(move) {
       <Preview move={move}/>

@@ -5,6 +5,7 @@ import ./commands { Action }
 import ./hand
 import ./hints
 import ./made
+import ./notation { spot_name }
 import ./notice { Notice }
 import ./play
 import ./reply
@@ -30,6 +31,9 @@ pub view Toolbar() {
     if workshop.is_open { <Bench/> }
     <p class="remark" class.refusal={hand.obstruction is not none or @is_refused} role="status">
       {hand.remark else reply.latest?.text else @advice}
+    </p>
+    <p class="sr-only" aria-live="polite">
+      if not workshop.marked.is_empty() { "Marked tiles: {workshop.marked.map(spot_name).join(", ")}." }
     </p>
     <div class="tools">
       <Tool label="Undo" icon={icons.undo_2} does={:undo} is_ready={scene.can_undo}/>

@@ -22,10 +22,11 @@ fn drum_name(drum: Drum) -> Text {
 }
 
 // A tile, for someone who can't see it. Its drums are listed from the bottom up.
-pub fn tile_label(ruin: Ruin, court: Court, spot: Spot) -> Text {
+pub fn tile_label(ruin: Ruin, court: Court, spot: Spot, is_marked: Bool) -> Text {
   var parts = court.stack(spot).map(drum_name)
   if court.bases.get(spot) is some(stone) { parts.insert(0, "{stone.name} base") }
   if ruin.obstacles.get(spot) is some(obstacle) { parts.push(obstacle.name) }
+  if is_marked { parts.push("marked for paving") }
   "{spot_name(spot)}: {if parts.is_empty() { "clear" } else { parts.join(", ") }}"
 }
 
@@ -62,7 +63,7 @@ pub fn object(objection: Objection) -> Text {
 }
 
 pub const no_way_home =
-  "No way was found to restore the temple on this ground. Pave the tiles that your moves crossed."
+  "No way was found to restore the temple on this ground. Pave the marked tiles."
 
 // What to do next in the workshop.
 pub fn guide(work: Draft, brush: Brush?) -> Text {

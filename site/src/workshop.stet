@@ -22,6 +22,12 @@ var history = undo.History<Draft>.new()
 // What choosing a tile puts on it. With none, drums are toppled and raised as in the game.
 pub var brush: Brush? = none
 
+// Finish has been refused, and the moves haven't changed since.
+var is_refused = false
+
+// These follow the ground, so that paving them all is enough even after Undo or more rubble.
+pub live marked = if @is_refused { @draft.blocked_tiles() } else { [] }
+
 pub live can_undo = @history.can_undo()
 pub live can_redo = @history.can_redo()
 
@@ -33,6 +39,7 @@ fn take_up_saved() {
   @name = kept_name
   if kept == @draft { return }
 
+  if kept.moves() != @draft.moves() { @is_refused = false }
   @draft = Draft(kept.origin) catch _ { panic("a draft refused its own temple") }
   @history.clear()
   for step in kept.steps {
@@ -53,7 +60,12 @@ pub fn open() {
   router.replace("?workshop")
 }
 
-pub fn close() { @is_open = false }
+pub fn close() {
+  @is_open = false
+  @is_refused = false
+}
+
+pub fn mark_blocked_tiles() { @is_refused = true }
 
 pub fn pick(chosen: Brush?) { @brush = chosen }
 
@@ -94,7 +106,11 @@ fn save() { @slot.set(draft_text.write(@draft, @name)) }
 
 fn changed_from(before: Draft) {
   save()
-  if @draft.moves() != before.moves() and not @draft.moves().is_empty() { @brush = none }
+  if @draft.moves() != before.moves() {
+    @is_refused = false
+    if not @draft.moves().is_empty() { @brush = none }
+  }
+
   move = @draft.move_from(before) else return motion.settle()
   motion.show(move)
   sound.of_move(move, motion.duration(move))

@@ -4,8 +4,12 @@
 .blocked rect { fill: #d8271d66; stroke: #c21d14 }
 
 .cross { pointer-events: none; animation: appear 0.2s }
-.cross circle { fill: #c21d14; stroke: #fff; stroke-width: 2 }
-.cross path { stroke: #fff; stroke-width: 3.5; stroke-linecap: round }
+.cross circle, .sign circle { fill: #c21d14; stroke: #fff; stroke-width: 2 }
+.cross path, .sign path { stroke: #fff; stroke-width: 3.5; stroke-linecap: round }
+
+.paving-mark rect { fill: none }
+.edge { stroke: #fff; stroke-width: 11 }
+.band { stroke: #c21d14; stroke-width: 6 }
 
 .badge-mark { cursor: pointer; animation: appear 0.2s }
 .reach { fill: transparent }

@@ -28,6 +28,20 @@ pub view Cross(spot: Spot, height: Int) {
   </g>
 }
 
+// Asks for a tile to be paved. It's drawn over the drums, so it's only an outline and a small sign.
+pub view PavingMark(spot: Spot) {
+  <g class="paving-mark">
+    <g transform={camera.flat_at(camera.center(spot))}>
+      <rect class="edge" x="-44" y="-44" width="88" height="88" rx="8"/>
+      <rect class="band" x="-44" y="-44" width="88" height="88" rx="8"/>
+    </g>
+    <g class="sign" transform={camera.standing_at(camera.center(spot))}>
+      <circle r="13"/>
+      <path d="M 0 -6.5 v 7 m 0 6 v 0"/>
+    </g>
+  </g>
+}
+
 // A fall's badge is on the ground where the top will land, and a rise's is on its bottom drum.
 pub view Badge(move: Move) {
   lift = if move.motion == :rise { drum_height } else { 0.0 }
