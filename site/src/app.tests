@@ -1,7 +1,8 @@
-import test_tabs { BoundingBox, BrowserTab, css, open_tab }
+import test_tabs { BoundingBox, BrowserTab, css, open_blank_tab, open_tab, wait }
 import ./helpers { too_hard }
 import ./page_helpers {
-  click_each, draws, finish_as, found_par, moves_made, open_still_tab, play_moves, text_of, tile,
+  click_each, draws, finish_as, floor_of, found_par, ground_of, press_at, moves_made,
+  open_still_tab, play_moves, text_of, tile,
 }
 
 with test_tabs
@@ -172,5 +173,103 @@ test "the widest name and an at-most par fit the window" {
   for (width, height) in window_sizes {
     tab.resize(width, height)
     expect_fit(tab, width, height)
+  }
+}
+
+const small_windows = [(512, 384), (360, 350), (320, 256)]
+
+fn open_in_window(address: Str, width: Int, height: Int) -> BrowserTab {
+  tab = open_blank_tab()
+  tab.resize(width, height)
+  tab.visit(address)
+  tab.set_reduced_motion(true)
+  tab
+}
+
+fn has_room_for_court(tab: BrowserTab) -> Bool {
+  box = tab.bounding_box(css(".board"))
+  box.width >= 200.0 and box.height >= 200.0 and not tab.overflows_horizontally(css("html"))
+}
+
+fn is_scrollable(tab: BrowserTab, height: Int) -> Bool {
+  tab.bounding_box(css("html")).height > F64(height) + 0.5
+}
+
+test "the court has 200 by 200 pixels in a small window, and a larger one doesn't scroll" {
+  tab = open_in_window(each("/?workshop", "/?court=16"), 1280, 800)
+  for (width, height) in small_windows {
+    tab.resize(width, height)
+    expect has_room_for_court(tab)
+  }
+
+  for (width, height) in [(360, 640), (667, 375), (1280, 800)] {
+    tab.resize(width, height)
+    expect has_room_for_court(tab) and not is_scrollable(tab, height)
+  }
+}
+
+// Scrolls until the whole of a target is in the window, by the wheel or by swiping the toolbar.
+fn bring_into_view(tab: BrowserTab, target: Str, height: Int, by_finger: Bool) {
+  box = tab.bounding_box(target)
+  down = if box.y < 0.0 { box.y } else { max(box.y + box.height - F64(height), 0.0) }
+  if down == 0.0 { return }
+  if by_finger {
+    // The sea at the edge of the court is always there to swipe.
+    stage = tab.bounding_box(css(".stage"))
+    y = (F64(height) / 2.0 - stage.y).clamp(5.0, stage.height - 5.0)
+    tab.finger_down(css(".stage"), 3.0, y)
+    tab.finger_move(css(".stage"), 3.0, y - down - 20.0 * down / down.abs())
+    tab.finger_up()
+  } else {
+    tab.scroll_by(css(".toolbar"), 0.0, down)
+  }
+
+  wait(1s)
+  now = tab.bounding_box(target)
+  expect now.y > -1.0 and now.y + now.height < F64(height) + 1.0
+}
+
+test "in a small window, a court can be made with a mouse or a finger, and a drag scrolls nothing" {
+  set_time_limit(180s)
+  (width, height) = each(small_windows)
+  by_finger = each(false, true)
+  tab = open_in_window("/?workshop", width, height)
+  for step in ["Rubble", "a5", "Topple", "drag", "Undo", "Redo", "Finish"] {
+    bring_into_view(
+      tab,
+      if step is "a5" | "drag" { css(".board") } else { step },
+      height,
+      by_finger,
+    )
+    if step == "a5" {
+      press_at(tab, floor_of("a5"), by_finger: by_finger)
+    } else if step == "drag" {
+      before = tab.bounding_box(css(".board"))
+      drag_between(tab, (182.7, -20.0), floor_of("c3"), by_finger)
+      expect tab.bounding_box(css(".board")) == before
+    } else if by_finger {
+      tab.tap(step)
+    } else {
+      tab.click(step)
+    }
+  }
+
+  tab.click("Finish and play")
+  expect draws(tab, ". . w1 / . . w2 / . . wc") and ground_of(tab) == "a5: rubble"
+  bring_into_view(tab, "Courts", height, by_finger)
+  tab.click("Courts")
+  expect tab.is_visible("Make a court")
+}
+
+fn drag_between(tab: BrowserTab, from: (F64, F64), to: (F64, F64), by_finger: Bool) {
+  if by_finger {
+    tab.finger_down(css(".board"), from.0, from.1)
+    tab.finger_move(css(".board"), to.0, to.1)
+    tab.finger_up()
+  } else {
+    tab.point_at(css(".board"), from.0, from.1)
+    tab.pointer_down()
+    tab.point_at(css(".board"), to.0, to.1)
+    tab.pointer_up()
   }
 }
