@@ -1,8 +1,9 @@
+import random
 import test_tabs { BoundingBox, BrowserTab, css, open_blank_tab, open_tab, wait }
-import ./helpers { too_hard }
+import ./helpers { draft_of, made_id, too_hard }
 import ./page_helpers {
-  click_each, draws, finish_as, floor_of, found_par, ground_of, press_at, moves_made,
-  open_still_tab, play_moves, text_of, tile,
+  click_each, draws, enter_workshop, finish_as, floor_of, found_par, ground_of, press_at,
+  moves_made, open_still_tab, play_moves, text_of, tile,
 }
 
 with test_tabs
@@ -272,4 +273,70 @@ fn drag_between(tab: BrowserTab, from: (F64, F64), to: (F64, F64), by_finger: Bo
     tab.point_at(css(".board"), to.0, to.1)
     tab.pointer_up()
   }
+}
+
+// The least of windows, those on both sides of each change of layout, and some at random.
+fn many_windows() -> List<(Int, Int)> {
+  var sizes = List<(Int, Int)>(), dice = random.new(1)
+  for width in [320, 400, 479, 480, 512, 575, 608, 704, 897] {
+    for height in [256, 320, 384, 410, 450, 481, 515] { sizes.push((width, height)) }
+  }
+
+  for _ in 0..20 { sizes.push((320 + dice.below(800), 256 + dice.below(400))) }
+  sizes
+}
+
+test "in any window the court has its room, and the page scrolls just enough to reach the rest" {
+  set_time_limit(180s)
+  (address, moves) = each(
+    ("/?workshop", ""),
+    ("/?court=16", ""),
+    ("/?court=none", ""),
+    ("/?court=2", "e1>b1 b1<c1 b1>c1 b1<e1"),
+    ("/?court={made_id(draft_of("c1>c3"), "W".repeat(30))}", ""),
+  )
+  tab = open_in_window(address, 1280, 800)
+  play_moves(tab, moves)
+  for (width, height) in many_windows() {
+    tab.resize(width, height)
+    (page, board) = (tab.bounding_box(css("html")), tab.bounding_box(css(".board")))
+    expect has_room_for_court(tab) and board.height <= F64(height)
+    parts = tab.bounding_boxes(css("h2, .score, button, .remark, .loss, .award, .victory h3"))
+    for box in parts {
+      expect is_in_window(
+        BoundingBox { ..box, y: box.y - page.y },
+        width,
+        page.height.ceil().to_int_clamped(0, 9999),
+      )
+      expect parts.count(other => other.overlaps(box)) == 1
+    }
+
+    expect not tab.overflows_horizontally(css(".toolbar, .toolbar button"))
+    if not is_scrollable(tab, height) { continue }
+
+    // Either the toolbar is beside the court and fills its column, or the court has nothing to
+    // spare. Then the window is too narrow for two columns, unless a notice or a name took the
+    // room.
+    (heading, toolbar) = (tab.bounding_box(css(".masthead")), tab.bounding_box(css(".toolbar")))
+    if toolbar.x >= board.x + board.width {
+      expect toolbar.y < heading.y + heading.height + 1.0
+    } else {
+      expect board.height < 201.0 and (width < 480 or tab.count(css(".loss, .has-own-name")) > 0)
+    }
+  }
+}
+
+test "each dialog fits the least of windows" {
+  name = "W".repeat(30)
+  tab = open_in_window("/?court={made_id(draft_of("c1>c3"), name)}", 320, 256)
+  enter_workshop(tab)
+  play_moves(tab, "c1>c3")
+  for steps in ["Finish", "Help", "Courts", "Courts, Remove {name}"] {
+    click_each(tab, steps)
+    expect tab.bounding_boxes(css("dialog")).all(box => is_in_window(box, 320, 256))
+    expect not tab.overflows_horizontally(css("dialog"))
+    if not steps.contains("Remove") { tab.click("Close") }
+  }
+
+  tab.click("Keep it")
 }

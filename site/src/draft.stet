@@ -157,7 +157,8 @@ pub fn Draft.start_over(edit self) {
 // The rubble and water that the moves crossed, from the back of the court to the front.
 pub fn Draft.blocked_tiles(self) -> List<Spot> {
   claim every spot: Spot {
-    result.has(spot) == (@design.obstacles.has(spot) and any move in @moves() { move.line.has(spot) })
+    result.has(spot)
+      == (@design.obstacles.has(spot) and any move in @moves() { move.line.has(spot) })
   }
 
   crossed = @design.obstacles.keys().filter(spot => @moves().any(move => move.line.has(spot)))

@@ -92,7 +92,8 @@ fn tiles_named(tab: BrowserTab, words: [Str]) -> List<Text> {
 pub fn marked_tiles(tab: BrowserTab) -> Text {
   names = tiles_named(tab, ["marked"])
   expect tab.count(css(".drums ~ .paving-mark")) == names.size
-  expect text_of(tab, "[aria-live].sr-only") == if names.is_empty() { "" } else { "Marked tiles: {names.join(", ")}." }
+  expect text_of(tab, "[aria-live].sr-only")
+    == if names.is_empty() { "" } else { "Marked tiles: {names.join(", ")}." }
   for index in 1..=names.size {
     (x, y) = position(tab, ":nth-child({index} of .paving-mark) > .sign")
     expect names.any(other => (floor_of(other).0 - x).hypot(floor_of(other).1 - y) < 0.2)

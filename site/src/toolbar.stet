@@ -33,7 +33,9 @@ pub view Toolbar() {
       {hand.remark else reply.latest?.text else @advice}
     </p>
     <p class="sr-only" aria-live="polite">
-      if not workshop.marked.is_empty() { "Marked tiles: {workshop.marked.map(spot_name).join(", ")}." }
+      if not workshop.marked.is_empty() {
+        "Marked tiles: {workshop.marked.map(spot_name).join(", ")}."
+      }
     </p>
     <div class="tools">
       <Tool label="Undo" icon={icons.undo_2} does={:undo} is_ready={scene.can_undo}/>
