@@ -15,6 +15,8 @@ Par is the fewest moves that restore a court, and earns three stars. Up to three
 
 A hint always shows a move, and how many it takes from there. If the search can't find a shortest way, the hint says "at most", and may retrace your steps. That number is never more than par plus your moves, and it goes down each time that you make the hinted move and ask again, even after a reload.
 
+In any window from 320 by 256 up, the court has at least 200 by 200 pixels. The toolbar goes beside it in a short window that's wide enough, and the page scrolls up and down only if they still don't fit. A finger then scrolls by the toolbar or the heading, or in a narrow window by the sea. Dragging a drum never scrolls it.
+
 Best scores and unfinished games are kept in the browser. If two tabs play the same court, the game that moved last is the one that's kept.
 
 If what's saved can't be read, the game starts afresh, and says so until you make a move or open another court. The old text is kept under the key `columns-that-fall-upward.unread`.
@@ -119,6 +121,7 @@ A "way" is a list of moves that restores the temple.
 - The notices that progress couldn't be read and that a link names no court, and that a held key leaves the result alone.
 - What a change of size, height or columns does to the temple, the workshop's Undo and Redo, how the draft is saved and shared between tabs, the made courts' cards, and Copy link.
 - That every stack shows whole. The picture's frame is tested on every tile of the eighteen courts, 42 earthquakes and made courts of every size, and three of the tallest stacks in windows of nine sizes. Each tile of the largest and the smallest made court is clicked in windows of five sizes.
+- That the court has its 200 by 200 pixels and every control is within reach, in 83 windows from 320 by 256 up. In three small ones, a court is made with a mouse and with a finger.
 - Undo, Redo, starting over, choosing a court, and when a game is saved. Two tabs take generated turns, and are compared with a plain model. They take them one after the other, so saves that overlap aren't tested.
 - That the game on the page is a game of the level that's open, which is a `tested claim` in play.stet.
 - Which tiles a click, a key or a drag means, what's drawn and said, the animation and the layout. With a ground brush, every floor of three ruins with tall stacks is clicked or tapped. The page has only been tried in Chromium.

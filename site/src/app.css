@@ -1,7 +1,8 @@
+/* The court has at least 200 by 200 pixels, and the page scrolls if the rest doesn't then fit. */
 .game {
   display: grid;
-  grid-template: auto minmax(0, 1fr) auto / minmax(0, 1fr);
-  height: 100dvh;
+  grid-template: auto minmax(200px, 1fr) auto / minmax(0, 1fr);
+  min-height: 100dvh;
   max-width: none;
   padding: 0;
   overflow: clip;
@@ -38,11 +39,21 @@ h2 { margin: 0; font: 2rem / 1.2 var(--font-heading); white-space: pre-wrap; ove
   .masthead:where(:not(.has-own-name)) { height: 0.75rem; padding-top: 0; translate: 0 1rem; pointer-events: none }
 }
 
-/* A phone that's on its side has the toolbar beside the court. */
-@media (max-height: 30rem) and (min-aspect-ratio: 3 / 2) {
-  .game { grid-template: auto minmax(0, 1fr) / minmax(0, 1fr) 15.5rem }
+/* The toolbar goes beside the court on a phone that's on its side, and in any other window that's
+   wide enough for that and too short to have it below. The workshop's is larger than a game's. */
+@media (min-width: 29rem) and (((max-height: 30rem) and (min-aspect-ratio: 3 / 2)) or (max-height: 25.25rem)) {
+  :global(body):not(:has(.workshop)) { --toolbar: beside }
+}
+
+@media (min-width: 32rem) and ((max-height: 28rem) or ((max-height: 30rem) and (min-aspect-ratio: 3 / 2)) or ((max-height: 32rem) and (max-width: 39rem))) {
+  :global(body):has(.workshop) { --toolbar: beside }
+}
+
+/* If the toolbar's column has to be scrolled, the court stays in sight. */
+@container style(--toolbar: beside) {
+  .game { grid-template: auto 1fr / minmax(calc(200px + 1rem), 1fr) minmax(0, 15.5rem) }
   .masthead { grid-column: 2; flex-wrap: wrap; gap: 0.25rem 1rem; height: auto; padding: 0.5rem 0.75rem 0; translate: none }
-  .stage { grid-area: 1 / 1 / 3; margin: 0.5rem }
+  .stage { position: sticky; top: 0.5rem; grid-area: 1 / 1 / 3; height: calc(100dvh - 1rem); margin: 0.5rem }
   h1 { font-size: 0.6rem; letter-spacing: 0.1em }
   h2, .score dd { font-size: 1.25rem }
   .score dd.wordy, .has-own-name h2 { font-size: 1.05rem; line-height: 1.2 }
@@ -50,7 +61,7 @@ h2 { margin: 0; font: 2rem / 1.2 var(--font-heading); white-space: pre-wrap; ove
   .score { align-items: baseline }
   .score div { display: flex; align-items: baseline; gap: 0.4rem }
 
-  .workshop { grid-template-columns: minmax(0, 1fr) 20rem }
+  .workshop { grid-template-columns: minmax(calc(200px + 1rem), 1fr) minmax(0, 20rem) }
   .workshop .masthead { align-items: end }
   .workshop .titles { flex-basis: 0 }
 }

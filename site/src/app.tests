@@ -209,25 +209,26 @@ test "the court has 200 by 200 pixels in a small window, and a larger one doesn'
   }
 }
 
-// Scrolls until the whole of a target is in the window, by the wheel or by swiping the toolbar.
+// Scrolls until the whole of a target is in the window, by the wheel or by swipes near its left
+// edge.
 fn bring_into_view(tab: BrowserTab, target: Str, height: Int, by_finger: Bool) {
-  box = tab.bounding_box(target)
-  down = if box.y < 0.0 { box.y } else { max(box.y + box.height - F64(height), 0.0) }
-  if down == 0.0 { return }
-  if by_finger {
-    // The sea at the edge of the court is always there to swipe.
-    stage = tab.bounding_box(css(".stage"))
-    y = (F64(height) / 2.0 - stage.y).clamp(5.0, stage.height - 5.0)
-    tab.finger_down(css(".stage"), 3.0, y)
-    tab.finger_move(css(".stage"), 3.0, y - down - 20.0 * down / down.abs())
-    tab.finger_up()
-  } else {
-    tab.scroll_by(css(".toolbar"), 0.0, down)
+  for _ in 0..10 {
+    box = tab.bounding_box(target)
+    if box.y >= 0.0 and box.y + box.height <= F64(height) { return }
+    down = if box.y < 0.0 { -50.0 } else { 50.0 }
+    if by_finger {
+      y = F64(height) / 2.0 - tab.bounding_box(css("html")).y
+      tab.finger_down(css("html"), 12.0, y)
+      tab.finger_move(css("html"), 12.0, y - down)
+      tab.finger_up()
+    } else {
+      tab.scroll_by(css("html"), 0.0, down)
+    }
+
+    wait(1s)
   }
 
-  wait(1s)
-  now = tab.bounding_box(target)
-  expect now.y > -1.0 and now.y + now.height < F64(height) + 1.0
+  panic("{target} can't be scrolled to")
 }
 
 test "in a small window, a court can be made with a mouse or a finger, and a drag scrolls nothing" {
@@ -278,7 +279,7 @@ fn drag_between(tab: BrowserTab, from: (F64, F64), to: (F64, F64), by_finger: Bo
 // The least of windows, those on both sides of each change of layout, and some at random.
 fn many_windows() -> List<(Int, Int)> {
   var sizes = List<(Int, Int)>(), dice = random.new(1)
-  for width in [320, 400, 479, 480, 512, 575, 608, 704, 897] {
+  for width in [320, 400, 463, 464, 511, 512, 608, 704, 897] {
     for height in [256, 320, 384, 410, 450, 481, 515] { sizes.push((width, height)) }
   }
 
@@ -321,7 +322,8 @@ test "in any window the court has its room, and the page scrolls just enough to 
     if toolbar.x >= board.x + board.width {
       expect toolbar.y < heading.y + heading.height + 1.0
     } else {
-      expect board.height < 201.0 and (width < 480 or tab.count(css(".loss, .has-own-name")) > 0)
+      is_narrow = width < if address == "/?workshop" { 512 } else { 464 }
+      expect board.height < 201.0 and (is_narrow or tab.count(css(".loss, .has-own-name")) > 0)
     }
   }
 }

@@ -25,3 +25,9 @@ output { font: 1.35rem / 1 var(--font-heading); font-variant-numeric: lining-num
   .brushes { flex: 1 1 18rem }
   .pick { height: 2.9rem; font-size: 0.7rem }
 }
+
+/* Beside the court in the narrowest windows, the bench has less than 17rem. */
+@media (max-height: 32rem) and (32rem <= width < 34rem) {
+  .stepper { grid-template-columns: auto 1rem auto }
+  .pick { flex: auto }
+}

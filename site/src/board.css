@@ -1,5 +1,12 @@
 .board { position: absolute; inset: 0; width: 100%; height: 100%; overflow: visible; user-select: none; touch-action: pinch-zoom; -webkit-tap-highlight-color: transparent }
 
+/* Here the court may take up most of a page that scrolls, so a finger can scroll by the sea round
+   it. An inline element's touch-action is ignored. */
+@media (max-height: 32rem) and (width < 32rem) {
+  .board { touch-action: pan-y pinch-zoom }
+  .tile-button, .badge-button { display: block; touch-action: pinch-zoom }
+}
+
 .tile-button { fill: transparent; outline: none }
 .tile-button.has-drums { cursor: grab }
 .tile-button:focus-visible .floor { stroke: #1440c4; stroke-width: 6 }

@@ -43,7 +43,7 @@
   .remark { height: 2.6em }
 }
 
-@media (max-height: 30rem) and (min-aspect-ratio: 3 / 2) {
+@container style(--toolbar: beside) {
   .toolbar { flex-flow: column; align-items: stretch; align-self: end; gap: 0.25rem; margin: 0 0 0.5rem; padding: 0.5rem }
   .remark { height: auto; font-size: 0.95rem; text-align: center }
   .tools { display: grid; grid-template-columns: repeat(4, 1fr); gap: 0 }

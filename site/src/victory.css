@@ -16,6 +16,14 @@ h3 { margin: 0.25rem 0 0; font: 1.6rem / 1.2 var(--font-heading) }
 p { margin: 0.25rem 0 0.9rem }
 .next-steps { display: flex; flex-wrap: wrap; justify-content: center; gap: 0.5rem }
 
+/* The court may have only 200 pixels each way. */
+@media (max-height: 32rem) and (max-width: 35rem) {
+  .victory { padding: 0.5rem 0.25rem }
+  .award { font-size: 1.5rem }
+  h3 { font-size: 1.15rem }
+  p { margin-bottom: 0.5rem }
+}
+
 /* It mustn't be delayed, or a key could press a button that has the focus but isn't yet seen. */
 @media (prefers-reduced-motion: no-preference) {
   .victory { animation: arrive 0.5s ease-out }
