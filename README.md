@@ -11,7 +11,7 @@ There are eighteen courts that teach the game, an earthquake of the day, and 9,9
 - Or click a drum and then where it should go. The arrow keys and Enter do the same. A key that's still held when the result appears doesn't press its buttons.
 - Z is Undo, Y is Redo, R starts over, H gives a hint, C lists the courts, M mutes and ? explains it all.
 
-Par is the fewest moves that restore a court, and earns three stars. Up to three more moves earn two, and any other finish earns one. Hints and Undo are free, and Undo goes back up to 1,000 steps. It also brings back a game that was started over. A reload, or a visit to another court, forgets that game and Redo. Choosing the court that's already open only closes the list, unless it's restored, when it starts afresh.
+Par is the fewest moves that restore a court, and earns three stars. Up to three more moves earn two, and any other finish earns one. Hints and Undo are free, and Undo goes back up to 1,000 steps. It also brings back a game that was started over. A reload, or a visit to another court or the workshop, forgets that game and Redo. Choosing the court that's already open only closes the list, unless it's restored, when it starts afresh.
 
 A hint always shows a move, and how many it takes from there. If the search can't find a shortest way, the hint says "at most", and may retrace your steps. That number is never more than par plus your moves, and it goes down each time that you make the hinted move and ask again, even after a reload.
 
@@ -75,6 +75,11 @@ The brief left some things open, and they were decided like this:
 - **A drag that ends on a badge means that badge,** even where it could be a short push. The top of a two-drum stack is drawn just beside its north badge, so a short push to the east topples it north if there's room. The preview shows that.
 - **Two tabs that save at nearly the same moment may lose one save,** even in different courts, since everything but the draft is kept as one value.
 - **Finish may refuse a large ruin that could be restored,** if the ground blocks the maker's way back and the search gives up. Paving the marked tiles always mends that.
+- **A drag on a sheer stack holds that stack,** and not the drum that shows through it.
+- **A reload forgets a draft's moves from before Start over,** so Undo no longer brings them back.
+- **A draft that can't be read is replaced without notice.**
+- **Only its address reopens a numbered earthquake.** Its game is saved, but Courts doesn't list it.
+- **A visit to the workshop forgets a game that was started over.**
 - **A long list of made courts is slow to open,** since each card replays its maker's moves. A hundred of the largest take about a second.
 
 ## What's proved

@@ -1,5 +1,7 @@
 # Reviews
 
+Both bugs below have since been fixed. Each question has either been met or is given as a limit in README.md.
+
 ## 2027-01-09, of commit 50c7b1c
 
 One bug, and three questions for the owner. All were seen in the built page, in Chromium.
