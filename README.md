@@ -13,7 +13,7 @@ There are eighteen courts that teach the game, an earthquake of the day, and 9,9
 
 Par is the fewest moves that restore a court, and earns three stars. Up to three more moves earn two, and any other finish earns one. Hints and Undo are free, and Undo goes back up to 1,000 steps. It also brings back a game that was started over. A reload, or a visit to another court or the workshop, forgets that game and Redo. Choosing the court that's already open only closes the list, unless it's restored, when it starts afresh.
 
-A hint always shows a move, and how many it takes from there. If the search can't find a shortest way, the hint says "at most", and may retrace your steps. That number is never more than par plus your moves, and it goes down each time that you make the hinted move and ask again, even after a reload.
+A hint always shows a move, and how many it takes from there. If the search can't find a shortest way, the hint says "at most", and may retrace your steps, leaving out their circles as Finish does. That number is never more than par plus your moves, and it goes down each time that you make the hinted move and ask again, even after a reload.
 
 In any window from 320 by 256 up, the court has at least 200 by 200 pixels. The toolbar goes beside it in a short window that's wide enough, and the page scrolls up and down only if they still don't fit. A finger then scrolls by the toolbar or the heading, or in a narrow window by the sea. Dragging a drum never scrolls it.
 
@@ -81,6 +81,9 @@ The brief left some things open, and they were decided like this:
 - **Only its address reopens a numbered earthquake.** Its game is saved, but Courts doesn't list it.
 - **A visit to the workshop forgets a game that was started over.**
 - **A long list of made courts is slow to open,** since each card replays its maker's moves. A hundred of the largest take about a second.
+- **A browser without CSS style queries gets the stacked layout,** so in a short window its page scrolls.
+- **A slow second tap can answer Remove's question.** Taps 450 ms apart count as two, so the second presses any button that it lands on.
+- **A held Escape closes Courts as well as Remove's question.**
 
 ## What's proved
 
