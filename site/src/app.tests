@@ -1,9 +1,9 @@
 import random
-import test_tabs { BoundingBox, BrowserTab, css, open_blank_tab, open_tab, wait }
+import test_tabs { BoundingBox, BrowserTab, css, open_tab, wait }
 import ./helpers { draft_of, made_id, too_hard }
 import ./page_helpers {
-  click_each, draws, enter_workshop, finish_as, floor_of, found_par, ground_of, press_at,
-  moves_made, open_still_tab, play_moves, text_of, tile,
+  click_each, draws, enter_workshop, finish_as, floor_of, found_par, ground_of, moves_made,
+  open_page, play_moves, press_at, text_of, tile,
 }
 
 with test_tabs
@@ -81,8 +81,7 @@ fn is_in_window(box: BoundingBox, width: Int, height: Int) -> Bool {
 }
 
 test "a stack of six drums in the far corner is wholly in the window" {
-  tab = open_tab("/?court=16")
-  tab.set_frame_rate(2)
+  tab = open_page("/?court=16", pace: :animated(2))
   play_moves(tab, "b1<b2 d3<e3 d3>d2 c2<d2 c2>b2 b1>a1 b1<b5 b1>f1 a1<f1")
   expect (tab.attribute(tile("a1"), "aria-label") else "").split(',').list().size == 6
   for (width, height) in [(1400, 700), (844, 390), (390, 844)] {
@@ -100,8 +99,7 @@ test "the tallest stacks are in the window, and clear of the heading and the too
     (15, "b1<c1 b1>a1 c2<c3 c2>c1 d2>d1 d1<d4 d1>g1 a1<g1"),
     (17, "c2>c1 c1<c3 c1>a1 a1<a5"),
   )
-  tab = open_tab("/?court={id}")
-  tab.set_frame_rate(2)
+  tab = open_page("/?court={id}", pace: :animated(2))
   play_moves(tab, moves)
   expect moves_made(tab) == "{moves.words().list().size}"
   for (width, height) in [
@@ -154,7 +152,7 @@ test "the largest and the smallest made courts fit the window, in the workshop a
     ),
     (3, "Fewer files, Fewer rows, Fewer drums", "Topple", "c1>c2", "1"),
   )
-  tab = open_still_tab("/?workshop")
+  tab = open_page("/?workshop")
   tab.resize(width, height)
   for _ in 0..3 { click_each(tab, steps) }
   click_each(tab, columns)
@@ -169,7 +167,7 @@ test "the largest and the smallest made courts fit the window, in the workshop a
 
 test "the widest name and an at-most par fit the window" {
   set_time_limit(120s)
-  tab = open_still_tab("/?court={too_hard(name: "W".repeat(30))}")
+  tab = open_page("/?court={too_hard(name: "W".repeat(30))}")
   expect found_par(tab) == "at most 16"
   for (width, height) in window_sizes {
     tab.resize(width, height)
@@ -178,14 +176,6 @@ test "the widest name and an at-most par fit the window" {
 }
 
 const small_windows = [(512, 384), (360, 350), (320, 256)]
-
-fn open_in_window(address: Str, width: Int, height: Int) -> BrowserTab {
-  tab = open_blank_tab()
-  tab.resize(width, height)
-  tab.visit(address)
-  tab.set_reduced_motion(true)
-  tab
-}
 
 fn has_room_for_court(tab: BrowserTab) -> Bool {
   box = tab.bounding_box(css(".board"))
@@ -197,7 +187,7 @@ fn is_scrollable(tab: BrowserTab, height: Int) -> Bool {
 }
 
 test "the court has 200 by 200 pixels in a small window, and a larger one doesn't scroll" {
-  tab = open_in_window(each("/?workshop", "/?court=16"), 1280, 800)
+  tab = open_page(each("/?workshop", "/?court=16"), size: (1280, 800))
   for (width, height) in small_windows {
     tab.resize(width, height)
     expect has_room_for_court(tab)
@@ -235,7 +225,7 @@ test "in a small window, a court can be made with a mouse or a finger, and a dra
   set_time_limit(180s)
   (width, height) = each(small_windows)
   by_finger = each(false, true)
-  tab = open_in_window("/?workshop", width, height)
+  tab = open_page("/?workshop", size: (width, height))
   for step in ["Rubble", "a5", "Topple", "drag", "Undo", "Redo", "Finish"] {
     bring_into_view(
       tab,
@@ -296,7 +286,7 @@ test "in any window the court has its room, and the page scrolls just enough to 
     ("/?court=2", "e1>b1 b1<c1 b1>c1 b1<e1"),
     ("/?court={made_id(draft_of("c1>c3"), "W".repeat(30))}", ""),
   )
-  tab = open_in_window(address, 1280, 800)
+  tab = open_page(address, size: (1280, 800))
   play_moves(tab, moves)
   for (width, height) in many_windows() {
     tab.resize(width, height)
@@ -330,7 +320,7 @@ test "in any window the court has its room, and the page scrolls just enough to 
 
 test "each dialog fits the least of windows" {
   name = "W".repeat(30)
-  tab = open_in_window("/?court={made_id(draft_of("c1>c3"), name)}", 320, 256)
+  tab = open_page("/?court={made_id(draft_of("c1>c3"), name)}", size: (320, 256))
   enter_workshop(tab)
   play_moves(tab, "c1>c3")
   for steps in ["Finish", "Help", "Courts", "Courts, Remove {name}"] {

@@ -2,8 +2,7 @@ import test_tabs { BrowserTab, becomes_true, css, open_blank_tab, open_tab, wait
 import ./helpers { ann_and_bo, draft_of, made_id, too_hard, untitled }
 import ./notation { write_moves }
 import ./page_helpers {
-  click_tiles, draws, enter_workshop, finish_as, moves_made, open_still_tab, play_moves, remove,
-  text_of,
+  click_tiles, draws, enter_workshop, finish_as, moves_made, open_page, play_moves, remove, text_of,
 }
 
 with test_tabs
@@ -106,7 +105,7 @@ const ann_and_bos = "<b>Ann & Bo's</b> 柱?#"
 fn made_cards(tab: BrowserTab) -> Text { text_of(tab, ".made .name, .made small") }
 
 test "made courts are listed once, the latest first, and Remove keeps their scores and games" {
-  tab = open_still_tab("/?court={untitled()}")
+  tab = open_page("/?court={untitled()}")
   play_moves(tab, "c3<e3 c3>c1 c1<c3")
   tab.visit("/?court={ann_and_bo()}")
   play_moves(tab, "c2<b2")
@@ -147,14 +146,13 @@ test "a court that's left during its search gets its par, and one that's removed
   expect text_of(tab, "#par") == "at most 16"
 }
 
+// Saved progress that lists these courts, with no par yet.
+fn listing(ids: [Text]) -> Text {
+  `{"listed": {` + ids.map(id => "\"{id}\": null").join(",") + "}}"
+}
+
 test "a listed id that has been damaged has no card" {
-  tab = open_blank_tab()
-  tab.store(
-    :local,
-    "columns-that-fall-upward",
-    `{"listed": {"` + untitled() + `": null, "made-x": null}}`,
-  )
-  tab.visit("/")
+  tab = open_page("/", progress: listing([untitled(), "made-x"]))
   tab.click("Courts")
   expect made_cards(tab) == "Untitled court|Par 3"
 }
@@ -162,7 +160,7 @@ test "a listed id that has been damaged has no card" {
 fn question(tab: BrowserTab) -> Text { text_of(tab, "dialog.confirm") }
 
 test "Remove asks first, and the link lists the court again with its score and its game" {
-  tab = open_still_tab("/?workshop")
+  tab = open_page("/?workshop")
   play_moves(tab, "c1>c3 c3<c1 c3>e3")
   finish_as(tab, "First")
   link = tab.address()
@@ -190,26 +188,16 @@ test "Remove asks first, and the link lists the court again with its score and i
   expect made_cards(tab) == "First|Best 3 · Par 3|Second|Par 3" and moves_made(tab) == "1"
 }
 
-// Opens Courts on a list of made courts that are named by their numbers.
-fn open_long_list(count: Int) -> BrowserTab {
-  ids = List.filled_by(count, i => made_id(draft_of("c1>c3"), "No. {i}"))
-  tab = open_blank_tab()
-  tab.store(
-    :local,
-    "columns-that-fall-upward",
-    `{"listed": {` + ids.map(id => "\"{id}\": null").join(",") + "}}",
-  )
-  tab.resize(390, 400)
-  tab.visit("/")
-  tab.set_reduced_motion(true)
-  tab.click("Courts")
-  tab
+// Made courts that are named by their numbers.
+fn numbered_ids(count: Int) -> List<Text> {
+  List.filled_by(count, i => made_id(draft_of("c1>c3"), "No. {i}"))
 }
 
 test "a double click or tap on Remove doesn't answer, whatever its second half lands on" {
   set_time_limit(120s)
   by_finger = each(false, true)
-  tab = open_long_list(12)
+  tab = open_page("/", progress: listing(numbered_ids(12)), size: (390, 400))
+  tab.click("Courts")
   tab.click("Remove No. 7")
   boxes = tab.bounding_boxes(css("dialog.confirm button"))
   tab.press("escape")
@@ -244,7 +232,8 @@ test "a double click or tap on Remove doesn't answer, whatever its second half l
 
 test "a key that's held on Remove doesn't answer, and nor does it ask again once it has answered" {
   key = each("enter", "space")
-  tab = open_long_list(2)
+  tab = open_page("/", progress: listing(numbered_ids(2)), size: (390, 400))
+  tab.click("Courts")
   tab.focus("Remove No. 1")
   for is_asked in [true, false] {
     tab.key_down(key)

@@ -1,14 +1,14 @@
-import test_tabs { css, open_blank_tab }
+import test_tabs { css }
 import ./helpers { too_hard }
 import ./page_helpers {
-  click_each, draws, finish_as, label_of, moves_made, open_still_tab, play_moves, refusal, remark,
+  click_each, draws, finish_as, label_of, moves_made, open_page, play_moves, refusal, remark,
   text_of, tile,
 }
 
 with test_tabs
 
 test "a temple is built before the first move, and Undo and Redo cover both stages" {
-  tab = open_still_tab("/?workshop")
+  tab = open_page("/?workshop")
   click_each(tab, "Rubble, c1")
   expect refusal(tab) == "That would cover a column's base."
   click_each(tab, "White, c1")
@@ -34,7 +34,7 @@ test "a temple is built before the first move, and Undo and Redo cover both stag
 }
 
 test "after the first move, the guidance says that the stones are locked and the ground isn't" {
-  tab = open_still_tab("/?workshop")
+  tab = open_page("/?workshop")
   play_moves(tab, "c1>c3")
   expect remark(tab).ends_with("The ground can still be changed.")
   for brush in ["Rubble", "Water", "Paving"] {
@@ -48,7 +48,7 @@ test "after the first move, the guidance says that the stones are locked and the
 }
 
 test "each size stops at its limits, and says why" {
-  tab = open_still_tab("/?workshop")
+  tab = open_page("/?workshop")
   for _ in 0..4 { click_each(tab, "More drums, Fewer files, More rows") }
   expect text_of(tab, "output") == "3|8|5" and refusal(tab) == "A court has 3 to 8 tiles each way."
   expect tab.count(css(".tile-button")) == 24 and draws(tab, ". . w1w2w3w4wc")
@@ -58,7 +58,7 @@ test "each size stops at its limits, and says why" {
 }
 
 test "columns are moved and taken away, tiles are paved again, and a reload keeps it all" {
-  tab = open_still_tab("/?workshop")
+  tab = open_page("/?workshop")
   click_each(tab, "Green, b2")
   expect refusal(tab) == "A column has to stand in the back row."
   click_each(tab, "b1, a1, White, c1, Water, b2, b3, Paving, b2")
@@ -69,7 +69,7 @@ test "columns are moved and taken away, tiles are paved again, and a reload keep
 
 test "the court that's too hard for the search can be made by hand" {
   set_time_limit(120s)
-  tab = open_still_tab("/?workshop")
+  tab = open_page("/?workshop")
   for _ in 0..2 { click_each(tab, "More files, More rows, More drums") }
   click_each(tab, "White, a1, Red, d1, Green, g1, Topple")
   play_moves(tab, "g1>g5 g2<g3 g4<g5 d1>d5 g4>g5 d3<d5 g4<g5 d3>b3")
@@ -79,7 +79,7 @@ test "the court that's too hard for the search can be made by hand" {
 }
 
 test "a court can be made with the keys alone" {
-  tab = open_still_tab("/?workshop")
+  tab = open_page("/?workshop")
   tab.press_in("Fewer drums", "enter")
   for key in "2 left enter 5 right down enter t up left enter down enter f r enter".words() {
     tab.press(key)
@@ -90,7 +90,7 @@ test "a court can be made with the keys alone" {
 }
 
 test "the workshop's keys and its brush do nothing in a game" {
-  tab = open_still_tab("/?workshop")
+  tab = open_page("/?workshop")
   click_each(tab, "Water, Courts")
   tab.click(css("#court-3"))
   tab.press("f")
@@ -100,11 +100,7 @@ test "the workshop's keys and its brush do nothing in a game" {
 }
 
 test "a finger builds by taps, and topples by a drag" {
-  tab = open_blank_tab()
-  tab.add_touch_screen()
-  tab.resize(390, 844)
-  tab.visit("/?workshop")
-  tab.set_reduced_motion(true)
+  tab = open_page("/?workshop", size: (390, 844), has_touch_screen: true)
   tab.tap("Rubble")
   tab.tap(tile("a5"))
   for moves in ["0", "1"] {

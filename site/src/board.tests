@@ -1,11 +1,11 @@
 // Dragging needs a real layout, so these run in Chromium. Points are in the picture's own units.
 import random
-import test_tabs { BrowserTab, css, open_tab, wait }
+import test_tabs { BrowserTab, css, wait }
 import ./draft { Draft }
 import ./helpers { all_moves, design_of, hidden_rubble_draft }
 import ./notation { spot_name }
 import ./page_helpers {
-  click_tiles, draws, finish_as, floor_of, found_par, ground_of, moves_made, open_draft, press_at,
+  click_tiles, draws, finish_as, floor_of, found_par, ground_of, moves_made, open_page, press_at,
   refusal, remark, tile,
 }
 
@@ -15,13 +15,6 @@ const board = ".board"
 
 // The second court has an upside-down column on e1.
 const top_of_e1 = (365.0, -25.0)
-
-// Few frames are needed, and each one is costly in Chromium.
-fn open_slow_tab(address: Str) -> BrowserTab {
-  tab = open_tab(address)
-  tab.set_frame_rate(5)
-  tab
-}
 
 fn pull(tab: BrowserTab, from: (F64, F64), to: (F64, F64)) {
   tab.point_at(css(board), from.0, from.1)
@@ -36,7 +29,7 @@ fn drop(tab: BrowserTab) {
 
 test "a push topples a stack, and dragging the far drum back raises it, in a window of any shape" {
   (width, height) = each((1400, 600), (390, 800))
-  tab = open_slow_tab("/?court=2")
+  tab = open_page("/?court=2", pace: :animated(5))
   tab.resize(width, height)
   pull(tab, top_of_e1, (300.0, -40.0))
   expect draws(tab, ". w1 w2 w3", layer: ".ghosts") and moves_made(tab) == "0"
@@ -49,7 +42,7 @@ test "a push topples a stack, and dragging the far drum back raises it, in a win
 }
 
 test "a stack's top that's dragged toward the base topples it there, as the second court says" {
-  tab = open_slow_tab("/?court=2")
+  tab = open_page("/?court=2", pace: :animated(5))
 
   // Halfway to the base, and on the base but off its middle.
   pull(tab, (365.0, -35.0), each((230.0, 10.0), (125.0, 35.0)))
@@ -58,7 +51,7 @@ test "a stack's top that's dragged toward the base topples it there, as the seco
 }
 
 test "a short push to the east isn't taken for a fall over the north edge" {
-  tab = open_slow_tab("/?court=10")
+  tab = open_page("/?court=10", pace: :animated(5))
 
   // The top of c1 goes half a tile due east.
   pull(tab, (182.7, -15.6), (228.4, -2.8))
@@ -67,7 +60,7 @@ test "a short push to the east isn't taken for a fall over the north edge" {
 }
 
 test "a line rises on the drum where it's let go, though a shorter line's arrow would end there" {
-  tab = open_slow_tab("/?court=1")
+  tab = open_page("/?court=1", pace: :animated(5))
 
   // From the top on c4 to the left side of drum I, on c1.
   pull(tab, (60.7, 205.0), (155.0, 15.0))
@@ -76,7 +69,7 @@ test "a line rises on the drum where it's let go, though a shorter line's arrow 
 }
 
 test "a drag that comes back, or that Escape interrupts, does nothing" {
-  tab = open_slow_tab("/?court=2")
+  tab = open_page("/?court=2", pace: :animated(5))
   pull(tab, top_of_e1, (200.0, -40.0))
   if each(true, false) { tab.press("escape") } else { tab.point_at(css(board), 362.0, -22.0) }
   drop(tab)
@@ -87,7 +80,7 @@ test "a drag that comes back, or that Escape interrupts, does nothing" {
 }
 
 test "a stack that's pushed over the edge stays up" {
-  tab = open_slow_tab("/?court=2")
+  tab = open_page("/?court=2", pace: :animated(5))
   pull(tab, top_of_e1, (430.0, -10.0))
   expect remark(tab) == "No room to fall: it would go over the edge."
   drop(tab)
@@ -95,7 +88,7 @@ test "a stack that's pushed over the edge stays up" {
 }
 
 test "a line that's dragged across a gap stays down" {
-  tab = open_slow_tab("/?court=11")
+  tab = open_page("/?court=11", pace: :animated(5))
 
   // From the red top on e4 to the white top on b4.
   pull(tab, (243.4, 260.0), (-30.7, 185.0))
@@ -106,14 +99,14 @@ test "a line that's dragged across a gap stays down" {
 }
 
 test "a shaky click is still a click" {
-  tab = open_slow_tab("/?court=2")
+  tab = open_page("/?court=2", pace: :animated(5))
   pull(tab, top_of_e1, (357.0, -20.0))
   drop(tab)
   expect tab.count(css(".badge-mark")) == 1 and moves_made(tab) == "0"
 }
 
 test "a drag can start on a badge, and end outside the board" {
-  tab = open_slow_tab("/?court=3")
+  tab = open_page("/?court=3", pace: :animated(5))
   click_tiles(tab, "b3")
   pull(tab, (192.7, 158.0), (10.0, 120.0))
   tab.point_at(css("h1"), 5.0, 5.0)
@@ -124,7 +117,7 @@ test "a drag can start on a badge, and end outside the board" {
 }
 
 test "a finger drags too, and a second finger doesn't take over" {
-  tab = open_slow_tab("/?court=3")
+  tab = open_page("/?court=3", pace: :animated(5))
   tab.finger_down(css(board), 192.7, 165.0)
   tab.finger_move(css(board), 10.0, 120.0)
   tab.finger_down(css(board), 101.0, 145.0, finger: 2)
@@ -137,7 +130,7 @@ test "a finger drags too, and a second finger doesn't take over" {
 test "a click or a tap on a floor that three stacks hide paves it" {
   set_time_limit(120s)
   (width, height, by_finger) = each((1280, 800, false), (390, 780, true))
-  tab = open_draft(hidden_rubble_draft())
+  tab = open_page("/?workshop", draft: hidden_rubble_draft())
   tab.resize(width, height)
   tab.click("Paving")
   press_at(tab, floor_of("c3"), by_finger: by_finger)
@@ -147,7 +140,7 @@ test "a click or a tap on a floor that three stacks hide paves it" {
 }
 
 test "Water means the floor under a click, and Topple means the stack that stands in front" {
-  tab = open_draft(hidden_rubble_draft())
+  tab = open_page("/?workshop", draft: hidden_rubble_draft())
   tab.press("6")
   tab.press_in(tile("c3"), "enter")
   tab.click("Water")
@@ -178,7 +171,7 @@ test "with a ground brush, the drums are faint and each part of every floor mean
   set_time_limit(180s)
   (seed, brush, by_finger) = each((1, "Rubble", false), (2, "Water", true), (3, "Paving", false))
   draft = towering_draft(seed)
-  tab = open_draft(draft)
+  tab = open_page("/?workshop", draft: draft)
   tab.click(brush)
   var dice = random.new(seed)
   for spot in draft.temple.spots() {

@@ -1,11 +1,11 @@
-import test_tabs { BrowserTab, becomes_true, css, open_blank_tab, open_tab, wait }
+import test_tabs { BrowserTab, becomes_true, css, open_tab, wait }
 import ./draft { Draft }
 import ./draft_text
 import ./helpers { design_of, draft_of, hidden_rubble_draft, spot_of, too_hard_draft }
 import ./page_helpers {
-  click_each, click_tiles, tile, copied_address, draws, found_par, ground_of, open_draft, refusal,
-  enter_workshop, finish_as, hint_of, marked_tiles, moves_made, open_still_tab, play_moves, remark,
-  remove, text_of,
+  click_each, click_tiles, copied_address, draft_key, draws, enter_workshop, finish_as, found_par,
+  ground_of, hint_of, marked_tiles, moves_made, open_page, play_moves, refusal, remark, remove,
+  text_of, tile,
 }
 
 with test_tabs
@@ -13,7 +13,7 @@ with test_tabs
 const ruined = ". . . . . / . . . . . / . . wc w2 w1"
 
 test "a draft is finished once something is toppled, and is then played like any court" {
-  tab = open_still_tab("/")
+  tab = open_page("/")
   enter_workshop(tab)
   tab.click("Finish")
   expect text_of(tab, ".refusal") == "Topple something first." and tab.count(css("dialog")) == 0
@@ -39,11 +39,11 @@ test "a draft is finished once something is toppled, and is then played like any
 
 test "a friend's browser shows the very name, ruin and par" {
   name = "<b>Ann & Bo's</b> 柱?#"
-  tab = open_still_tab("/?workshop")
+  tab = open_page("/?workshop")
   play_moves(tab, "c1>a1 b1<a1 b1>b2 b2<b1 b2>c2")
   finish_as(tab, name)
   tab.click("Copy link")
-  friend = open_still_tab(copied_address(tab), browser: "friend")
+  friend = open_page(copied_address(tab), browser: "friend")
   expect text_of(friend, "h2") == name and text_of(friend, "#par") == "3"
   expect draws(friend, ". . w1 / . wc w2")
   play_moves(friend, "c2<b2 c2>c3 c1<c3")
@@ -51,7 +51,7 @@ test "a friend's browser shows the very name, ruin and par" {
 }
 
 test "rubble blocks a shortcut, and the court that was finished before it stays as it was" {
-  tab = open_still_tab("/?workshop")
+  tab = open_page("/?workshop")
   play_moves(tab, "c1>a1 b1<a1 b1>b2 b2<b1 b2>c2")
   finish_as(tab, "")
   first_link = tab.address()
@@ -70,7 +70,7 @@ test "rubble blocks a shortcut, and the court that was finished before it stays 
   tab.click("Courts")
   expect text_of(tab, ".made small") == "Best 5 · Par 5|Best 3 · Par 3"
 
-  friend = open_still_tab(first_link, browser: "friend")
+  friend = open_page(first_link, browser: "friend")
   expect ground_of(friend) == "" and text_of(friend, "#par") == "3"
   friend.visit(second_link)
   expect ground_of(friend) == "c3: rubble" and text_of(friend, "#par") == "5"
@@ -79,7 +79,7 @@ test "rubble blocks a shortcut, and the court that was finished before it stays 
 
 test "a court that's too hard for the search keeps its maker's par on new ground" {
   set_time_limit(120s)
-  tab = open_draft(too_hard_draft())
+  tab = open_page("/?workshop", draft: too_hard_draft())
   click_each(tab, "Water, a7, b7, b6, Rubble, f6")
   finish_as(tab, "")
   expect found_par(tab) == "at most 16"
@@ -88,13 +88,16 @@ test "a court that's too hard for the search keeps its maker's par on new ground
 
 test "rubble that blocks only one of two overlapping circles doesn't stop Finish" {
   set_time_limit(120s)
-  tab = open_draft(too_hard_draft(later_steps: "b4>c4 c4<b4 c4>c5 c5<c4 c5>c4 c4<c5 c4>b4 b4<c4"))
+  tab = open_page(
+    "/?workshop",
+    draft: too_hard_draft(later_steps: "b4>c4 c4<b4 c4>c5 c5<c4 c5>c4 c4<c5 c4>b4 b4<c4"),
+  )
   click_each(tab, "Rubble, c4, Topple")
   play_moves(tab, "b4>b5 b5<b4 b5>c5 c5<b5")
   expect moves_made(tab) == "28"
   finish_as(tab, "")
   expect becomes_true(20s, () => text_of(tab, "h2") == "Untitled court")
-  for opened in [tab, open_still_tab(tab.address(), browser: "friend")] {
+  for opened in [tab, open_page(tab.address(), browser: "friend")] {
     expect ground_of(opened) == "c4: rubble" and found_par(opened) == "at most 20"
   }
 }
@@ -102,7 +105,7 @@ test "rubble that blocks only one of two overlapping circles doesn't stop Finish
 test "par leaves out the circles that leave the fewest moves, and an older link keeps its par" {
   set_time_limit(120s)
   circle = "b4>b5 b5<b4 b5>c5 c5<b5 c5>c4 c4<c5 c4>c5 c5<c4 c5>b5 b5<c5 b5>b4 b4<b5"
-  tab = open_draft(too_hard_draft(later_steps: "{circle} b4>c4 c4<b4"))
+  tab = open_page("/?workshop", draft: too_hard_draft(later_steps: "{circle} b4>c4 c4<b4"))
   expect moves_made(tab) == "30"
   finish_as(tab, "")
   expect found_par(tab) == "at most 18"
@@ -113,11 +116,11 @@ test "par leaves out the circles that leave the fewest moves, and an older link 
 }
 
 test "if the ground blocks the maker's way home, the court opens with the search's" {
-  tab = open_still_tab("/?workshop")
+  tab = open_page("/?workshop")
   play_moves(tab, "c1>c3 c3<c1")
   click_each(tab, "Rubble, c2")
   finish_as(tab, "")
-  friend = open_still_tab(tab.address(), browser: "friend")
+  friend = open_page(tab.address(), browser: "friend")
   expect ground_of(friend) == "c2: rubble" and draws(friend, ". . . / . . . / . . wcw2w1")
   expect text_of(friend, "#par") == "6"
   play_moves(friend, "c3>a3 a3<c3 a3>a1 a1<a3 a1>c1 c1<a1")
@@ -130,7 +133,7 @@ test "if the ground blocks the maker's way home, the court opens with the search
 test "a maze that's built round the drums may have a par of more than fifty" {
   walk = List.filled_by(7, i => "a{i + 1}>a{i + 2} a{i + 2}<a{i + 1}").join(" ")
   walls = "a2# b2# c2# d2# e2# f2# g2# b4# c4# d4# e4# f4# g4# h4# a6# b6# c6# d6# e6# f6# g6#"
-  tab = open_draft(draft_of("{walk} {walls}", design: design_of(8, 8, 2, "a1")))
+  tab = open_page("/?workshop", draft: draft_of("{walk} {walls}", design: design_of(8, 8, 2, "a1")))
   finish_as(tab, "")
   expect becomes_true(20s, () => text_of(tab, "h2") == "Untitled court")
   expect found_par(tab) == "70"
@@ -140,7 +143,7 @@ const looking = "Looking for a way to restore the temple on this ground…"
 
 test "Finish is refused if the maker's way is blocked and the search gives up" {
   set_time_limit(120s)
-  tab = open_draft(too_hard_draft(later_steps: "g5#"))
+  tab = open_page("/?workshop", draft: too_hard_draft(later_steps: "g5#"))
   finish_as(tab, "")
   expect tab.is_visible(looking)
   expect becomes_true(20s, () => refusal(tab).starts_with("No way was found"))
@@ -149,8 +152,8 @@ test "Finish is refused if the maker's way is blocked and the search gives up" {
 
 test "closing the dialog ends the search, and another tab's change begins it again" {
   set_time_limit(120s)
-  tab = open_draft(too_hard_draft(later_steps: "g5#"))
-  other = open_still_tab("/?workshop")
+  tab = open_page("/?workshop", draft: too_hard_draft(later_steps: "g5#"))
+  other = open_page("/?workshop")
   tab.set_frame_rate(1)
   finish_as(tab, "")
   tab.click("Close")
@@ -167,7 +170,7 @@ test "closing the dialog ends the search, and another tab's change begins it aga
 }
 
 test "a ruin that can't be restored isn't finished, until its way is paved again" {
-  tab = open_still_tab("/?workshop")
+  tab = open_page("/?workshop")
   play_moves(tab, "c1>c3 c3<c1")
   click_each(tab, "Rubble, b1, c2, d1")
   finish_as(tab, "Walled in")
@@ -181,7 +184,7 @@ test "a ruin that can't be restored isn't finished, until its way is paved again
 }
 
 test "a name of 31 characters is refused, and one of 30 outlasts a reload" {
-  tab = open_still_tab("/?workshop")
+  tab = open_page("/?workshop")
   play_moves(tab, "c1>c3")
   tab.click("Finish")
   tab.type("Name", "z".repeat(31))
@@ -195,16 +198,16 @@ test "a name of 31 characters is refused, and one of 30 outlasts a reload" {
 }
 
 test "Finish is refused if another tab has started over since it was pressed" {
-  tab = open_still_tab("/?workshop")
+  tab = open_page("/?workshop")
   play_moves(tab, "c1>c3")
   tab.click("Finish")
-  open_still_tab("/?workshop").click("Start over")
+  open_page("/?workshop").click("Start over")
   tab.click("Finish and play")
   expect remark(tab) == "Topple something first." and text_of(tab, "h2") == "Workshop"
 }
 
 test "a court that's removed from the workshop isn't brought back by a reload there" {
-  tab = open_still_tab("/?workshop")
+  tab = open_page("/?workshop")
   play_moves(tab, "c1>c3")
   finish_as(tab, "Trial")
   enter_workshop(tab)
@@ -216,7 +219,7 @@ test "a court that's removed from the workshop isn't brought back by a reload th
 }
 
 test "an Enter that's held from pressing Finish doesn't skip the name" {
-  tab = open_still_tab("/?workshop")
+  tab = open_page("/?workshop")
   play_moves(tab, "c1>c3")
   tab.focus("Finish")
   tab.key_down("enter")
@@ -226,7 +229,7 @@ test "an Enter that's held from pressing Finish doesn't skip the name" {
 }
 
 test "a court can be made and played when nothing can be saved" {
-  tab = open_still_tab("/?workshop")
+  tab = open_page("/?workshop")
   tab.set_storage_full(true)
   play_moves(tab, "c1>c3")
   for key in ["f", "a", "enter"] { tab.press(key) }
@@ -243,7 +246,7 @@ fn expect_refused(tab: BrowserTab) {
 
 test "a refused Finish marks the crossed rubble and water, and each mark goes when it's paved" {
   set_time_limit(180s)
-  tab = open_draft(too_hard_draft())
+  tab = open_page("/?workshop", draft: too_hard_draft())
   click_each(tab, "Rubble, d4, f6, Water, e3, a7")
   expect marked_tiles(tab) == ""
   expect_refused(tab)
@@ -261,7 +264,7 @@ test "a refused Finish marks the crossed rubble and water, and each mark goes wh
 
 test "a mark shows on a tile that three stacks hide" {
   set_time_limit(120s)
-  tab = open_draft(hidden_rubble_draft())
+  tab = open_page("/?workshop", draft: hidden_rubble_draft())
   expect_refused(tab)
   expect marked_tiles(tab) == "c3"
 }
@@ -291,7 +294,7 @@ fn do_deed(tab: BrowserTab, deed: Deed) {
 }
 
 fn saved_draft(tab: BrowserTab) -> Draft {
-  text = tab.stored(:local, "columns-that-fall-upward.draft") else panic("no draft is saved")
+  text = tab.stored(:local, draft_key) else panic("no draft is saved")
   (draft_text.read(text.replace("\"", "")) else panic("that isn't a draft")).0
 }
 
@@ -300,10 +303,7 @@ test "until the moves change, just the crossed ground is marked, and paving that
 ) {
   set_time_limit(120s)
   refused = draft_of("c1>c3 c3<c1 c3>e3 b1# d1# c2# e3<c3 d3~")
-  tab = open_blank_tab()
-  tab.store(:local, "columns-that-fall-upward.draft", "\"{draft_text.write(refused, "")}\"")
-  tab.visit("/?workshop")
-  tab.click("Mute")
+  tab = open_page("/?workshop", draft: refused, pace: :animated(60), is_muted: true)
   other = open_tab("/?workshop")
   expect_refused(tab)
   var has_moved = false

@@ -1,9 +1,9 @@
-import test_tabs { BrowserTab, becomes_true, css, open_blank_tab, open_tab, wait }
+import test_tabs { BrowserTab, becomes_true, css, open_tab, wait }
 import ./drums { Drum }
 import ./helpers { all_moves, played, wander }
 import ./levels { Level, levels }
 import ./notation { write_moves }
-import ./page_helpers { moves_made, play_moves, remark }
+import ./page_helpers { moves_made, open_page, play_moves, remark }
 import ./quake
 
 with test_tabs
@@ -107,9 +107,7 @@ fn follow_hints(tab: BrowserTab, from: Court) -> List<Reading> {
 
 // Plays these moves in the last court, where a search is likeliest to give up.
 fn stray(moves: Str) -> (BrowserTab, Court) {
-  tab = open_tab("/?court=18")
-  tab.click("Mute")
-  tab.set_frame_rate(2)
+  tab = open_page("/?court=18", pace: :animated(2), is_muted: true)
   play_moves(tab, moves)
   tab.set_frame_rate(60)
   (tab, played(levels[17].ruin.court, moves))
@@ -134,10 +132,9 @@ test "hints lead home from ten stray moves and a reload" {
 
 // The first hints are the ones where the search gives up, or is on the edge of doing so.
 fn expect_nearer_each_time(level: Level, moves: [Move]) {
-  tab = open_blank_tab()
   games = `{"` + level.id + `": "` + write_moves(moves) + `"}`
-  tab.store(:local, "columns-that-fall-upward", `{"is_muted": true, "unfinished": ` + games + `}`)
-  tab.visit("/?court={level.id}")
+  progress = `{"is_muted": true, "unfinished": ` + games + `}`
+  tab = open_page("/?court={level.id}", progress: progress, pace: :animated(60))
   var court = played(level.ruin.court, write_moves(moves)), most = level.par() + moves.size
   for _ in 0..3 {
     hint = read_hint(tab, court)

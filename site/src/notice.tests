@@ -1,6 +1,6 @@
-import test_tabs { BrowserTab, css, open_blank_tab, open_tab, role }
+import test_tabs { BrowserTab, css, open_tab, role }
 import ./helpers { ann_and_bo }
-import ./page_helpers { click_tiles, moves_made, text_of }
+import ./page_helpers { click_tiles, moves_made, open_page, text_of }
 
 with test_tabs
 
@@ -48,10 +48,7 @@ test "a good link says nothing of the kind, and nor does a visit that names no c
 }
 
 test "both notices can be read at once, over a list of courts that has scrolled" {
-  tab = open_blank_tab()
-  tab.resize(390, 600)
-  tab.store(:local, "columns-that-fall-upward", "null")
-  tab.visit("/?court=19")
+  tab = open_page("/?court=19", progress: "null", size: (390, 600))
   tab.click("Courts")
   tab.scroll_by(css("dialog"), 0.0, 600.0)
   [first, second] = tab.bounding_boxes(role(:alert)) else panic("there aren't two notices")

@@ -1,10 +1,49 @@
-import test_tabs { BrowserTab, becomes_true, css, open_blank_tab, open_tab, wait }
+import test_tabs { BrowserTab, becomes_true, css, open_blank_tab, wait }
 import ./court { Court }
 import ./draft { Draft }
 import ./draft_text
 import ./grid { Spot }
 import ./helpers { court_of, move_of, spot_of }
 import ./notation { spot_name }
+
+// Players' browsers have these keys, so they're spelled here and not taken from the page.
+pub const progress_key = "columns-that-fall-upward"
+pub const draft_key = "columns-that-fall-upward.draft"
+
+// Drawing each drum's flight would take most of a test's time, above all in Chromium.
+pub type Pace = still | animated(frames_a_second: Int)
+
+// Opens a tab on a browser that has saved `progress`, which is JSON, and `draft`. A test that makes
+// a sound moves to Chromium, where it's slower, so one that has many runs is muted.
+pub fn open_page(
+  address: Str,
+  browser: Str = "tab",
+  progress: Str? = none,
+  draft: Draft? = none,
+  is_storage_full: Bool = false,
+  size: (Int, Int)? = none,
+  has_touch_screen: Bool = false,
+  pace: Pace = :still,
+  is_muted: Bool = false,
+) -> BrowserTab {
+  tab = open_blank_tab(browser: browser)
+  if progress is some(text) { tab.store(:local, progress_key, text) }
+  if draft is some(kept) {
+    tab.store(:local, draft_key, "\"{draft_text.write(kept, "")}\"")
+  }
+
+  if is_storage_full { tab.set_storage_full(true) }
+  if has_touch_screen { tab.add_touch_screen() }
+  if size is some((width, height)) { tab.resize(width, height) }
+  tab.visit(address)
+  match pace {
+    :still => tab.set_reduced_motion(true)
+    :animated(frames_a_second) => tab.set_frame_rate(frames_a_second)
+  }
+
+  if is_muted and tab.is_visible("Mute") { tab.click("Mute") }
+  tab
+}
 
 // Whether a layer of the picture has just these drums, each in its place. The places are worked out
 // here, and not by the camera: a step east is (91.35, 25.6), a step south is (-40.67, 57.49), and a
@@ -115,13 +154,6 @@ pub fn play_moves(tab: BrowserTab, moves: Str) {
   wait(2s)
 }
 
-// Drawing each drum's flight would take most of a test's time.
-pub fn open_still_tab(address: Str, browser: Str = "tab") -> BrowserTab {
-  tab = open_tab(address, browser: browser)
-  tab.set_reduced_motion(true)
-  tab
-}
-
 // Waits for the search, and returns the par that the heading shows.
 pub fn found_par(tab: BrowserTab) -> Text {
   expect becomes_true(20s, () => text_of(tab, "#par") != "…")
@@ -146,15 +178,6 @@ pub fn copied_address(tab: BrowserTab) -> Text {
 pub fn enter_workshop(tab: BrowserTab) {
   tab.click("Courts")
   tab.click("Make a court")
-}
-
-// Opens the workshop on a draft that was saved earlier.
-pub fn open_draft(draft: Draft) -> BrowserTab {
-  tab = open_blank_tab()
-  tab.store(:local, "columns-that-fall-upward.draft", "\"{draft_text.write(draft, "")}\"")
-  tab.visit("/?workshop")
-  tab.set_reduced_motion(true)
-  tab
 }
 
 pub fn finish_as(tab: BrowserTab, name: Str) {

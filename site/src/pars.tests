@@ -1,6 +1,6 @@
 import test_tabs { BrowserTab, css }
 import ./helpers { ann_and_bo, draft_of, fourteen_moves, made_id, too_hard }
-import ./page_helpers { draws, found_par, hint_of, moves_made, open_still_tab, play_moves, text_of }
+import ./page_helpers { draws, found_par, hint_of, moves_made, open_page, play_moves, text_of }
 
 with test_tabs
 
@@ -9,7 +9,7 @@ fn result_of(tab: BrowserTab) -> Text {
 }
 
 test "an address alone opens a made court, whose par is the fewest moves and not its maker's" {
-  tab = open_still_tab("/?court={ann_and_bo()}")
+  tab = open_page("/?court={ann_and_bo()}")
   expect text_of(tab, "h2") == "<b>Ann & Bo's</b> 柱?#" and text_of(tab, "#par") == "3"
   expect draws(tab, ". . w1 / . wc w2")
   play_moves(tab, "c2<b2")
@@ -21,7 +21,7 @@ test "an address alone opens a made court, whose par is the fewest moves and not
 
 test "a par that the search can't find is at most the maker's moves, which can be beaten" {
   set_time_limit(180s)
-  tab = open_still_tab("/?court={too_hard()}")
+  tab = open_page("/?court={too_hard()}")
   expect text_of(tab, "#par") == "…"
   expect hint_of(tab).ends_with("From here it takes at most 16 moves.")
   expect text_of(tab, "#par") == "at most 16"
@@ -38,7 +38,7 @@ test "a par that the search can't find is at most the maker's moves, which can b
 
 test "a court can be played while its par is searched for, and the result waits for that" {
   set_time_limit(120s)
-  tab = open_still_tab("/?court={too_hard()}")
+  tab = open_page("/?court={too_hard()}")
   tab.set_frame_rate(1)
   play_moves(tab, fourteen_moves)
   expect moves_made(tab) == "14" and text_of(tab, "#par") == "…" and tab.count(css(".victory")) == 0
@@ -49,7 +49,7 @@ test "a court can be played while its par is searched for, and the result waits 
 test "the same ruin at another address has its own hint, game and score" {
   draft = draft_of("c1>c3 c3<c1")
   (first, second) = (made_id(draft, "A"), made_id(draft, "B"))
-  tab = open_still_tab("/?court={first}")
+  tab = open_page("/?court={first}")
   tab.visit("/?court={second}")
   expect hint_of(tab).ends_with("2 moves.")
   tab.click("Courts")

@@ -1,9 +1,9 @@
 // Two tabs play at once, and are compared with a plain model of Undo and of what's saved.
-import test_tabs { BrowserTab, css, open_tab, wait }
+import test_tabs { BrowserTab, css, wait }
 import ./court { Court }
 import ./helpers { all_moves }
 import ./notation { write_moves }
-import ./page_helpers { draws_court, moves_made, play_moves }
+import ./page_helpers { draws_court, moves_made, open_page, play_moves }
 import ./solver { Search }
 
 with test_tabs
@@ -97,18 +97,9 @@ fn agrees(tab: BrowserTab, model: ModelTab) -> Bool {
     and tab.is_disabled("Redo") == (model.at == model.versions.size - 1)
 }
 
-fn open_quiet_tab() -> BrowserTab {
-  tab = open_tab("/?court=2")
-  tab.set_frame_rate(2)
-
-  // Sound would move the test to Chromium.
-  if tab.is_visible("Mute") { tab.click("Mute") }
-  tab
-}
-
 fn compare(turns: [Turn]) {
   var save = ModelSave {}
-  tabs = [open_quiet_tab(), open_quiet_tab()]
+  tabs = List.filled_by(2, _ => open_page("/?court=2", pace: :animated(2), is_muted: true))
   var models = [ModelTab(2, save), ModelTab(2, save)]
   for turn in turns {
     index = Int(turn.is_second_tab)

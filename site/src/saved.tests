@@ -1,9 +1,7 @@
-import test_tabs { BrowserTab, css, open_blank_tab, open_tab, role, wait }
-import ./page_helpers { click_tiles, draws, moves_made, text_of }
+import test_tabs { BrowserTab, css, open_tab, role, wait }
+import ./page_helpers { click_tiles, draws, moves_made, open_page, progress_key, text_of }
 
 with test_tabs
-
-const storage_key = "columns-that-fall-upward"
 
 test "a game goes on after a reload, and its moves can still be undone" {
   tab = open_tab("/?court=3")
@@ -25,7 +23,7 @@ test "an address that names no court opens the first one" {
 test "saved moves are kept only as far as the rules allow them" {
   (moves, kept) = each(("b3<d3 a1>c1 b3>b1", "1"), ("b3<d3 nonsense", "0"))
   tab = open_tab("/")
-  tab.store(:local, storage_key, `{"unfinished": {"3": "` + moves + `"}}`)
+  tab.store(:local, progress_key, `{"unfinished": {"3": "` + moves + `"}}`)
   tab.visit("/?court=3")
   expect moves_made(tab) == kept
 }
@@ -59,29 +57,21 @@ test "the game can still be played when nothing can be saved" {
 const damaged = `{"best": {"1": 1, "2": 2, "3": "x"}}`
 const notice = "Your saved progress couldn't be read, so the game has started afresh."
 
-fn open_with(text: Str, is_full: Bool = false) -> BrowserTab {
-  tab = open_blank_tab()
-  tab.store(:local, storage_key, text)
-  tab.set_storage_full(is_full)
-  tab.visit("/?court=3")
-  tab
-}
-
 // Whether the notice is in sight, and is what a screen reader announces.
 fn says_so(tab: BrowserTab) -> Bool { tab.texts(role(:alert)).has(notice) }
 
 test "a player is told that their progress couldn't be read, until they move" {
-  tab = open_with(damaged)
-  expect says_so(tab) and tab.stored(:local, "{storage_key}.unread") == damaged
+  tab = open_page("/?court=3", progress: damaged, pace: :animated(60))
+  expect says_so(tab) and tab.stored(:local, "{progress_key}.unread") == damaged
   click_tiles(tab, "d3 b3")
   expect moves_made(tab) == "1" and not tab.is_visible(notice)
   tab.reload()
   expect moves_made(tab) == "1" and not tab.is_visible(notice)
-  expect tab.stored(:local, "{storage_key}.unread") == damaged
+  expect tab.stored(:local, "{progress_key}.unread") == damaged
 }
 
 test "nothing of the kind is said on a first visit, or when what's saved can be read" {
-  tab = if each(true, false) { open_tab("/?court=3") } else { open_with(`{"best": {"1": 1}}`) }
+  tab = open_page("/?court=3", progress: each<Str?>(none, `{"best": {"1": 1}}`))
   expect not tab.is_visible(notice)
   tab.reload()
   expect not tab.is_visible(notice)
@@ -89,7 +79,8 @@ test "nothing of the kind is said on a first visit, or when what's saved can be 
 
 test "the notice outlasts all that a player can do, short of a move or another court" {
   set_time_limit(120s)
-  tab = open_with(damaged, is_full: each(false, true))
+  is_full = each(false, true)
+  tab = open_page("/?court=3", progress: damaged, is_storage_full: is_full, pace: :animated(60))
   expect says_so(tab)
   for key in ["m", "h", "z", "y", "r", "?", "escape", "c"] {
     tab.press(key)
@@ -116,15 +107,16 @@ fn choose_court(tab: BrowserTab, number: Int) {
 }
 
 test "any text that can't be read brings the notice, and another court ends it" {
-  tab = open_with(each("", "null", "[]", `{"best": {"1"`, `{"unfinished": {"3": 7}}`))
+  text = each("", "null", "[]", `{"best": {"1"`, `{"unfinished": {"3": 7}}`)
+  tab = open_page("/?court=3", progress: text)
   expect says_so(tab)
   if each(true, false) { tab.visit("/?court=4") } else { choose_court(tab, 4) }
   expect not tab.is_visible(notice)
 }
 
 test "a text that goes bad while the page is open loses nothing, so nothing is said" {
-  tab = open_with(`{"best": {"1": 1}}`)
-  tab.store(:local, storage_key, damaged, is_heard: each(true, false))
+  tab = open_page("/?court=3", progress: `{"best": {"1": 1}}`)
+  tab.store(:local, progress_key, damaged, is_heard: each(true, false))
   expect not tab.is_visible(notice)
   click_tiles(tab, "d3 b3")
   tab.reload()
@@ -134,10 +126,7 @@ test "a text that goes bad while the page is open loses nothing, so nothing is s
 
 test "the notice is in the window, even over a list of courts that has scrolled" {
   (width, height) = each((320, 568), (844, 390), (1400, 700))
-  tab = open_blank_tab()
-  tab.resize(width, height)
-  tab.store(:local, storage_key, damaged)
-  tab.visit("/?court=18")
+  tab = open_page("/?court=18", progress: damaged, size: (width, height))
   for _ in 0..2 {
     box = tab.bounding_box(role(:alert))
     expect box.x >= 0.0 and box.x + box.width <= F64(width)

@@ -1,7 +1,7 @@
 import test_tabs { BrowserTab, css, open_tab, wait }
 import ./levels { levels }
 import ./notation { write_moves }
-import ./page_helpers { click_tiles, draws, moves_made, play_moves, text_of, tile }
+import ./page_helpers { click_tiles, draws, moves_made, open_page, play_moves, text_of, tile }
 import ./quake
 
 with test_tabs
@@ -48,11 +48,7 @@ test "a restored temple can't be toppled, but the last move can be undone" {
 
 test "all eighteen courts can be played through, each at par" {
   set_time_limit(240s)
-  tab = open_tab("/")
-  tab.set_frame_rate(2)
-
-  // Sound would move this test to Chromium, where it takes a minute.
-  tab.click("Mute")
+  tab = open_page("/", pace: :animated(2), is_muted: true)
   for index, level in levels {
     expect text_of(tab, "h2") == "{index + 1} {level.name}"
     play_moves(tab, write_moves(level.solution))
@@ -87,8 +83,7 @@ fn hold(tab: BrowserTab, key: Str) {
 
 test "a key that's held from the winning move leaves the result up, and a fresh press goes on" {
   key = each("space", "enter")
-  tab = open_tab("/?court=1")
-  tab.set_frame_rate(5)
+  tab = open_page("/?court=1", pace: :animated(5))
   tab.press_in(tile("c4"), key)
   tab.focus(tile("c1"))
   hold(tab, key)
@@ -105,8 +100,7 @@ test "no button of any result takes a key that was already down, and each takes 
     ("2", "e1>b1 b1<c1 b1>c1 b1<e1", "Try for 2"),
     ("quake-7", "{write_moves(quake.numbered(7).solution)}", "New earthquake"),
   )
-  tab = open_tab("/?court={id}")
-  tab.set_frame_rate(2)
+  tab = open_page("/?court={id}", pace: :animated(2))
   play_moves(tab, moves)
   tab.press("z")
   tab.focus(tile("a2"))

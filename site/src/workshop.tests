@@ -1,17 +1,16 @@
 import test_tabs { css, open_blank_tab, role }
 import ./page_helpers {
-  click_each, click_tiles, draws, enter_workshop, finish_as, ground_of, moves_made, open_still_tab,
-  play_moves, refusal, remark, text_of,
+  click_each, click_tiles, draft_key, draws, enter_workshop, finish_as, ground_of, moves_made,
+  open_page, play_moves, progress_key, refusal, remark, text_of,
 }
 
 with test_tabs
 
-const progress_key = "columns-that-fall-upward"
 const standing = ". . w1w2wc"
 const fallen = ". . w1 / . . w2 / . . wc"
 
 test "the workshop starts with a standing temple to topple, and has no hints, par or stars" {
-  tab = open_still_tab("/")
+  tab = open_page("/")
   if each(false, true) { play_moves(tab, "c1<c4") }
   enter_workshop(tab)
   expect text_of(tab, "h2") == "Workshop" and draws(tab, standing)
@@ -25,7 +24,7 @@ test "the workshop starts with a standing temple to topple, and has no hints, pa
 
 test "a draft has fifty moves, outlasts a reload and another court, and disturbs no game" {
   set_time_limit(120s)
-  tab = open_still_tab("/?court=3")
+  tab = open_page("/?court=3")
   play_moves(tab, "b3<d3")
   before = tab.stored(:local, progress_key)
   enter_workshop(tab)
@@ -48,7 +47,7 @@ test "a draft has fifty moves, outlasts a reload and another court, and disturbs
 }
 
 test "a reload stays in the workshop, where the moves can still be undone" {
-  tab = open_still_tab("/?court=3")
+  tab = open_page("/?court=3")
   enter_workshop(tab)
   play_moves(tab, "c1>c3 c3<c1")
   tab.reload()
@@ -62,7 +61,7 @@ test "a reload stays in the workshop, where the moves can still be undone" {
 }
 
 test "two tabs work on the one draft, and neither undoes what it hasn't seen" {
-  (first, second) = (open_still_tab("/?workshop"), open_still_tab("/?workshop"))
+  (first, second) = (open_page("/?workshop"), open_page("/?workshop"))
   click_tiles(second, "c1")
   play_moves(first, "c1>c3")
   expect draws(second, fallen) and second.count(css(".held")) == 0
@@ -72,7 +71,7 @@ test "two tabs work on the one draft, and neither undoes what it hasn't seen" {
 }
 
 test "after the first move, only the ground can be changed, and not under a drum" {
-  tab = open_still_tab("/?workshop")
+  tab = open_page("/?workshop")
   play_moves(tab, "c1>c3")
   click_each(tab, "Rubble, c2")
   expect refusal(tab) == "There's a drum on that tile."
@@ -94,7 +93,7 @@ test "after the first move, only the ground can be changed, and not under a drum
 }
 
 test "later moves meet the new ground" {
-  tab = open_still_tab("/?workshop")
+  tab = open_page("/?workshop")
   play_moves(tab, "c1>c3 c3<c1")
   for brush in ["Rubble", "Water"] {
     click_each(tab, "{brush}, d3, Topple")
@@ -110,7 +109,7 @@ test "later moves meet the new ground" {
 }
 
 test "each change of ground is a step, and outlasts a reload and Start over" {
-  tab = open_still_tab("/?workshop")
+  tab = open_page("/?workshop")
   play_moves(tab, "c1>c3")
   click_each(tab, "Water, a5, b5")
   expect ground_of(tab) == "a5: water, b5: water"
@@ -129,7 +128,7 @@ test "each change of ground is a step, and outlasts a reload and Start over" {
 
 test "the ground can be changed after the fiftieth move" {
   set_time_limit(120s)
-  tab = open_still_tab("/?workshop")
+  tab = open_page("/?workshop")
   play_moves(tab, "c1>c3 c1<c3 ".repeat(25))
   click_each(tab, "Rubble, e5, Topple")
   expect ground_of(tab) == "e5: rubble" and moves_made(tab) == "50"
@@ -138,8 +137,8 @@ test "the ground can be changed after the fiftieth move" {
 }
 
 test "after a reload, or in another tab, Undo lifts rubble before it lays a drum there again" {
-  first = open_still_tab("/?workshop")
-  tab = if each(false, true) { open_still_tab("/?workshop") } else { first }
+  first = open_page("/?workshop")
+  tab = if each(false, true) { open_page("/?workshop") } else { first }
   click_each(first, "Water, a5, Topple")
   play_moves(first, "c1>c3 c3<c1")
   click_each(first, "Rubble, c2")
@@ -153,7 +152,7 @@ test "after a reload, or in another tab, Undo lifts rubble before it lays a drum
 
 test "a draft that can't be read starts anew, and a move in it ends the notice of lost progress" {
   tab = open_blank_tab()
-  tab.store(:local, "{progress_key}.draft", each(`"BQUD"`, "7"))
+  tab.store(:local, draft_key, each(`"BQUD"`, "7"))
   tab.store(:local, progress_key, "null")
   tab.visit("/?workshop")
   tab.click("Mute")
