@@ -32,7 +32,7 @@ fn batches() -> List<Batch> {
     Batch { ids: numbers(7501, 9999), fingerprint: "ec7872e8dbc9772b" },
     Batch { ids: days("2027-01-01", 1461), fingerprint: "76a42c05efa4b2e6" },
     Batch { ids: first_made_ids.lines().map(id => "{id}"), fingerprint: "e201ebd7dc72d480" },
-    Batch { ids: List.filled_by(200, seed => made_id(seed)), fingerprint: "170131373218d493" },
+    Batch { ids: List.filled_by(200, seed => random_draft_id(seed)), fingerprint: "170131373218d493" },
   ]
 }
 
@@ -52,7 +52,7 @@ fn days(first: Str, count: Int) -> List<Text> {
 }
 
 // A maker who tries things at random, and passes over whatever is refused.
-fn made_id(seed: Int) -> Text {
+fn random_draft_id(seed: Int) -> Text {
   var dice = random.new(seed), draft = Draft.first()
   while draft.court.is_restored() {
     var changes: List<Change> = [

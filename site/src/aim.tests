@@ -61,7 +61,7 @@ fn grips(court: Court, spot: Spot) -> List<Point> {
   })
 }
 
-fn ground_of(spot: Spot) -> Point { camera.project(camera.center(spot)) }
+fn middle_of(spot: Spot) -> Point { camera.project(camera.center(spot)) }
 
 // A drag may mean something else only if it's very short, or if it ends on another fall's badge.
 fn topples(ruin: Ruin, court: Court, held: Spot, from: Point, to: Point, way: Direction) -> Bool {
@@ -70,7 +70,7 @@ fn topples(ruin: Ruin, court: Court, held: Spot, from: Point, to: Point, way: Di
     or all_moves(court).any(move => {
       move.grip() == held
         and move.line.direction() != way
-        and ground_of(move.landing()).distance_to(to) < 30.0
+        and middle_of(move.landing()).distance_to(to) < 30.0
     })
 }
 
@@ -91,7 +91,7 @@ test "wherever a stack is held, it's toppled toward the badge that it's carried 
   part = each(0.25, 0.5, 0.75, 1.0)
   for (ruin, court) in positions() {
     for move in all_moves(court).filter(move => move.motion == :fall) {
-      badge = ground_of(move.landing())
+      badge = middle_of(move.landing())
       for from in grips(court, move.grip()) {
         to = Point { x: from.x + (badge.x - from.x) * part, y: from.y + (badge.y - from.y) * part }
         expect topples(ruin, court, move.grip(), from, to, move.line.direction())
@@ -108,7 +108,7 @@ test "a drum that's let go on the face of any lone drum in line with it is sent 
     for held in lone {
       for foot in lone.filter(spot => spot.x == held.x or spot.y == held.y) {
         face = camera.project(camera.center(foot, z: drum_height))
-        (from, to) = (ground_of(held), Point { x: face.x + aside, y: face.y + down })
+        (from, to) = (middle_of(held), Point { x: face.x + aside, y: face.y + down })
         expect from.distance_to(to) < 30.0
           or dragged(ruin, court, held, from, to) == intended(court, held, foot)
       }

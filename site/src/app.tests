@@ -2,8 +2,8 @@ import random
 import test_tabs { BoundingBox, BrowserTab, css, open_tab, wait }
 import ./helpers { draft_of, made_id, too_hard }
 import ./page_helpers {
-  click_each, draws, enter_workshop, finish_as, floor_of, found_par, ground_of, moves_made,
-  open_page, play_moves, press_at, text_of, tile,
+  click_each, draws, drop, enter_workshop, finish_as, floor_of, found_par, ground_of, is_in_window,
+  moves_made, open_page, play_moves, press_at, pull, text_of, tile,
 }
 
 with test_tabs
@@ -61,8 +61,7 @@ test "the court and every button fit the window, and don't overlap" {
   tiles = tab.bounding_boxes(css(".tile-button"))
   expect not tiles.any(box => box.overlaps(toolbar))
   for box in tiles + tab.bounding_boxes(css(".tools button")) {
-    expect box.x >= 0.0 and box.x + box.width <= F64(width)
-    expect box.y >= 0.0 and box.y + box.height <= F64(height)
+    expect is_in_window(box, width, height)
   }
 }
 
@@ -71,13 +70,6 @@ test "no run of clicks, keys and reloads breaks the page" {
   tab = open_tab("/?court=9")
   tab.run_random_steps(80)
   expect tab.count(css(".drums .drum")) >= 3
-}
-
-fn is_in_window(box: BoundingBox, width: Int, height: Int) -> Bool {
-  box.x >= 0.0
-    and box.x + box.width <= F64(width)
-    and box.y >= 0.0
-    and box.y + box.height <= F64(height)
 }
 
 test "a stack of six drums in the far corner is wholly in the window" {
@@ -237,7 +229,8 @@ test "in a small window, a court can be made with a mouse or a finger, and a dra
       press_at(tab, floor_of("a5"), by_finger: by_finger)
     } else if step == "drag" {
       before = tab.bounding_box(css(".board"))
-      drag_between(tab, (182.7, -20.0), floor_of("c3"), by_finger)
+      pull(tab, (182.7, -20.0), floor_of("c3"), by_finger: by_finger)
+      drop(tab, by_finger: by_finger)
       expect tab.bounding_box(css(".board")) == before
     } else if by_finger {
       tab.tap(step)
@@ -251,19 +244,6 @@ test "in a small window, a court can be made with a mouse or a finger, and a dra
   bring_into_view(tab, "Courts", height, by_finger)
   tab.click("Courts")
   expect tab.is_visible("Make a court")
-}
-
-fn drag_between(tab: BrowserTab, from: (F64, F64), to: (F64, F64), by_finger: Bool) {
-  if by_finger {
-    tab.finger_down(css(".board"), from.0, from.1)
-    tab.finger_move(css(".board"), to.0, to.1)
-    tab.finger_up()
-  } else {
-    tab.point_at(css(".board"), from.0, from.1)
-    tab.pointer_down()
-    tab.point_at(css(".board"), to.0, to.1)
-    tab.pointer_up()
-  }
 }
 
 // The least of windows, those on both sides of each change of layout, and some at random.

@@ -1,8 +1,8 @@
 import test_tabs { css }
-import ./helpers { too_hard }
+import ./helpers { too_hard, too_hard_moves }
 import ./page_helpers {
-  click_each, draws, finish_as, label_of, moves_made, open_page, play_moves, refusal, remark,
-  text_of, tile,
+  click_each, draws, drop, finish_as, label_of, moves_made, open_page, play_moves, pull, refusal,
+  remark, text_of, tile,
 }
 
 with test_tabs
@@ -72,8 +72,7 @@ test "the court that's too hard for the search can be made by hand" {
   tab = open_page("/?workshop")
   for _ in 0..2 { click_each(tab, "More files, More rows, More drums") }
   click_each(tab, "White, a1, Red, d1, Green, g1, Topple")
-  play_moves(tab, "g1>g5 g2<g3 g4<g5 d1>d5 g4>g5 d3<d5 g4<g5 d3>b3")
-  play_moves(tab, "d3<d1 d3>f3 b3<c3 b3>b4 g4>g3 g2>f2 b4<b3 f3<d3")
+  play_moves(tab, too_hard_moves)
   finish_as(tab, "")
   expect tab.address() == "/?court={too_hard()}"
 }
@@ -104,9 +103,8 @@ test "a finger builds by taps, and topples by a drag" {
   tab.tap("Rubble")
   tab.tap(tile("a5"))
   for moves in ["0", "1"] {
-    tab.finger_down(css(".board"), 182.7, -20.0)
-    tab.finger_move(css(".board"), 280.0, 8.0)
-    tab.finger_up()
+    pull(tab, (182.7, -20.0), (280.0, 8.0), by_finger: true)
+    drop(tab, by_finger: true)
     expect moves_made(tab) == moves
     tab.tap("Topple")
   }

@@ -1,12 +1,12 @@
 // Dragging needs a real layout, so these run in Chromium. Points are in the picture's own units.
 import random
-import test_tabs { BrowserTab, css, wait }
+import test_tabs { css }
 import ./draft { Draft }
 import ./helpers { all_moves, design_of, hidden_rubble_draft }
 import ./notation { spot_name }
 import ./page_helpers {
-  click_tiles, draws, finish_as, floor_of, found_par, ground_of, moves_made, open_page, press_at,
-  refusal, remark, tile,
+  click_tiles, draws, drop, finish_as, floor_of, found_par, ground_of, moves_made, open_page,
+  press_at, pull, refusal, remark, tile,
 }
 
 with test_tabs
@@ -15,17 +15,6 @@ const board = ".board"
 
 // The second court has an upside-down column on e1.
 const top_of_e1 = (365.0, -25.0)
-
-fn pull(tab: BrowserTab, from: (F64, F64), to: (F64, F64)) {
-  tab.point_at(css(board), from.0, from.1)
-  tab.pointer_down()
-  tab.point_at(css(board), to.0, to.1)
-}
-
-fn drop(tab: BrowserTab) {
-  tab.pointer_up()
-  wait(2s)
-}
 
 test "a push topples a stack, and dragging the far drum back raises it, in a window of any shape" {
   (width, height) = each((1400, 600), (390, 800))
@@ -118,12 +107,10 @@ test "a drag can start on a badge, and end outside the board" {
 
 test "a finger drags too, and a second finger doesn't take over" {
   tab = open_page("/?court=3", pace: :animated(5))
-  tab.finger_down(css(board), 192.7, 165.0)
-  tab.finger_move(css(board), 10.0, 120.0)
+  pull(tab, (192.7, 165.0), (10.0, 120.0), by_finger: true)
   tab.finger_down(css(board), 101.0, 145.0, finger: 2)
   tab.finger_up(finger: 2)
-  tab.finger_up()
-  wait(2s)
+  drop(tab, by_finger: true)
   expect draws(tab, ". . / . . / . wcw2w1") and moves_made(tab) == "1"
 }
 

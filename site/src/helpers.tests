@@ -99,10 +99,12 @@ pub fn ann_and_bo() -> Text {
   made_id(draft_of("c1>a1 b1<a1 b1>b2 b2<b1 b2>c2"), "<b>Ann & Bo's</b> 柱?#")
 }
 
-// A draft that's too hard for the search. Its maker took 16 moves, and 14 will do.
+// These make a ruin that's too hard for the search. Its maker took 16 moves, and 14 will do.
+pub const too_hard_moves =
+  "g1>g5 g2<g3 g4<g5 d1>d5 g4>g5 d3<d5 g4<g5 d3>b3 d3<d1 d3>f3 b3<c3 b3>b4 g4>g3 g2>f2 b4<b3 f3<d3"
+
 pub fn too_hard_draft(later_steps: Str = "") -> Draft {
-  moves = "g1>g5 g2<g3 g4<g5 d1>d5 g4>g5 d3<d5 g4<g5 d3>b3 d3<d1 d3>f3 b3<c3 b3>b4 g4>g3 g2>f2 b4<b3 f3<d3"
-  draft_of("{moves} {later_steps}", design: design_of(7, 7, 5, "a1 d1 g1"))
+  draft_of("{too_hard_moves} {later_steps}", design: design_of(7, 7, 5, "a1 d1 g1"))
 }
 
 pub fn too_hard(name: Str = "") -> Text { made_id(too_hard_draft(), name) }

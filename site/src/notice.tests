@@ -1,13 +1,10 @@
-import test_tabs { BrowserTab, css, open_tab, role }
+import test_tabs { css, open_tab, role }
 import ./helpers { ann_and_bo }
-import ./page_helpers { click_tiles, moves_made, open_page, text_of }
+import ./page_helpers { announces, click_tiles, moves_made, open_page, text_of }
 
 with test_tabs
 
-// Whether the notice is in sight, and is what a screen reader announces.
-fn says_so(tab: BrowserTab) -> Bool {
-  tab.texts(role(:alert)).has("That link doesn't name a court.")
-}
+const bad_link = "That link doesn't name a court."
 
 test "a bad link opens the court that was played last, and says so until a move" {
   id = ann_and_bo()
@@ -24,27 +21,28 @@ test "a bad link opens the court that was played last, and says so until a move"
   tab = open_tab("/?court=3")
   tab.click("Mute")
   tab.visit("/?{query}")
-  expect text_of(tab, "h2") == "3 Around the Corner" and says_so(tab)
+  expect text_of(tab, "h2") == "3 Around the Corner" and announces(tab, bad_link)
   tab.click("Courts")
-  expect tab.count(css(".court")) == 18 and says_so(tab)
+  expect tab.count(css(".court")) == 18 and announces(tab, bad_link)
   tab.click(css("#court-3"))
   click_tiles(tab, "d3 a3")
   tab.press("h")
-  expect says_so(tab)
+  expect announces(tab, bad_link)
   click_tiles(tab, "d3 b3")
-  expect moves_made(tab) == "1" and not says_so(tab)
+  expect moves_made(tab) == "1" and not announces(tab, bad_link)
 }
 
 test "another court ends the notice too" {
   tab = open_tab("/?court=19")
-  expect text_of(tab, "h2") == "1 Rewind" and says_so(tab)
+  expect text_of(tab, "h2") == "1 Rewind" and announces(tab, bad_link)
   tab.click("Courts")
   tab.click(css("#court-2"))
-  expect not says_so(tab)
+  expect not announces(tab, bad_link)
 }
 
 test "a good link says nothing of the kind, and nor does a visit that names no court" {
-  expect not says_so(open_tab(each("/", "/?from=home-made-games", "/?court=3", "/?court=quake-07")))
+  tab = open_tab(each("/", "/?from=home-made-games", "/?court=3", "/?court=quake-07"))
+  expect not announces(tab, bad_link)
 }
 
 test "both notices can be read at once, over a list of courts that has scrolled" {

@@ -1,4 +1,4 @@
-import test_tabs { BrowserTab, becomes_true, css, open_blank_tab, wait }
+import test_tabs { BoundingBox, BrowserTab, becomes_true, css, open_blank_tab, role, wait }
 import ./court { Court }
 import ./draft { Draft }
 import ./draft_text
@@ -10,7 +10,7 @@ import ./notation { spot_name }
 pub const progress_key = "columns-that-fall-upward"
 pub const draft_key = "columns-that-fall-upward.draft"
 
-// Drawing each drum's flight would take most of a test's time, above all in Chromium.
+// Drawing each drum's flight would take most of a test's time. Only Chromium can be still.
 pub type Pace = still | animated(frames_a_second: Int)
 
 // Opens a tab on a browser that has saved `progress`, which is JSON, and `draft`. A test that makes
@@ -91,17 +91,47 @@ pub fn floor_of(name: Str, east: F64 = 0.0, south: F64 = 0.0) -> (F64, F64) {
   (91.35 * x - 40.67 * y, 25.6 * x + 57.49 * y)
 }
 
+fn put_down(tab: BrowserTab, point: (F64, F64), by_finger: Bool) {
+  if by_finger { return tab.finger_down(css(".board"), point.0, point.1) }
+  tab.point_at(css(".board"), point.0, point.1)
+  tab.pointer_down()
+}
+
+fn lift(tab: BrowserTab, by_finger: Bool) {
+  if by_finger { tab.finger_up() } else { tab.pointer_up() }
+}
+
 // Clicks or taps whatever is at a point of the picture.
 pub fn press_at(tab: BrowserTab, point: (F64, F64), by_finger: Bool = false) {
+  put_down(tab, point, by_finger)
+  lift(tab, by_finger)
+}
+
+// Drags from one point of the picture to another, and keeps hold.
+pub fn pull(tab: BrowserTab, from: (F64, F64), to: (F64, F64), by_finger: Bool = false) {
+  put_down(tab, from, by_finger)
   if by_finger {
-    tab.finger_down(css(".board"), point.0, point.1)
-    tab.finger_up()
+    tab.finger_move(css(".board"), to.0, to.1)
   } else {
-    tab.point_at(css(".board"), point.0, point.1)
-    tab.pointer_down()
-    tab.pointer_up()
+    tab.point_at(css(".board"), to.0, to.1)
   }
 }
+
+// Ends a drag, and waits for the dust to settle.
+pub fn drop(tab: BrowserTab, by_finger: Bool = false) {
+  lift(tab, by_finger)
+  wait(2s)
+}
+
+pub fn is_in_window(box: BoundingBox, width: Int, height: Int) -> Bool {
+  box.x >= 0.0
+    and box.x + box.width <= F64(width)
+    and box.y >= 0.0
+    and box.y + box.height <= F64(height)
+}
+
+// Whether a notice is in sight, and is what a screen reader announces.
+pub fn announces(tab: BrowserTab, notice: Str) -> Bool { tab.texts(role(:alert)).has(notice) }
 
 pub fn text_of(tab: BrowserTab, selector: Str) -> Text { tab.texts(css(selector)).join("|") }
 

@@ -1,5 +1,7 @@
 import test_tabs { BrowserTab, css, open_tab, role, wait }
-import ./page_helpers { click_tiles, draws, moves_made, open_page, progress_key, text_of }
+import ./page_helpers {
+  announces, click_tiles, draws, is_in_window, moves_made, open_page, progress_key, text_of,
+}
 
 with test_tabs
 
@@ -55,50 +57,47 @@ test "the game can still be played when nothing can be saved" {
 }
 
 const damaged = `{"best": {"1": 1, "2": 2, "3": "x"}}`
-const notice = "Your saved progress couldn't be read, so the game has started afresh."
-
-// Whether the notice is in sight, and is what a screen reader announces.
-fn says_so(tab: BrowserTab) -> Bool { tab.texts(role(:alert)).has(notice) }
+const lost_progress = "Your saved progress couldn't be read, so the game has started afresh."
 
 test "a player is told that their progress couldn't be read, until they move" {
   tab = open_page("/?court=3", progress: damaged, pace: :animated(60))
-  expect says_so(tab) and tab.stored(:local, "{progress_key}.unread") == damaged
+  expect announces(tab, lost_progress) and tab.stored(:local, "{progress_key}.unread") == damaged
   click_tiles(tab, "d3 b3")
-  expect moves_made(tab) == "1" and not tab.is_visible(notice)
+  expect moves_made(tab) == "1" and not tab.is_visible(lost_progress)
   tab.reload()
-  expect moves_made(tab) == "1" and not tab.is_visible(notice)
+  expect moves_made(tab) == "1" and not tab.is_visible(lost_progress)
   expect tab.stored(:local, "{progress_key}.unread") == damaged
 }
 
 test "nothing of the kind is said on a first visit, or when what's saved can be read" {
   tab = open_page("/?court=3", progress: each<Str?>(none, `{"best": {"1": 1}}`))
-  expect not tab.is_visible(notice)
+  expect not tab.is_visible(lost_progress)
   tab.reload()
-  expect not tab.is_visible(notice)
+  expect not tab.is_visible(lost_progress)
 }
 
 test "the notice outlasts all that a player can do, short of a move or another court" {
   set_time_limit(120s)
   is_full = each(false, true)
   tab = open_page("/?court=3", progress: damaged, is_storage_full: is_full, pace: :animated(60))
-  expect says_so(tab)
+  expect announces(tab, lost_progress)
   for key in ["m", "h", "z", "y", "r", "?", "escape", "c"] {
     tab.press(key)
-    expect says_so(tab)
+    expect announces(tab, lost_progress)
   }
 
   // A dialog hides the rest of the page from a screen reader.
-  expect tab.has_text(css("dialog"), notice) and text_of(tab, ".detail") == "0 of 54 stars"
+  expect tab.has_text(css("dialog"), lost_progress) and text_of(tab, ".detail") == "0 of 54 stars"
   tab.click(css("#court-3"))
   click_tiles(tab, "d3 a3")
-  expect says_so(tab) and moves_made(tab) == "0"
+  expect announces(tab, lost_progress) and moves_made(tab) == "0"
   tab.reload()
-  expect says_so(tab)
+  expect announces(tab, lost_progress)
 
   if each(true, false) { click_tiles(tab, "d3 b3") } else { choose_court(tab, 4) }
-  expect not tab.is_visible(notice)
+  expect not tab.is_visible(lost_progress)
   choose_court(tab, 3)
-  expect not tab.is_visible(notice)
+  expect not tab.is_visible(lost_progress)
 }
 
 fn choose_court(tab: BrowserTab, number: Int) {
@@ -109,28 +108,26 @@ fn choose_court(tab: BrowserTab, number: Int) {
 test "any text that can't be read brings the notice, and another court ends it" {
   text = each("", "null", "[]", `{"best": {"1"`, `{"unfinished": {"3": 7}}`)
   tab = open_page("/?court=3", progress: text)
-  expect says_so(tab)
+  expect announces(tab, lost_progress)
   if each(true, false) { tab.visit("/?court=4") } else { choose_court(tab, 4) }
-  expect not tab.is_visible(notice)
+  expect not tab.is_visible(lost_progress)
 }
 
 test "a text that goes bad while the page is open loses nothing, so nothing is said" {
   tab = open_page("/?court=3", progress: `{"best": {"1": 1}}`)
   tab.store(:local, progress_key, damaged, is_heard: each(true, false))
-  expect not tab.is_visible(notice)
+  expect not tab.is_visible(lost_progress)
   click_tiles(tab, "d3 b3")
   tab.reload()
   tab.click("Courts")
-  expect not tab.is_visible(notice) and text_of(tab, ".detail") == "3 of 54 stars"
+  expect not tab.is_visible(lost_progress) and text_of(tab, ".detail") == "3 of 54 stars"
 }
 
 test "the notice is in the window, even over a list of courts that has scrolled" {
   (width, height) = each((320, 568), (844, 390), (1400, 700))
   tab = open_page("/?court=18", progress: damaged, size: (width, height))
   for _ in 0..2 {
-    box = tab.bounding_box(role(:alert))
-    expect box.x >= 0.0 and box.x + box.width <= F64(width)
-    expect box.y >= 0.0 and box.y + box.height <= F64(height)
+    expect is_in_window(tab.bounding_box(role(:alert)), width, height)
     tab.press("c")
   }
 }
