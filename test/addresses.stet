@@ -14,7 +14,7 @@ import /site/src/grid { Spot, line_between }
 import /site/src/levels { Level }
 import /site/src/made
 import /site/src/quake
-import /site/src/solver { Search }
+import /site/src/solver { solve }
 
 // What Finish wrote for the drafts below when the workshop was first published. These have to open
 // whatever it writes for them now.
@@ -32,7 +32,10 @@ fn batches() -> List<Batch> {
     Batch { ids: numbers(7501, 9999), fingerprint: "ec7872e8dbc9772b" },
     Batch { ids: days("2027-01-01", 1461), fingerprint: "76a42c05efa4b2e6" },
     Batch { ids: first_made_ids.lines().map(id => "{id}"), fingerprint: "e201ebd7dc72d480" },
-    Batch { ids: List.filled_by(200, seed => random_draft_id(seed)), fingerprint: "170131373218d493" },
+    Batch {
+      ids: List.filled_by(200, seed => random_draft_id(seed)),
+      fingerprint: "170131373218d493",
+    },
   ]
 }
 
@@ -88,13 +91,7 @@ fn random_draft_id(seed: Int) -> Text {
   made.id_of(draft.design, draft.way_home() else panic("its way home is blocked"), "Court {seed}")
 }
 
-fn with_par(level: Level) -> Level {
-  var search = Search(level.ruin.court, solver.search_limit)
-  made.settled(
-    level,
-    if search.advance(solver.search_limit) is :found(route) { route } else { none },
-  )
-}
+fn with_par(level: Level) -> Level { made.settled(level, solve(level.ruin.court)) }
 
 fn open(id: Str) -> Opened {
   found = levels.find(id) else quake.find(id) else made.find(id).map(level => with_par(level))
@@ -116,7 +113,7 @@ fn describe(level: Level) -> Text {
 }
 
 fn fault_of(level: Level) -> Text? {
-  var court = copy level.ruin.court, search = Search(level.ruin.court, 250_000)
+  var court = copy level.ruin.court
   for move in level.solution {
     court.play(move) catch _ { return "refuses its own solution" }
   }
@@ -125,8 +122,8 @@ fn fault_of(level: Level) -> Text? {
   is_quake = levels.find(level.id) is none and not made.is_made(level.id)
   if is_quake and level.par() < 7 { return "is too easy" }
   if level.par_kind == :at_most { return none }
-  :found(route) = search.advance(250_000) else return "has no hint"
-  if route.size != level.par() { return "has a par that isn't the fewest moves" }
+  way = solve(level.ruin.court, limit: 250_000) else return "has no hint"
+  if way.size != level.par() { return "has a par that isn't the fewest moves" }
   none
 }
 

@@ -5,7 +5,7 @@ import ./helpers {
 }
 import ./made
 import ./notation { write_moves }
-import ./solver
+import ./solver { solve }
 import ./ways
 
 test "size, height and columns can be changed only before the first move, even if it stands again" {
@@ -127,8 +127,7 @@ test "a draft agrees with a plain court, is saved whole, and finishes as it look
 
   expect draft_text.read(draft_text.write(draft, "Mine")) == (draft, "Mine")
 
-  var search = solver.Search(court, solver.search_limit)
-  found = if search.advance(solver.search_limit) is :found(route) { route } else { none }
+  found = solve(court)
   way = draft.way_home() else found else return
   level = made.finished(draft, way, "Mine") else return
   expect made.find(level.id) == level

@@ -4,7 +4,7 @@ import ./court { Court }
 import ./helpers { all_moves }
 import ./notation { write_moves }
 import ./page_helpers { draws_court, moves_made, open_page, play_moves }
-import ./solver { Search }
+import ./solver { solve }
 
 with test_tabs
 
@@ -50,9 +50,7 @@ fn ModelSave.keep(edit self, model: ModelTab) {
 fn moves_for(deed: Deed, court: Court) -> List<Move> {
   if court.is_restored() { return [] }
   if deed is :move(pick) { return [all_moves(court)[pick % all_moves(court).size]] }
-  var search = Search(court, 100_000)
-  :found(route) = search.advance(100_000) else panic("the court can't be finished")
-  route
+  solve(court, limit: 100_000) else panic("the court can't be finished")
 }
 
 fn take_turn(tab: BrowserTab, edit model: ModelTab, edit save: ModelSave, deed: Deed) {

@@ -1,5 +1,5 @@
 import ./helpers { ruin_of }
-import ./solver { Search }
+import ./solver { solve }
 
 // Links and scores depend on these, so if one differs, mend the code. There's one of each temple
 // here, and test/addresses.stet has the rest.
@@ -39,10 +39,10 @@ test "an earthquake can be run backward, in no fewer moves than its par, which i
   set_time_limit(120s)
   for number in 1..=60 {
     level = numbered(number)
-    var court = copy level.ruin.court, search = Search(level.ruin.court, 100_000)
+    var court = copy level.ruin.court
     for move in level.solution { court.play(move) }
     expect court.is_restored() and level.par() >= 6
-    expect search.advance(100_000) is :found(route) and route.size == level.par()
+    expect solve(level.ruin.court, limit: 100_000)?.size == level.par()
   }
 }
 

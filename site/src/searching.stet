@@ -12,5 +12,5 @@ pub fn shortest_way(court: Court) -> List<Move>? {
     outcome = search.advance(effort)
   }
 
-  if outcome is :found(route) { route } else { none }
+  if outcome is :found(way) { way } else { none }
 }

@@ -86,7 +86,7 @@ pub fn Search.advance(edit self, effort: Int) -> Outcome {
     has_ended_ring = @floods[@turn].spread(@layout)
     for visit in @floods[@turn].visits[known..] {
       if @floods[1 - @turn].indexes.has(visit.position) {
-        return :found(@route_through(visit.position))
+        return :found(@way_through(visit.position))
       }
     }
 
@@ -99,6 +99,13 @@ pub fn Search.advance(edit self, effort: Int) -> Outcome {
   :searching
 }
 
-fn Search.route_through(self, meeting: Position) -> List<Move> {
+fn Search.way_through(self, meeting: Position) -> List<Move> {
   @floods[0].way_back(meeting).reversed().map(move => move.rewound()) + @floods[1].way_back(meeting)
+}
+
+// Searches to the end without a pause, as a test can. The page has searching.stet instead.
+pub fn solve(court: Court, limit: Int = search_limit) -> List<Move>? {
+  var search = Search(court, limit), outcome = Outcome.searching
+  while outcome == :searching { outcome = search.advance(limit + 1) }
+  if outcome is :found(way) { way } else { none }
 }

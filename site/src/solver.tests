@@ -4,10 +4,8 @@ import ./levels { Level, levels }
 import ./made
 import ./quake
 
-fn solve(court: Court, limit: Int = 200_000) -> Outcome {
-  var search = Search(court, limit)
-  search.advance(limit)
-}
+// This is less than the page's own limit, so that these courts are solved with room to spare.
+const low_limit = 200_000
 
 fn can_restore(court: Court, moves: Int) -> Bool {
   court.is_restored()
@@ -17,10 +15,10 @@ fn can_restore(court: Court, moves: Int) -> Bool {
 test "each level's par is the fewest moves that restore it" {
   set_time_limit(120s)
   for level in levels {
-    :found(route) = solve(level.ruin.court) else panic("{level.name} wasn't solved")
+    way = solve(level.ruin.court, limit: low_limit) else panic("{level.name} wasn't solved")
     var court = level.ruin.court
-    for move in route { court.play(move) }
-    expect court.is_restored() and route.size == level.par()
+    for move in way { court.play(move) }
+    expect court.is_restored() and way.size == level.par()
   }
 }
 
@@ -67,9 +65,9 @@ test "nor can it beat a made court's par, if that's called the fewest" (
   }
 
   level = made.find(made_id(draft, "")) else return
-  :found(route) = solve(level.ruin.court) else panic("it wasn't solved")
-  expect made.settled(level, route).par_kind == :fewest
-  expect_unbeatable(made.settled(level, route))
+  way = solve(level.ruin.court, limit: low_limit) else panic("it wasn't solved")
+  expect made.settled(level, way).par_kind == :fewest
+  expect_unbeatable(made.settled(level, way))
 }
 
 fn expect_unbeatable(level: Level) {
@@ -89,17 +87,17 @@ test "trying every move finds nothing shorter than the search does" (choices: [u
     court.play(moves[choice % moves.size])
   }
 
-  :found(route) = solve(court) else panic("it wasn't solved")
-  expect can_restore(court, route.size)
-  expect route.is_empty() or not can_restore(court, route.size - 1)
+  way = solve(court, limit: low_limit) else panic("it wasn't solved")
+  expect can_restore(court, way.size)
+  expect way.is_empty() or not can_restore(court, way.size - 1)
 }
 
 test "a search that's done a little at a time finds the same way" {
-  var search = Search(levels[8].ruin.court, 200_000), outcome = Outcome.searching
+  var search = Search(levels[8].ruin.court, low_limit), outcome = Outcome.searching
   while outcome == :searching { outcome = search.advance(1) }
-  expect outcome == solve(levels[8].ruin.court)
+  expect outcome is :found(way) and solve(levels[8].ruin.court, limit: low_limit) == way
 }
 
-expect solve(court_of("Ww1wc .")) == :found([])
-expect solve(court_of("Ww1 . wc")) == :gave_up
-expect solve(levels[17].ruin.court, limit: 500) == :gave_up
+expect solve(court_of("Ww1wc .")) is some([])
+expect solve(court_of("Ww1 . wc")) is none
+expect solve(levels[17].ruin.court, limit: 500) is none

@@ -3,7 +3,7 @@ import ./helpers { court_of, wander }
 import ./levels { levels }
 import ./notation { read_moves, write_moves }
 import ./quake
-import ./solver { Search }
+import ./solver { solve }
 
 fn moves_of(text: Str) -> List<Move> { read_moves(text) else panic("those aren't moves") }
 
@@ -53,8 +53,7 @@ test "hints lead home in no more moves than the first said, however the search f
   var game = Game.replay(level.ruin.court, wander(level.ruin.court, seed % 20, seed))
   var dice = random.new(seed), way = List<Move>(), most = level.par() + game.moves.size
   while not game.court.is_restored() {
-    var search = Search(game.court, dice.below(2) * 3000)
-    found: List<Move>? = if search.advance(3000) is :found(route) { route } else { none }
+    found = solve(game.court, limit: dice.below(2) * 3000)
     way = choose(game, level.solution, way, found)
     expect way.size <= most and (found is none or found == way)
     most = way.size - 1
