@@ -188,6 +188,18 @@ test "Remove asks first, and the link lists the court again with its score and i
   expect made_cards(tab) == "First|Best 3 · Par 3|Second|Par 3" and moves_made(tab) == "1"
 }
 
+test "a court that's removed from the workshop isn't brought back by a reload there" {
+  tab = open_page("/?workshop")
+  play_moves(tab, "c1>c3")
+  finish_as(tab, "Trial")
+  enter_workshop(tab)
+  tab.click("Courts")
+  remove(tab, "Trial")
+  tab.reload()
+  tab.click("Courts")
+  expect tab.count(css(".made")) == 0
+}
+
 // Made courts that are named by their numbers.
 fn numbered_ids(count: Int) -> List<Text> {
   List.filled_by(count, i => made_id(draft_of("c1>c3"), "No. {i}"))

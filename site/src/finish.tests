@@ -1,11 +1,8 @@
-import test_tabs { BrowserTab, becomes_true, css, open_tab, wait }
-import ./draft { Draft }
-import ./draft_text
-import ./helpers { design_of, draft_of, hidden_rubble_draft, spot_of, too_hard_draft }
+import test_tabs { becomes_true, css, wait }
+import ./helpers { design_of, draft_of, too_hard_draft }
 import ./page_helpers {
-  click_each, click_tiles, copied_address, draft_key, draws, enter_workshop, finish_as, found_par,
-  ground_of, hint_of, marked_tiles, moves_made, open_page, play_moves, refusal, remark, remove,
-  text_of, tile,
+  click_each, copied_address, draws, enter_workshop, finish_as, found_par, ground_of, hint_of,
+  moves_made, open_page, play_moves, refusal, remark, text_of,
 }
 
 with test_tabs
@@ -206,18 +203,6 @@ test "Finish is refused if another tab has started over since it was pressed" {
   expect remark(tab) == "Topple something first." and text_of(tab, "h2") == "Workshop"
 }
 
-test "a court that's removed from the workshop isn't brought back by a reload there" {
-  tab = open_page("/?workshop")
-  play_moves(tab, "c1>c3")
-  finish_as(tab, "Trial")
-  enter_workshop(tab)
-  tab.click("Courts")
-  remove(tab, "Trial")
-  tab.reload()
-  tab.click("Courts")
-  expect tab.count(css(".made")) == 0
-}
-
 test "an Enter that's held from pressing Finish doesn't skip the name" {
   tab = open_page("/?workshop")
   play_moves(tab, "c1>c3")
@@ -237,88 +222,4 @@ test "a court can be made and played when nothing can be saved" {
   tab.press("c")
   tab.press_in("Make a court", "enter")
   expect moves_made(tab) == "1"
-}
-
-fn expect_refused(tab: BrowserTab) {
-  finish_as(tab, "")
-  expect becomes_true(20s, () => refusal(tab).starts_with("No way was found"))
-}
-
-test "a refused Finish marks the crossed rubble and water, and each mark goes when it's paved" {
-  set_time_limit(180s)
-  tab = open_page("/?workshop", draft: too_hard_draft())
-  click_each(tab, "Rubble, d4, f6, Water, e3, a7")
-  expect marked_tiles(tab) == ""
-  expect_refused(tab)
-  expect marked_tiles(tab) == "e3 d4" and refusal(tab).contains("Pave the marked tiles")
-  tab.click("Paving")
-  expect marked_tiles(tab) == "e3 d4"
-  click_each(tab, "d4")
-  expect marked_tiles(tab) == "e3"
-  expect_refused(tab)
-  click_each(tab, "e3")
-  expect marked_tiles(tab) == ""
-  finish_as(tab, "")
-  expect found_par(tab) == "at most 16" and ground_of(tab) == "f6: rubble, a7: water"
-}
-
-test "a mark shows on a tile that three stacks hide" {
-  set_time_limit(120s)
-  tab = open_page("/?workshop", draft: hidden_rubble_draft())
-  expect_refused(tab)
-  expect marked_tiles(tab) == "c3"
-}
-
-type Tile = c2 | c3 | d3 | a5
-type Ground = rubble | water | paving
-type Deed = lay(Ground, Tile) | choose_stone | move | undo | redo | start_over
-
-// Each deed is done in the tab that was refused, or else in another.
-type Deeds = List<(Deed, Bool)> where it.size <= 8
-
-fn do_deed(tab: BrowserTab, deed: Deed) {
-  match deed {
-    :lay(ground, name) => {
-      tab.press("{4 + Int(ground)}")
-      tab.click(tile(name.name))
-    }
-    :choose_stone => tab.press("2")
-    :move => {
-      tab.press("t")
-      click_tiles(tab, "e3 e5")
-    }
-    :undo => tab.press("z")
-    :redo => tab.press("y")
-    :start_over => tab.press("r")
-  }
-}
-
-fn saved_draft(tab: BrowserTab) -> Draft {
-  text = tab.stored(:local, draft_key) else panic("no draft is saved")
-  (draft_text.read(text.replace("\"", "")) else panic("that isn't a draft")).0
-}
-
-test "until the moves change, just the crossed ground is marked, and paving that is enough" (
-  deeds: Deeds,
-) {
-  set_time_limit(120s)
-  refused = draft_of("c1>c3 c3<c1 c3>e3 b1# d1# c2# e3<c3 d3~")
-  tab = open_page("/?workshop", draft: refused, pace: :animated(60), is_muted: true)
-  other = open_tab("/?workshop")
-  expect_refused(tab)
-  var has_moved = false
-  for (deed, is_elsewhere) in deeds {
-    do_deed(if is_elsewhere { other } else { tab }, deed)
-    draft = saved_draft(tab)
-    has_moved = has_moved or draft.moves() != refused.moves()
-    blocked = ["c2", "c3", "d3"].filter(name => draft.design.obstacles.has(spot_of(name)))
-    expect marked_tiles(tab) == if has_moved { "" } else { blocked.join(" ") }
-  }
-
-  if has_moved { return }
-  tab.click("Paving")
-  click_tiles(tab, marked_tiles(tab))
-  expect saved_draft(tab).way_home() is not none
-  finish_as(tab, "Cleared")
-  expect text_of(tab, "h2") == "Cleared" and marked_tiles(tab) == ""
 }

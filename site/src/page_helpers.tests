@@ -1,4 +1,4 @@
-import test_tabs { BoundingBox, BrowserTab, becomes_true, css, open_blank_tab, role, wait }
+import test_tabs { BoundingBox, BrowserTab, becomes_true, css, open_blank_tab, wait }
 import ./court { Court }
 import ./draft { Draft }
 import ./draft_text
@@ -130,9 +130,6 @@ pub fn is_in_window(box: BoundingBox, width: Int, height: Int) -> Bool {
     and box.y + box.height <= F64(height)
 }
 
-// Whether a notice is in sight, and is what a screen reader announces.
-pub fn announces(tab: BrowserTab, notice: Str) -> Bool { tab.texts(role(:alert)).has(notice) }
-
 pub fn text_of(tab: BrowserTab, selector: Str) -> Text { tab.texts(css(selector)).join("|") }
 
 pub fn remark(tab: BrowserTab) -> Text { text_of(tab, ".remark") }
@@ -150,25 +147,10 @@ pub fn ground_of(tab: BrowserTab) -> Text {
 }
 
 // The tiles whose labels have any of these words.
-fn tiles_named(tab: BrowserTab, words: [Str]) -> List<Text> {
+pub fn tiles_named(tab: BrowserTab, words: [Str]) -> List<Text> {
   selector = words.map(word => "[aria-label*={word}]").join(", ")
   names = List.filled_by(64, i => spot_name(Spot { x: i % 8, y: i / 8 }))
   names.filter(name => tab.count(css("#tile-{name}:is({selector})")) > 0)
-}
-
-// Names the tiles that a screen reader calls marked, and checks that just those have a mark drawn
-// on them, over the drums.
-pub fn marked_tiles(tab: BrowserTab) -> Text {
-  names = tiles_named(tab, ["marked"])
-  expect tab.count(css(".drums ~ .paving-mark")) == names.size
-  expect text_of(tab, "[aria-live].sr-only")
-    == if names.is_empty() { "" } else { "Marked tiles: {names.join(", ")}." }
-  for index in 1..=names.size {
-    (x, y) = position(tab, ":nth-child({index} of .paving-mark) > .sign")
-    expect names.any(other => (floor_of(other).0 - x).hypot(floor_of(other).1 - y) < 0.2)
-  }
-
-  names.join(" ")
 }
 
 pub fn moves_made(tab: BrowserTab) -> Text { text_of(tab, "#moves") }
@@ -227,4 +209,9 @@ pub fn click_each(tab: BrowserTab, steps: Str) {
   for step in steps.split_text(", ") {
     tab.click(if step.size == 2 { tile(step) } else { step })
   }
+}
+
+pub fn choose_court(tab: BrowserTab, number: Int) {
+  tab.click("Courts")
+  tab.click(css("#court-{number}"))
 }

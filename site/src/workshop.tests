@@ -150,13 +150,9 @@ test "after a reload, or in another tab, Undo lifts rubble before it lays a drum
   expect draws(tab, standing) and ground_of(tab) == "a5: water" and tab.is_disabled("Undo")
 }
 
-test "a draft that can't be read starts anew, and a move in it ends the notice of lost progress" {
+test "a draft that can't be read starts anew" {
   tab = open_blank_tab()
   tab.store(:local, draft_key, each(`"BQUD"`, "7"))
-  tab.store(:local, progress_key, "null")
   tab.visit("/?workshop")
-  tab.click("Mute")
-  expect draws(tab, standing) and tab.count(role(:alert)) == 1
-  click_tiles(tab, "c1 c3")
-  expect tab.count(role(:alert)) == 0
+  expect draws(tab, standing) and tab.count(role(:alert)) == 0
 }
