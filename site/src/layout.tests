@@ -1,6 +1,6 @@
 // How the page fits its window.
 import random
-import test_tabs { BoundingBox, BrowserTab, css, open_tab, wait }
+import test_tabs { BoundingBox, BrowserTab, css, wait }
 import ./helpers { draft_of, made_id, too_hard }
 import ./page_helpers {
   click_each, draws, drop, enter_workshop, finish_as, floor_of, found_par, ground_of, is_in_window,
@@ -9,15 +9,68 @@ import ./page_helpers {
 
 with test_tabs
 
-test "the court and every button fit the window, and don't overlap" {
-  (width, height) = each((320, 568), (390, 800), (800, 360), (820, 1100), (1440, 800))
-  tab = open_tab("/?court=15")
-  tab.resize(width, height)
-  toolbar = tab.bounding_box(css(".toolbar"))
-  tiles = tab.bounding_boxes(css(".tile-button"))
-  expect not tiles.any(box => box.overlaps(toolbar))
-  for box in tiles + tab.bounding_boxes(css(".tools button")) {
-    expect is_in_window(box, width, height)
+// A laptop, and two phones each way up. The slowest tests try just these.
+const common_windows: List<(Int, Int)> = [
+  (1400, 700), (390, 844), (844, 390), (320, 568), (568, 320),
+]
+
+// The whole page fits in each of these.
+const roomy_windows = common_windows + [
+  (360, 640), (390, 800), (667, 375), (730, 485), (800, 360), (820, 1100), (900, 600), (1050, 700),
+  (1280, 800), (1440, 800), (2560, 1080),
+]
+
+// In these it may have to scroll.
+const small_windows = [(512, 384), (360, 350), (320, 256)]
+
+// The least of windows, those on both sides of each change of layout, and some at random.
+fn many_windows() -> List<(Int, Int)> {
+  var sizes = List<(Int, Int)>(), dice = random.new(1)
+  for width in [320, 400, 463, 464, 511, 512, 608, 704, 897] {
+    for height in [256, 320, 384, 410, 450, 481, 515] { sizes.push((width, height)) }
+  }
+
+  for _ in 0..20 { sizes.push((320 + dice.below(800), 256 + dice.below(400))) }
+  sizes
+}
+
+fn has_room_for_court(tab: BrowserTab) -> Bool {
+  box = tab.bounding_box(css(".board"))
+  box.width >= 200.0 and box.height >= 200.0 and not tab.overflows_horizontally(css("html"))
+}
+
+fn is_scrollable(tab: BrowserTab, height: Int) -> Bool {
+  tab.bounding_box(css("html")).height > F64(height) + 0.5
+}
+
+fn are_apart(boxes: [BoundingBox]) -> Bool {
+  boxes.all(box => boxes.count(other => other.overlaps(box)) == 1)
+}
+
+// The court, the heading and the buttons are all in the window, and none covers another.
+fn expect_fit(tab: BrowserTab, width: Int, height: Int) {
+  court = tab.bounding_boxes(css(".tile-button, .drums .drum"))
+  controls = tab.bounding_boxes(css("h2, .score, .toolbar button, .remark"))
+  covers = tab.bounding_boxes(css("h1, h2, .score, .toolbar"))
+  expect has_room_for_court(tab) and are_apart(controls)
+  expect (court + controls).all(box => is_in_window(box, width, height))
+  expect not court.any(box => covers.any(cover => cover.overlaps(box)))
+}
+
+fn expect_fit_in_roomy_windows(tab: BrowserTab) {
+  for (width, height) in roomy_windows {
+    tab.resize(width, height)
+    expect_fit(tab, width, height)
+  }
+}
+
+test "a game and the workshop fit a roomy window, and don't scroll" {
+  set_time_limit(120s)
+  tab = open_page(each("/?workshop", "/?court=15", "/?court=16"))
+  for (width, height) in roomy_windows {
+    tab.resize(width, height)
+    expect_fit(tab, width, height)
+    expect not is_scrollable(tab, height)
   }
 }
 
@@ -25,11 +78,8 @@ test "a stack of six drums in the far corner is wholly in the window" {
   tab = open_page("/?court=16", pace: :animated(2))
   play_moves(tab, "b1<b2 d3<e3 d3>d2 c2<d2 c2>b2 b1>a1 b1<b5 b1>f1 a1<f1")
   expect (tab.attribute(tile("a1"), "aria-label") else "").split(',').list().size == 6
-  for (width, height) in [(1400, 700), (844, 390), (390, 844)] {
-    tab.resize(width, height)
-    boxes = tab.bounding_boxes(css(".drums .drum"))
-    expect boxes.size == 9 and boxes.all(box => is_in_window(box, width, height))
-  }
+  expect tab.count(css(".drums .drum")) == 9
+  expect_fit_in_roomy_windows(tab)
 }
 
 // Each of these stacks on a1 takes up the whole of the back row, so there can be none taller.
@@ -43,28 +93,7 @@ test "the tallest stacks are in the window, and clear of the heading and the too
   tab = open_page("/?court={id}", pace: :animated(2))
   play_moves(tab, moves)
   expect moves_made(tab) == "{moves.words().list().size}"
-  for (width, height) in [
-    (320, 568), (390, 844), (568, 320), (844, 390), (730, 485), (900, 600), (1050, 700),
-    (1400, 700), (2560, 1080),
-  ] {
-    tab.resize(width, height)
-    covers = tab.bounding_boxes(css("h1, h2, .score, .toolbar"))
-    for box in tab.bounding_boxes(css(".drums .drum")) {
-      expect is_in_window(box, width, height) and not covers.any(cover => cover.overlaps(box))
-    }
-  }
-}
-
-const window_sizes = [(1400, 700), (844, 390), (390, 844), (320, 568), (568, 320)]
-
-// The court, the heading and the buttons are all in the window, and none covers another.
-fn expect_fit(tab: BrowserTab, width: Int, height: Int) {
-  court = tab.bounding_boxes(css(".tile-button, .drums .drum"))
-  controls = tab.bounding_boxes(css("h2, .score, .toolbar button, .remark"))
-  covers = tab.bounding_boxes(css("h1, h2, .score, .toolbar"))
-  expect (court + controls).all(box => is_in_window(box, width, height))
-  expect not court.any(box => covers.any(cover => cover.overlaps(box)))
-  expect controls.all(box => controls.count(other => other.overlaps(box)) == 1)
+  expect_fit_in_roomy_windows(tab)
 }
 
 // Chromium refuses a click on something that's covered.
@@ -82,7 +111,7 @@ fn expect_each_tile_takes_a_click(tab: BrowserTab, side: Int) {
 
 test "the largest and the smallest made courts fit the window, in the workshop and in play" {
   set_time_limit(180s)
-  (width, height) = each(window_sizes)
+  (width, height) = each(common_windows)
   (side, steps, columns, moves, par) = each(
     (
       8,
@@ -110,33 +139,14 @@ test "the widest name and an at-most par fit the window" {
   set_time_limit(120s)
   tab = open_page("/?court={too_hard(name: "W".repeat(30))}")
   expect found_par(tab) == "at most 16"
-  for (width, height) in window_sizes {
-    tab.resize(width, height)
-    expect_fit(tab, width, height)
-  }
+  expect_fit_in_roomy_windows(tab)
 }
 
-const small_windows = [(512, 384), (360, 350), (320, 256)]
-
-fn has_room_for_court(tab: BrowserTab) -> Bool {
-  box = tab.bounding_box(css(".board"))
-  box.width >= 200.0 and box.height >= 200.0 and not tab.overflows_horizontally(css("html"))
-}
-
-fn is_scrollable(tab: BrowserTab, height: Int) -> Bool {
-  tab.bounding_box(css("html")).height > F64(height) + 0.5
-}
-
-test "the court has 200 by 200 pixels in a small window, and a larger one doesn't scroll" {
+test "the court has 200 by 200 pixels in a small window" {
   tab = open_page(each("/?workshop", "/?court=16"), size: (1280, 800))
   for (width, height) in small_windows {
     tab.resize(width, height)
     expect has_room_for_court(tab)
-  }
-
-  for (width, height) in [(360, 640), (667, 375), (1280, 800)] {
-    tab.resize(width, height)
-    expect has_room_for_court(tab) and not is_scrollable(tab, height)
   }
 }
 
@@ -195,17 +205,6 @@ test "in a small window, a court can be made with a mouse or a finger, and a dra
   expect tab.is_visible("Make a court")
 }
 
-// The least of windows, those on both sides of each change of layout, and some at random.
-fn many_windows() -> List<(Int, Int)> {
-  var sizes = List<(Int, Int)>(), dice = random.new(1)
-  for width in [320, 400, 463, 464, 511, 512, 608, 704, 897] {
-    for height in [256, 320, 384, 410, 450, 481, 515] { sizes.push((width, height)) }
-  }
-
-  for _ in 0..20 { sizes.push((320 + dice.below(800), 256 + dice.below(400))) }
-  sizes
-}
-
 test "in any window the court has its room, and the page scrolls just enough to reach the rest" {
   set_time_limit(180s)
   (address, moves) = each(
@@ -228,10 +227,9 @@ test "in any window the court has its room, and the page scrolls just enough to 
         width,
         page.height.ceil().to_int_clamped(0, 9999),
       )
-      expect parts.count(other => other.overlaps(box)) == 1
     }
 
-    expect not tab.overflows_horizontally(css(".toolbar, .toolbar button"))
+    expect are_apart(parts) and not tab.overflows_horizontally(css(".toolbar, .toolbar button"))
     if not is_scrollable(tab, height) { continue }
 
     // Either the toolbar is beside the court and fills its column, or the court has nothing to
