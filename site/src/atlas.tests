@@ -1,5 +1,5 @@
 import test_tabs { BrowserTab, becomes_true, css, open_blank_tab, open_tab, wait }
-import ./helpers { ann_and_bo, draft_of, made_id, too_hard, untitled }
+import ./helpers { ann_and_bo, draft_of, made_id, older_id, too_hard, untitled }
 import ./notation { write_moves }
 import ./page_helpers {
   click_tiles, draws, enter_workshop, finish_as, moves_made, open_page, play_moves, remove, text_of,
@@ -146,6 +146,14 @@ test "a court that's left during its search gets its par, and one that's removed
   expect text_of(tab, "#par") == "at most 16"
 }
 
+test "a card shows the par that was saved, without waiting for a search" {
+  progress = `{"best":{"ID":24},"listed":{"ID":{"moves":22,"is_fewest":false}}}`
+  tab = open_page("/", progress: progress.replace("ID", older_id))
+  tab.click("Courts")
+  expect text_of(tab, ".made small") == "Best 24 · Par at most 22"
+  expect tab.count(css(".made .earned")) == 2
+}
+
 // Saved progress that lists these courts, with no par yet.
 fn listing(ids: [Text]) -> Text {
   `{"listed": {` + ids.map(id => "\"{id}\": null").join(",") + "}}"
@@ -198,6 +206,21 @@ test "a court that's removed from the workshop isn't brought back by a reload th
   tab.reload()
   tab.click("Courts")
   expect tab.count(css(".made")) == 0
+}
+
+test "a court that's removed while it's open isn't listed by a move, but is by a plain visit" {
+  tab = open_page("/?workshop")
+  play_moves(tab, "c1>c3")
+  finish_as(tab, "")
+  tab.click("Courts")
+  remove(tab, "Untitled court")
+  tab.click("Close")
+  play_moves(tab, "c1<c3")
+  tab.click("Courts")
+  expect made_cards(tab) == ""
+  tab.visit("/")
+  tab.click("Courts")
+  expect made_cards(tab) == "Untitled court|Best 1 · Par 1"
 }
 
 // Made courts that are named by their numbers.

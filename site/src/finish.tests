@@ -1,5 +1,5 @@
 import test_tabs { becomes_true, css, wait }
-import ./helpers { design_of, draft_of, too_hard_draft }
+import ./helpers { design_of, draft_of, older_id, too_hard_draft }
 import ./page_helpers {
   click_each, copied_address, draws, enter_workshop, finish_as, found_par, ground_of, hint_of,
   moves_made, open_page, play_moves, refusal, remark, text_of,
@@ -106,9 +106,7 @@ test "par leaves out the circles that leave the fewest moves, and an older link 
   expect moves_made(tab) == "30"
   finish_as(tab, "")
   expect found_par(tab) == "at most 18"
-  tab.visit(
-    "/?court=made-00464780b8aaBwcFAQQHABYGJk4WXiYDIx4mUyNeJhMRUwMTFVESERkeFg4NWRFVExkhYRkhImIhIhpaIg"
-  )
+  tab.visit("/?court={older_id}")
   expect found_par(tab) == "at most 22"
 }
 

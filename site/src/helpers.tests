@@ -109,6 +109,10 @@ pub fn too_hard_draft(later_steps: Str = "") -> Draft {
 
 pub fn too_hard(name: Str = "") -> Text { made_id(too_hard_draft(), name) }
 
+// Finish once wrote this, with a way of 22 moves, for a draft to which it now gives one of 18.
+pub const older_id =
+  "made-00464780b8aaBwcFAQQHABYGJk4WXiYDIx4mUyNeJhMRUwMTFVESERkeFg4NWRFVExkhYRkhImIhIhpaIg"
+
 pub const fourteen_moves =
   "f3>d3 b4>b3 g2<f2 g4<g3 b3<b4 b3>c3 d3<f3 d3>d1 d3<b3 g4>g5 d3>d5 d1<d5 g2>g3 g1<g5"
 

@@ -1,8 +1,8 @@
 import test_tabs { BrowserTab, css, open_blank_tab, open_tab, role }
 import ./helpers { ann_and_bo }
 import ./page_helpers {
-  choose_court, click_tiles, draft_key, draws, is_in_window, moves_made, open_page, progress_key,
-  text_of,
+  choose_court, click_each, click_tiles, draft_key, draws, enter_workshop, is_in_window, moves_made,
+  open_page, play_moves, progress_key, text_of,
 }
 
 with test_tabs
@@ -52,6 +52,16 @@ test "another court ends the notice of a bad link too" {
 test "an address that names no court opens the first one" {
   tab = open_tab(each("/", "/?court=0", "/?court=19", "/?court=temple"))
   expect text_of(tab, "h2") == "1 Rewind"
+}
+
+test "an address with a court and the workshop means the court, and the workshop ends a notice" {
+  tab = open_page("/?workshop&court=3")
+  expect text_of(tab, "h2") == "3 Around the Corner" and tab.count(role(:alert)) == 0
+  expect tab.address() == "/?court=3"
+  tab.visit("/?workshop&court=19")
+  expect text_of(tab, "h2") == "3 Around the Corner" and announces(tab, bad_link)
+  enter_workshop(tab)
+  expect tab.count(role(:alert)) == 0
 }
 
 test "a good link says nothing of the kind, and nor does a visit that names no court" {
@@ -116,6 +126,21 @@ test "a text that goes bad while the page is open loses nothing, so nothing is s
   tab.reload()
   tab.click("Courts")
   expect not tab.is_visible(lost_progress) and text_of(tab, ".detail") == "3 of 54 stars"
+}
+
+test "in the workshop, the notice of lost progress outlasts all but a move" {
+  tab = open_page("/?workshop", progress: "null")
+  for steps in ["More files", "Rubble, a5", "Undo"] {
+    click_each(tab, steps)
+    expect announces(tab, lost_progress)
+  }
+
+  tab.reload()
+  expect announces(tab, lost_progress)
+  play_moves(tab, "c1>c3")
+  expect moves_made(tab) == "1" and not tab.is_visible(lost_progress)
+  tab.reload()
+  expect not tab.is_visible(lost_progress)
 }
 
 test "a move in the workshop ends the notice of lost progress, though the draft was lost too" {

@@ -4,8 +4,9 @@ import ./draft { Draft }
 import ./draft_text
 import ./helpers { draft_of, hidden_rubble_draft, spot_of, too_hard_draft }
 import ./page_helpers {
-  click_each, click_tiles, draft_key, finish_as, floor_of, found_par, ground_of, open_page,
-  position, refusal, text_of, tile, tiles_named,
+  choose_court, click_each, click_tiles, draft_key, enter_workshop, finish_as, floor_of, found_par,
+  ground_of, label_of, moves_made, open_page, play_moves, position, refusal, text_of, tile,
+  tiles_named,
 }
 
 with test_tabs
@@ -53,6 +54,21 @@ test "a mark shows on a tile that three stacks hide" {
   tab = open_page("/?workshop", draft: hidden_rubble_draft())
   expect_refused(tab)
   expect marked_tiles(tab) == "c3"
+}
+
+test "the marks go on leaving the workshop or on a reload, and the rubble stays" {
+  tab = open_page("/?workshop")
+  play_moves(tab, "c1>c3 c3<c1")
+  click_each(tab, "Rubble, b1, c2, d1")
+  expect_refused(tab)
+  expect marked_tiles(tab) == "c2"
+  choose_court(tab, 3)
+  enter_workshop(tab)
+  expect moves_made(tab) == "2" and label_of(tab, "c2") == "c2: rubble" and marked_tiles(tab) == ""
+  expect_refused(tab)
+  expect marked_tiles(tab) == "c2"
+  tab.reload()
+  expect marked_tiles(tab) == ""
 }
 
 type Tile = c2 | c3 | d3 | a5
