@@ -1,5 +1,8 @@
 // A circle is a stretch of a way that ends with the drums just where it began. Circles may overlap,
 // so that leaving out one keeps a part of another.
+//
+// A made court's address opens only if its way has no circle, and Finish writes what's left here.
+// So a change to which moves are kept can change addresses, and test/addresses.stet would notice.
 import ./court { Court, Move, goes_on_wherever_paved, restores, restores_wherever_paved }
 import ./drums { Drum }
 import ./game { reached }
@@ -9,6 +12,14 @@ type Arrangement = List<List<Drum>>
 
 // How best to go on from some point of a way: skip to its move number `at`, with `moves` to make.
 data Exit { at: Int, moves: Int }
+
+// The shortest that's left of a way when there's no tile to avoid.
+pub fn without_circles(start: Court, way: [Move]) -> List<Move> {
+  claim result.size <= way.size
+  claim if restores(start, way) { restores(start, result) }
+
+  leave_out(start, way) else panic("no tile is avoided")
+}
 
 // Leaves out whichever circles leave the fewest moves. It's none if every choice keeps a move that
 // crosses an avoided tile.
@@ -27,7 +38,9 @@ pub fn leave_out(start: Court, way: [Move], avoided: [Spot] = []) -> List<Move>?
   }
 
   claim if every move in way { avoids(move, avoided) } { result is not none }
-  claim if result is some(kept) and restores(start, way) { restores_wherever_paved(start, kept) }
+  claim if result is some(kept) and restores(start, way) {
+    restores(start, kept) and restores_wherever_paved(start, kept)
+  }
 
   arrangements = arrangements_along(start, way)
   exits = best_exits(arrangements, way, avoided)
@@ -65,6 +78,7 @@ pub fn leave_out(start: Court, way: [Move], avoided: [Spot] = []) -> List<Move>?
 // Where the drums are before each move, and after the last.
 fn arrangements_along(start: Court, way: [Move]) -> List<Arrangement> {
   claim shows_circles(result, start, way) and every at in 0..way.size { is_made(start, way, at) }
+  claim every move in way { start.paves(move.line) }
 
   var court = start, arrangements: List<Arrangement> = [start.stacks.values()]
   for done, move in way {
@@ -72,6 +86,7 @@ fn arrangements_along(start: Court, way: [Move]) -> List<Arrangement> {
     invariant identical(reached(start, way[..done]), some(court))
     invariant court.stacks.keys() == start.stacks.keys() and identical(court.bases, start.bases)
     invariant every at in 0..done { is_made(start, way, at) }
+    invariant every at in 0..done { start.paves(way[at].line) }
     invariant every i in 0..=done {
       reached(start, way[..i]) is some(passed)
         and passed.stacks.keys() == start.stacks.keys()

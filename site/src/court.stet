@@ -11,6 +11,9 @@ pub fn Move.rewound(self) -> Move {
   Move { motion: if @motion == :fall { :rise } else { :fall }, line: @line }
 }
 
+// Takes these moves back, the last one first.
+pub fn run_backward(moves: [Move]) -> List<Move> { moves.reversed().map(move => move.rewound()) }
+
 // The tile that the player takes hold of to make a move.
 pub fn Move.grip(self) -> Spot {
   if @motion == :fall { @line.foot } else { @line.tip }
@@ -153,6 +156,23 @@ pub fn Court.is_restored(self) -> Bool {
     and @stacks.all((spot, stack) => stack.is_empty() or @bases.has(spot))
 }
 
+// A way is a list of moves that restores the temple. This finds out whether these moves are one.
+pub fn does_restore(start: Court, way: [Move]) -> Bool {
+  claim result == restores(start, way)
+
+  var court = start
+  for done, move in way {
+    // What's left of the way has to do the rest.
+    invariant restores(court, way[done..]) == restores(start, way)
+
+    spec before = court
+    court.play(move) catch _ { return false }
+    proof goes_on(before, move, court, way[done + 1..])
+  }
+
+  court.is_restored()
+}
+
 // No move can spoil a court for good, since its rewinding is allowed and puts every drum back.
 pub proof fn any_move_rewinds(before: Court, move: Move) {
   require before.allows(move)
@@ -175,7 +195,7 @@ pub proof fn any_move_rewinds(before: Court, move: Move) {
 }
 
 // A way that begins with a move restores the temple just if the rest of it does, after that move.
-pub proof fn goes_on(before: Court, move: Move, after: Court, rest: [Move]) {
+proof fn goes_on(before: Court, move: Move, after: Court, rest: [Move]) {
   require before.allows(move) and after.follows(before, move)
   claim restores(before, [move] + rest) == restores(after, rest)
 

@@ -1,6 +1,6 @@
 // A court in the making: a temple, and the moves and changes of ground that have ruined it so far.
 import ./circles { skips_only_circles }
-import ./court { Court, Move, restores, same_stacks }
+import ./court { Court, Move, restores, run_backward, same_stacks }
 import ./design { Change, Design, Flaw }
 import ./game { Game, rewinding }
 import ./grid { Spot, has_only_its_own_tiles }
@@ -181,7 +181,7 @@ pub fn Draft.way_home(self) -> List<Move>? {
   claim if every move in @moves() { @court.paves(move.line) } { result is not none }
   claim if @blocked_tiles().is_empty() { result is not none }
 
-  backward = @moves().reversed().map(move => move.rewound())
+  backward = run_backward(@moves())
   avoided = @design.obstacles.keys()
   prove backward == rewinding(@moves()) and restores(@paved.court, backward)
   prove every move: Move {

@@ -1,4 +1,5 @@
 import random
+import ./court { does_restore }
 import ./draft_text
 import ./helpers {
   all_moves, design_of, draft_of, move_of, ruin_of, spot_of, step_of, with_circles_cut,
@@ -6,7 +7,6 @@ import ./helpers {
 import ./made
 import ./notation { write_moves }
 import ./solver { solve }
-import ./ways
 
 test "size, height and columns can be changed only before the first move, even if it stands again" {
   var draft = draft_of(each("c1>c3", "c1>c3 c1<c3"))
@@ -72,7 +72,7 @@ test "the way home is the shortest that any choice of circles leaves, whatever t
   for ground in ["a3.", "b1#", "c1~", "a2#", "b2~", "c2#", "b1# c2~", "a2# c1#"] {
     draft =
       Draft.replay(clear.origin, clear.steps + ground.words().list().map(step_of)) else continue
-    open = choices.filter(way => ways.does_restore(draft.court, way))
+    open = choices.filter(way => does_restore(draft.court, way))
     expect draft.way_home()?.size == open.map(way => way.size).min()
     way = draft.way_home() else continue
     expect open.has(way)

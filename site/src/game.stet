@@ -1,5 +1,5 @@
 // One attempt at a court.
-import ./court { Court, Move, goes_back, goes_on_wherever_paved, restores, restores_wherever_paved }
+import ./court { Court, Move, goes_back, restores }
 
 pub type Game {
   pub readonly start: Court,
@@ -15,7 +15,6 @@ pub type Game {
   }
   // A player can always get home by retracing their steps.
   claim retraces(@start, @moves, @court)
-  claim if @start.is_restored() { restores_wherever_paved(@court, rewinding(@moves)) }
 
 pub fn Game.new(start: Court) -> Game {
   claim identical(result.start, start)
@@ -42,9 +41,6 @@ proof fn can_be_retraced(start: Court, moves: [Move], before: Court, move: Move,
   require before.allows(move) and after.follows(before, move)
   require retraces(start, moves, before)
   claim retraces(start, moves + [move], after)
-  claim if restores_wherever_paved(before, rewinding(moves)) {
-    restores_wherever_paved(after, rewinding(moves + [move]))
-  }
 
   prove rewinding(moves + [move]) == [move.rewound()] + rewinding(moves)
   prove every way: List<Move> {
@@ -52,8 +48,6 @@ proof fn can_be_retraced(start: Court, moves: [Move], before: Court, move: Move,
   } by {
     if restores(start, way) { goes_back(before, move, after, rewinding(moves) + way) }
   }
-
-  goes_on_wherever_paved(after, move.rewound(), before, rewinding(moves))
 }
 
 // Makes these moves in turn, and stops at the first that the rules refuse.

@@ -1,14 +1,14 @@
 // The courts that players make. An id holds the whole court, so it opens anywhere. It doesn't hold
 // the par, which could then be a lie.
 import unicode
-import ./court { Move, restores }
+import ./circles
+import ./court { Move, does_restore, restores, run_backward }
 import ./design { Design }
 import ./draft { Draft }
 import ./draft_code
-import ./game { Game }
+import ./game { Game, rewinding }
 import ./levels { Level }
 import ./seal
-import ./ways
 
 pub const longest_name = 30
 pub const untitled = "Untitled court"
@@ -27,7 +27,7 @@ fn is_blank(name: Str) -> Bool { unicode.trim(name).is_empty() }
 
 // A ruin is written as the moves that lead to it from the standing temple.
 pub fn id_of(design: Design, way_home: [Move], name: Str) -> Text {
-  moves = way_home.reversed().map(move => move.rewound())
+  moves = run_backward(way_home)
   prefix + seal.seal(draft_code.write(design, moves, if is_blank(name) { "" } else { name }))
 }
 
@@ -46,8 +46,12 @@ pub fn find(id: Str) -> Level? {
   game = Game.replay(temple.court, moves)
   if game.moves != moves or game.court.is_restored() { return none }
 
+  backward = run_backward(moves)
+  prove restores(game.start, []) and backward == rewinding(game.moves) + []
+  prove restores(game.court, backward)
+
   // With another spelling, one court would have its scores under several ids.
-  solution = ways.choose(game, [], [], none)
+  solution = circles.without_circles(game.court, backward)
   if id_of(design, solution, name) != id { return none }
   Level {
     id,
@@ -85,6 +89,10 @@ pub fn settled(level: Level, found: List<Move>?) -> Level {
   claim result.solution.size <= level.solution.size
   claim result.par_kind == if found == result.solution { :fewest } else { :at_most }
 
-  solution = ways.choose(Game(level.ruin.court), level.solution, [], found)
+  var solution = level.solution
+  if found is some(way) and way.size <= solution.size and does_restore(level.ruin.court, way) {
+    solution = way
+  }
+
   Level { ..level, par_kind: if found == solution { :fewest } else { :at_most }, solution }
 }

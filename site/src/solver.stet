@@ -1,6 +1,6 @@
 // Finds a shortest way to restore a court. Any move can be rewound, so the search spreads from the
 // court and from the finished temple, and stops where the two meet.
-import ./court { Court, Move }
+import ./court { Court, Move, run_backward }
 import ./packed { Layout, Position }
 
 // A position, and the move that reached it from the visit whose index is `parent`.
@@ -100,7 +100,7 @@ pub fn Search.advance(edit self, effort: Int) -> Outcome {
 }
 
 fn Search.way_through(self, meeting: Position) -> List<Move> {
-  @floods[0].way_back(meeting).reversed().map(move => move.rewound()) + @floods[1].way_back(meeting)
+  run_backward(@floods[0].way_back(meeting)) + @floods[1].way_back(meeting)
 }
 
 // Searches to the end without a pause, as a test can. The page has searching.stet instead.
