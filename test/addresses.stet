@@ -14,6 +14,7 @@ import /site/src/grid { Spot, line_between }
 import /site/src/levels { Level }
 import /site/src/made
 import /site/src/quake
+import /site/src/rating { Par }
 import /site/src/solver { solve }
 
 // What Finish wrote for the drafts below when the workshop was first published. These have to open
@@ -96,14 +97,19 @@ fn with_par(level: Level) -> Level { made.settled(level, solve(level.ruin.court)
 fn open(id: Str) -> Opened {
   found = levels.find(id) else quake.find(id) else made.find(id).map(level => with_par(level))
   level = found else return Opened { description: "", fault: "{id} opens no court" }
-  Opened { description: describe(level), fault: fault_of(level).map(fault => "{id} {fault}") }
+  par = level.par else return Opened { description: "", fault: "{id} has no par" }
+  fault = fault_of(level, par)
+  Opened { description: describe(level, par), fault: fault.map(it => "{id} {it}") }
 }
 
 // All that a link and a saved score depend on.
-fn describe(level: Level) -> Text {
+fn describe(level: Level, par: Par) -> Text {
   ruin = level.ruin
-  var text = "{level.id} {level.par()} {ruin.files}x{ruin.rows}"
-  if made.is_made(level.id) { text += " {level.name} {level.par_kind.name}" }
+  var text = "{level.id} {par.moves} {ruin.files}x{ruin.rows}"
+  if made.is_made(level.id) {
+    text += " {level.name} {if par.is_fewest { "fewest" } else { "at_most" }}"
+  }
+
   for spot in ruin.spots() {
     text += " /{ruin.obstacles.get(spot)?.name else ""}/{ruin.court.bases.get(spot)?.name else ""}"
     for drum in ruin.court.stack(spot) { text += "/{drum.stone.name}-{drum.cut.name}" }
@@ -112,7 +118,7 @@ fn describe(level: Level) -> Text {
   text
 }
 
-fn fault_of(level: Level) -> Text? {
+fn fault_of(level: Level, par: Par) -> Text? {
   var court = copy level.ruin.court
   for move in level.solution {
     court.play(move) catch _ { return "refuses its own solution" }
@@ -120,10 +126,10 @@ fn fault_of(level: Level) -> Text? {
 
   if not court.is_restored() { return "isn't restored by its solution" }
   is_quake = levels.find(level.id) is none and not made.is_made(level.id)
-  if is_quake and level.par() < 7 { return "is too easy" }
-  if level.par_kind == :at_most { return none }
+  if is_quake and par.moves < 7 { return "is too easy" }
+  if not par.is_fewest { return none }
   way = solve(level.ruin.court, limit: 250_000) else return "has no hint"
-  if way.size != level.par() { return "has a par that isn't the fewest moves" }
+  if way.size != par.moves { return "has a par that isn't the fewest moves" }
   none
 }
 

@@ -8,7 +8,6 @@ import ./toolbar { Toolbar }
 import ./victory { Victory }
 import ./help { Help }
 import ./made
-import ./pars
 import ./play
 import ./saved
 import ./scene
@@ -31,7 +30,7 @@ view Page() {
     <div class="stage">
       <Scenery ruin={scene.ruin}/>
       <Board/>
-      if scene.is_crowned and pars.par is some(par) { <Victory par={par}/> }
+      if scene.is_crowned and play.level.par is some(par) { <Victory par={par}/> }
     </div>
     <Toolbar/>
     if commands.panel == :courts { <Atlas/> }
@@ -60,9 +59,11 @@ view Masthead() {
     <dl class="score">
       <div><dt>"Moves"</dt><dd id="moves">{scene.moves.size}</dd></div>
       if not workshop.is_open {
+        par = play.level.par
+
         <div>
           <dt>"Par"</dt>
-          <dd id="par" class.wordy={play.level.par_kind != :fewest}>{words.par(pars.par)}</dd>
+          <dd id="par" class.wordy={par?.is_fewest != true}>{words.par_label(par)}</dd>
         </div>
       }
     </dl>

@@ -7,8 +7,9 @@ import ./commands
 import ./levels { Level, levels }
 import ./made
 import ./panel { Panel }
+import ./pars
 import ./quake
-import ./rating { Par }
+import ./rating
 import ./saved
 import ./scene
 import ./stars { Stars }
@@ -21,11 +22,8 @@ table Chapter | columns: Int | title: Str {
   evening     | 3            | "Three columns"
 }
 
-// A made court's card has the par that was found when it was opened.
-fn par_of(level: Level) -> Par? { saved.progress.listed.get(level.id) else level.settled_par() }
-
 fn stars_won(level: Level) -> Int {
-  par = par_of(level) else return 0
+  par = pars.on_card(level) else return 0
   saved.progress.best.get(level.id).map(moves => rating.stars(moves, par.moves)) else 0
 }
 
@@ -59,7 +57,7 @@ view Card(level: Level, title: Str) {
     <Stars count={stars_won(level)}/>
     <small>
       if saved.progress.best.get(level.id) is some(best) { "Best {best} · " }
-      "Par {words.par(par_of(level))}"
+      "Par {words.par_label(pars.on_card(level))}"
     </small>
   </button>
 }

@@ -76,7 +76,8 @@ test "the way home is the shortest that any choice of circles leaves, whatever t
     expect draft.way_home()?.size == open.map(way => way.size).min()
     way = draft.way_home() else continue
     expect open.has(way)
-    expect made.finished(draft, way, "")?.par() == if way.is_empty() { none } else { way.size }
+    expect made.finished(draft, way, "")?.solution.size
+      == if way.is_empty() { none } else { way.size }
   }
 }
 
@@ -133,5 +134,5 @@ test "a draft agrees with a plain court, is saved whole, and finishes as it look
   expect made.find(level.id) == level
     and level.ruin.court == court
     and level.ruin.obstacles == ground
-  expect made.settled(level, found).par() == found?.size
+  expect made.settled(level, found).par?.moves == found?.size
 }

@@ -49,7 +49,7 @@ pub action ask() {
   @latest = Hint { level_id: play.level.id, court, answer: :searching }
 
   // Until then, the level's solution may be longer than its par.
-  while play.level.par_kind == :unsettled { _ = await Window.next_frame() }
+  while play.level.par is none { _ = await Window.next_frame() }
 
   found = await searching.shortest_way(court)
   way = ways.choose(play.game, play.level.solution, play.hinted_way, found)

@@ -135,7 +135,7 @@ fn expect_nearer_each_time(level: Level, moves: [Move]) {
   games = `{"` + level.id + `": "` + write_moves(moves) + `"}`
   progress = `{"is_muted": true, "unfinished": ` + games + `}`
   tab = open_page("/?court={level.id}", progress: progress, pace: :animated(60))
-  var court = played(level.ruin.court, write_moves(moves)), most = level.par() + moves.size
+  var court = played(level.ruin.court, write_moves(moves)), most = level.solution.size + moves.size
   for _ in 0..3 {
     hint = read_hint(tab, court)
     expect hint.number <= most

@@ -3,26 +3,16 @@ import ./court { Move }
 import ./notation { Ruin }
 import ./rating { Par }
 
-// Only a made court's par can be more than the fewest moves. It's unsettled until it's searched
-// for.
-pub type ParKind = fewest | at_most | unsettled
-
-// `id` names a level in its address and in what's saved. The length of `solution` is the par.
+// `id` names a level in its address and in what's saved.
 pub data Level {
   key id: Text,
   name: Text,
   advice: Text,
   ruin: Ruin,
   solution: List<Move>,
-  par_kind: ParKind = :fewest,
-}
-
-pub fn Level.par(self) -> Int { @solution.size }
-
-pub fn Level.settled_par(self) -> Par? {
-  if @par_kind == :unsettled { return none }
-  Par { moves: @solution.size, is_fewest: @par_kind == :fewest }
-}
+  // A made court has none until it has been searched for.
+  par: Par?,
+} where par is none or par?.moves == solution.size
 
 pub fn find(id: Str) -> Level? { levels.first_where(found => found.id == id) }
 
@@ -31,12 +21,14 @@ pub fn after(id: Str) -> Level? {
 }
 
 fn level(number: Int, name: Str, advice: Str, solution: Str, tiles: Str) -> Level {
+  way = notation.read_moves(solution) else panic("a level's solution is misspelled")
   Level {
     id: "{number}",
     name,
     advice,
     ruin: notation.read_ruin(tiles) else panic("a level's court is misspelled"),
-    solution: notation.read_moves(solution) else panic("a level's solution is misspelled"),
+    par: Par { moves: way.size, is_fewest: true },
+    solution: way,
   }
 }
 

@@ -8,6 +8,7 @@ import ./draft { Draft }
 import ./draft_code
 import ./game { Game, rewinding }
 import ./levels { Level }
+import ./rating { Par }
 import ./seal
 
 pub const longest_name = 30
@@ -37,7 +38,7 @@ pub fn find(id: Str) -> Level? {
     restores(level.ruin.court, level.solution) and not level.ruin.court.is_restored()
   }
 
-  claim if result is some(level) { level.id == id and level.par_kind == :unsettled }
+  claim if result is some(level) { level.id == id and level.par is none }
   claim if result is not none { id.starts_with("made-") and seal.is_sealed(id.bytes[5..]) }
 
   (design, moves, name) = try draft_code.read(try seal.unseal(try id.strip_prefix(prefix)))
@@ -59,7 +60,7 @@ pub fn find(id: Str) -> Level? {
     advice: "Someone has pulled this temple down. Put it back up.",
     ruin: temple.with_court(game.court),
     solution,
-    par_kind: :unsettled,
+    par: none,
   }
 }
 
@@ -81,18 +82,18 @@ pub fn finished(draft: Draft, way_home: [Move], name: Str) -> Level? {
 
 // Gives a court its par. `found` is what the search found from its start, if anything.
 pub fn settled(level: Level, found: List<Move>?) -> Level {
-  claim identical(result, Level { ..level, solution: result.solution, par_kind: result.par_kind })
+  claim identical(result, Level { ..level, solution: result.solution, par: result.par })
   claim if restores(level.ruin.court, level.solution) {
     restores(level.ruin.court, result.solution)
   }
 
   claim result.solution.size <= level.solution.size
-  claim result.par_kind == if found == result.solution { :fewest } else { :at_most }
+  claim result.par is some(par) and par.is_fewest == (found == result.solution)
 
   var solution = level.solution
   if found is some(way) and way.size <= solution.size and does_restore(level.ruin.court, way) {
     solution = way
   }
 
-  Level { ..level, par_kind: if found == solution { :fewest } else { :at_most }, solution }
+  Level { ..level, par: Par { moves: solution.size, is_fewest: found == solution }, solution }
 }

@@ -75,14 +75,14 @@ fn long_walk(count: Int) -> Text {
 test "an address holds a way home of more than fifty moves" {
   count = each(50, 51, 126)
   level = forged(design_of(8, 8, 2, "a1"), long_walk(count)) else panic("it didn't open")
-  expect level.par() == count
+  expect level.solution.size == count
   expect played(level.ruin.court, write_moves(level.solution)).is_restored()
 }
 
 // These too were spelled by another program. The second has its count in one byte.
 test "a long way has one spelling, and an address that was refused for its length still is" {
   long = "made-00966a4f9283CAgCAQAAAP8AMwABQQABAkIBAgNDAgMERAMEBUUEBQZGBQYHRwYHD08HDw5ODw4NTQ4NDEwNDAtLDAsKSgsKCUkKCQhICQgQUAgQEVEQERJSERITUxITFFQTFBVVFBUWVhUWF1cWFx9fFx8eXh8eHQ"
-  expect find(long)?.par() == 51
+  expect find(long)?.solution.size == 51
 
   refused = "made-00931924c9bcCAgCAQAAADMAAUEAAQJCAQIDQwIDBEQDBAVFBAUGRgUGB0cGBw9PBw8OTg8ODU0ODQxMDQwLSwwLCkoLCglJCgkISAkIEFAIEBFREBESUhESE1MSExRUExQVVRQVFlYVFhdXFhcfXxcfHl4fHh0"
   expect ends_in_id(refused) and find(refused) is none
@@ -134,8 +134,8 @@ test "par is what the search found, or else at most the maker's moves without th
   level = find(made_id(draft_of("c1>c3 c1<c3 c1>a1 b1<a1 b1>b2 b2<b1 b2>c2"), ""))
     else panic("it didn't open")
   found = settled(level, notation.read_moves("c2<b2 c2>c3 c1<c3"))
-  expect found.par() == 3 and found.par_kind == :fewest
+  expect found.par == Par { moves: 3, is_fewest: true }
 
   unfound = settled(level, if each(true, false) { none } else { notation.read_moves("c2<b2") })
-  expect unfound.par() == 5 and unfound.par_kind == :at_most
+  expect unfound.par == Par { moves: 5, is_fewest: false }
 }

@@ -1,4 +1,4 @@
-// Finds the par of a made court, while the player gets on with it.
+// Finds the par of a made court, while the player gets on with it, and keeps it for its card.
 import ./levels { Level }
 import ./made
 import ./play
@@ -6,11 +6,11 @@ import ./rating { Par }
 import ./saved
 import ./searching
 
-// The open court's par, once it's known.
-pub live par: Par? = play.level.settled_par()
+// A made court's card has the par that was found when it was opened.
+pub fn on_card(level: Level) -> Par? { saved.progress.listed.get(level.id) else level.par }
 
 task settle_open_court {
-  run while play.level.par_kind == :unsettled
+  run while play.level.par is none
   restart on play.level.id
 
   play.settle(await with_par(copy play.level))
@@ -22,7 +22,7 @@ live left_unsettled: Level? = saved.progress.listed.keys()
   .last()
 
 task settle_listed_courts {
-  run while @left_unsettled is not none and play.level.par_kind != :unsettled
+  run while @left_unsettled is not none and play.level.par is not none
   restart on @left_unsettled
 
   _ = await with_par(copy @left_unsettled else return)
@@ -30,6 +30,6 @@ task settle_listed_courts {
 
 fn with_par(level: Level) -> Level {
   settled = made.settled(level, await searching.shortest_way(level.ruin.court))
-  saved.keep_par(level.id, settled.settled_par())
+  saved.keep_par(level.id, settled.par)
   settled
 }

@@ -8,6 +8,7 @@ import ./court { Court }
 import ./levels { Level }
 import ./notation { Ruin }
 import ./packed { Layout }
+import ./rating { Par }
 import ./solver { Flood }
 
 pub const quake_count = 9999
@@ -51,12 +52,14 @@ fn shake(id: Str, name: Str, seed: Int) -> Level {
   farthest = dice.sample(flood.outer_ring(layout, variety), 150)
   chosen =
     farthest.max_by(position => disorder(layout.unpack(position))) else panic("nothing was shaken")
+  solution = flood.way_back(chosen)
   Level {
     id,
     name,
     advice: "The ground has shaken. Run the earthquake backward.",
     ruin: temple.with_court(layout.unpack(chosen)),
-    solution: flood.way_back(chosen),
+    par: Par { moves: solution.size, is_fewest: true },
+    solution,
   }
 }
 

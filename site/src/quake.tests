@@ -27,7 +27,7 @@ test "an address opens the court that it always has" {
       ". Ww1 w2 Rgc g2 Gg1 . / . . r1 . . . . / ~ wc r2 rc . . . / . . . . # . . / ~ . . . . . .",
     ),
   )
-  expect find(id)?.ruin == ruin_of(rows) and find(id)?.par() == par
+  expect find(id)?.ruin == ruin_of(rows) and find(id)?.par == Par { moves: par, is_fewest: true }
 }
 
 // Otherwise one court would have its scores under several ids.
@@ -41,8 +41,8 @@ test "an earthquake can be run backward, in no fewer moves than its par, which i
     level = numbered(number)
     var court = copy level.ruin.court
     for move in level.solution { court.play(move) }
-    expect court.is_restored() and level.par() >= 6
-    expect solve(level.ruin.court, limit: 100_000)?.size == level.par()
+    expect court.is_restored() and level.solution.size >= 6
+    expect solve(level.ruin.court, limit: 100_000)?.size == level.par?.moves
   }
 }
 

@@ -6,7 +6,8 @@ pub const most_stars = 3
 // How many moves over par still earn a second star.
 pub const leeway = 3
 
-// A par that isn't known to be the fewest moves is what the court's maker took.
+// Only a made court's par may not be the fewest moves. It's then the length of the way in its
+// address: its maker's moves without their circles, or the search's if the ground blocked those.
 pub data Par { moves: Size, is_fewest: Bool }
 
 pub Par is Json

@@ -3,6 +3,7 @@ import ./drums { Drum }
 import ./levels { Level, levels }
 import ./made
 import ./quake
+import ./rating { Par }
 
 // This is less than the page's own limit, so that these courts are solved with room to spare.
 const low_limit = 200_000
@@ -18,7 +19,7 @@ test "each level's par is the fewest moves that restore it" {
     way = solve(level.ruin.court, limit: low_limit) else panic("{level.name} wasn't solved")
     var court = level.ruin.court
     for move in way { court.play(move) }
-    expect court.is_restored() and way.size == level.par()
+    expect court.is_restored() and level.par == Par { moves: way.size, is_fewest: true }
   }
 }
 
@@ -66,7 +67,7 @@ test "nor can it beat a made court's par, if that's called the fewest" (
 
   level = made.find(made_id(draft, "")) else return
   way = solve(level.ruin.court, limit: low_limit) else panic("it wasn't solved")
-  expect made.settled(level, way).par_kind == :fewest
+  expect made.settled(level, way).par?.is_fewest == true
   expect_unbeatable(made.settled(level, way))
 }
 
@@ -75,8 +76,9 @@ fn expect_unbeatable(level: Level) {
   for move in level.solution { temple.play(move) }
   expect temple.is_restored()
 
-  outward = level.par() / 2
-  near_temple = within(temple, level.par() - 1 - outward)
+  par = level.par else panic("it has no par")
+  outward = par.moves / 2
+  near_temple = within(temple, par.moves - 1 - outward)
   for arrangement in within(level.ruin.court, outward) { expect not near_temple.has(arrangement) }
 }
 

@@ -25,7 +25,7 @@ pub view Victory(par: Par) {
     </p>
     <div class="next-steps">
       if moves > par.moves {
-        <button on.click={commands.run(:start_over)}>"Try for {words.par(par)}"</button>
+        <button on.click={commands.run(:start_over)}>"Try for {words.par_label(par)}"</button>
       }
       if levels.after(play.level.id) is some(next) {
         <button class="primary" autofocus on.click={commands.open(next)}>"Next court"</button>

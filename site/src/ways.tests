@@ -51,7 +51,7 @@ test "hints lead home in no more moves than the first said, however the search f
 ) {
   level = levels.get(number % 20) else quake.numbered(1 + seed % quake.quake_count)
   var game = Game.replay(level.ruin.court, wander(level.ruin.court, seed % 20, seed))
-  var dice = random.new(seed), way = List<Move>(), most = level.par() + game.moves.size
+  var dice = random.new(seed), way = List<Move>(), most = level.solution.size + game.moves.size
   while not game.court.is_restored() {
     found = solve(game.court, limit: dice.below(2) * 3000)
     way = choose(game, level.solution, way, found)

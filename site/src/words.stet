@@ -103,9 +103,9 @@ pub fn advise(move: Move, count: Int, is_shortest: Bool, court: Court) -> Text {
 }
 
 // A par is none while it's being searched for.
-pub fn par(known: Par?) -> Text {
-  found = known else return "…"
-  "{if found.is_fewest { "" } else { "at most " }}{found.moves}"
+pub fn par_label(par: Par?) -> Text {
+  known = par else return "…"
+  "{if known.is_fewest { "" } else { "at most " }}{known.moves}"
 }
 
 // What the result says of a temple that was restored in this many moves.
