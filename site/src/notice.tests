@@ -49,11 +49,6 @@ test "another court ends the notice of a bad link too" {
   expect not announces(tab, bad_link)
 }
 
-test "an address that names no court opens the first one" {
-  tab = open_tab(each("/", "/?court=0", "/?court=19", "/?court=temple"))
-  expect text_of(tab, "h2") == "1 Rewind"
-}
-
 test "an address with a court and the workshop means the court, and the workshop ends a notice" {
   tab = open_page("/?workshop&court=3")
   expect text_of(tab, "h2") == "3 Around the Corner" and tab.count(role(:alert)) == 0

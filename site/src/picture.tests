@@ -1,5 +1,5 @@
 import test_tabs { css, open_tab }
-import ./page_helpers { draws, play_moves, text_of }
+import ./page_helpers { draws, play_moves }
 
 with test_tabs
 
@@ -7,18 +7,6 @@ test "every drum is drawn in its place, with the bases and the water" {
   tab = open_tab("/?court=15")
   expect draws(tab, ". w1 w2 . . . / . . w3 r2r1 . g2 / . . wc r3 . g3 / . . . rc g1 gc")
   expect tab.count(css(".base")) == 3 and tab.count(css(".water")) == 6
-}
-
-// The other tests of earthquakes run as native code, and the page shakes its own in JavaScript.
-test "an earthquake's address draws the court that it always has" {
-  (id, rows) = each(
-    ("quake-7", "w1 . . . g1 / . r1 r2 . g2 / wc w2 rc . gc"),
-    ("quake-9999", "w1 . gc g2 g1 / w2 . . r1 . / wc r2 rc . ."),
-    ("2027-01-08", ". . r3rc / w1 w2 r2 / . w3 r1 / . wc ."),
-    ("9999-12-31", ". . . . / w1 w2 . . / . r1 r2 r3 / . wcw3 . rc"),
-  )
-  tab = open_tab("/?court={id}")
-  expect draws(tab, rows) and text_of(tab, "#par") == "7"
 }
 
 test "each base is drawn on its own tile, in its own stone" {

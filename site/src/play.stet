@@ -1,23 +1,19 @@
 // The game that's being played.
-import router
 import extra/undo
+import ./address
 import ./court { Move }
 import ./game { Game }
 import ./levels { Level }
 import ./made
 import ./motion
-import ./quake
 import ./saved
 import ./sound
 
-// The court that the page's address named as it loaded.
-var linked: Level? = find(router.query("court") else "")
-
 // Whether to tell the player that their link named no court.
-pub var is_link_bad = @linked is none and asks_for_court()
+pub var is_link_bad = address.is_bad
 
 // A link's court comes first, and then the one that was played last.
-pub var level: Level = @linked else find(saved.progress.last) else levels.levels[0]
+pub var level: Level = address.linked_court else address.find_court(saved.progress.last) else levels.levels[0]
 var history = undo.History<Game>.new()
 pub var game = Game(@level.ruin.court)
 
@@ -31,14 +27,6 @@ pub live is_won = @game.court.is_restored()
 
 pub live can_undo = @history.can_undo()
 pub live can_redo = @history.can_redo()
-
-// A link may have been cut short, or mangled, in the very word "court".
-fn asks_for_court() -> Bool {
-  is_cut = router.url.cut('?') is (_, some(query)) and query != "" and "court".starts_with(query)
-  router.query("court") is not none or is_cut or made.ends_in_id(router.url)
-}
-
-fn find(id: Str) -> Level? { levels.find(id) else quake.find(id) else made.find(id) }
 
 pub fn end_notices() {
   @is_link_bad = false
@@ -60,7 +48,7 @@ pub fn resume(next: Level) {
   motion.settle()
   saved.note_visit(next.id)
   if made.is_made(next.id) { saved.list(next.id) }
-  router.replace("?court={next.id}")
+  address.show_court(next.id)
 }
 
 // Takes a level whose par has been found, if it's the one that's open.

@@ -1,7 +1,7 @@
 // The court that's being made.
-import router
 import storage
 import extra/undo
+import ./address
 import ./brushes { Brush }
 import ./court { Move }
 import ./design { Change }
@@ -14,7 +14,7 @@ import ./sound
 // The draft has a slot of its own, so that nothing here can disturb a saved game.
 live slot = storage.slot("columns-that-fall-upward.draft", "", on.outside_change: take_up_saved())
 
-pub var is_open = router.query("workshop") is not none and router.query("court") is none
+pub var is_open = address.asks_for_workshop
 pub var draft = Draft.first()
 pub var name = ""
 var history = undo.History<Draft>.new()
@@ -57,7 +57,7 @@ fn take_up_saved() {
 pub fn open() {
   @is_open = true
   motion.settle()
-  router.replace("?workshop")
+  address.show_workshop()
 }
 
 pub fn close() {
