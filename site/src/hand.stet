@@ -151,7 +151,7 @@ fn allowed_move_to(spot: Spot) -> Move? {
 }
 
 fn attempt(move: Move) {
-  scene.make(move) catch failure {
+  scene.carry_out(:move(move)) catch failure {
     match failure {
       Objection(objection) => object(objection)
       Refusal(_) => {

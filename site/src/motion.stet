@@ -2,16 +2,25 @@
 // at once, and the drums that were in the air are then simply where they belong.
 import ./court { Move }
 import ./poses { Flight }
+import ./sound
 
 pub var flight: Flight? = none
 
+// The drums have changed places. One move is shown and sounded, and anything else is a jump.
+pub fn follow(step: Move?, is_winning: Bool = false) {
+  move = step else return settle()
+  show(move)
+  sound.of_move(move, duration(move))
+  if is_winning { sound.of_victory(duration(move)) }
+}
+
 // How long a move takes to show, in seconds.
-pub fn duration(move: Move) -> F64 {
+fn duration(move: Move) -> F64 {
   if Window.matches_media("(prefers-reduced-motion: reduce)") { return 0.0 }
   0.55 + 0.1 * F64(move.line.length())
 }
 
-pub action show(move: Move) {
+action show(move: Move) {
   restart if running
 
   seconds = duration(move)

@@ -1,5 +1,6 @@
 // The game that's being played.
 import extra/undo
+import ./acts { Act }
 import ./address
 import ./court { Move }
 import ./game { Game }
@@ -7,13 +8,14 @@ import ./levels { Level }
 import ./made
 import ./motion
 import ./saved
-import ./sound
 
 // Whether to tell the player that their link named no court.
 pub var is_link_bad = address.is_bad
 
 // A link's court comes first, and then the one that was played last.
-pub var level: Level = address.linked_court else address.find_court(saved.progress.last) else levels.levels[0]
+pub var level: Level =
+  address.linked_court else address.find_court(saved.progress.last) else levels.levels[0]
+
 var history = undo.History<Game>.new()
 pub var game = Game(@level.ruin.court)
 
@@ -56,42 +58,20 @@ pub fn settle(settled: Level) {
   if settled.id == @level.id { @level = settled }
 }
 
-pub fn make(move: Move) {
-  before = copy @game
-  @history.change(edit @game, it => it.play(move))
-  changed_from(before)
-}
-
-pub fn take_back() {
-  before = copy @game
-  if @history.undo(edit @game) { changed_from(before) }
-}
-
-pub fn redo() {
-  before = copy @game
-  if @history.redo(edit @game) { changed_from(before) }
-}
-
-// Starting over is a step like any other, so a slip of the finger can be undone.
-pub fn start_over() {
+// Returns false if there was nothing to do.
+pub fn carry_out(act: Act) -> Bool {
   // With nothing to take back, saving would only wipe out another tab's game of this court.
-  if @game.moves.is_empty() { return }
+  if act == :start_over and @game.moves.is_empty() { return false }
 
   before = copy @game
-  @history.change(edit @game, it => it = Game(before.start))
-  changed_from(before)
+  if not acts.carry_out(act, edit @game, edit @history) { return false }
+  @is_link_bad = false
+  saved.record(@level.id, @game, @hinted_way)
+  motion.follow(@game.step_from(before), is_winning: @is_won)
+  true
 }
 
 pub fn keep_hint(way: [Move]) {
   @hinted_way = way
   saved.keep_hint(@level.id, @game, way)
-}
-
-fn changed_from(before: Game) {
-  @is_link_bad = false
-  saved.record(@level.id, @game, @hinted_way)
-  move = @game.step_from(before) else return motion.settle()
-  motion.show(move)
-  sound.of_move(move, motion.duration(move))
-  if @is_won { sound.of_victory(motion.duration(move)) }
 }

@@ -1,6 +1,6 @@
 // What the board shows and the hand moves: the workshop's draft while that's open, or else the
 // game.
-import ./court { Move }
+import ./acts { Act }
 import ./levels { Level }
 import ./motion
 import ./play
@@ -43,20 +43,10 @@ pub fn open_workshop() {
   workshop.open()
 }
 
-pub fn make(move: Move) {
-  if not workshop.is_open { return play.make(move) }
-  workshop.make(move)
-  play.end_notices()
-}
-
-pub fn take_back() {
-  if workshop.is_open { workshop.take_back() } else { play.take_back() }
-}
-
-pub fn redo() {
-  if workshop.is_open { workshop.redo() } else { play.redo() }
-}
-
-pub fn start_over() {
-  if workshop.is_open { workshop.start_over() } else { play.start_over() }
+pub fn carry_out(act: Act) {
+  if not workshop.is_open {
+    _ = play.carry_out(act)
+  } else if workshop.carry_out(act) and act is :move(_) {
+    play.end_notices()
+  }
 }

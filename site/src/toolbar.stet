@@ -22,14 +22,15 @@ live advice: Text = if workshop.is_open {
   hints.remark else play.level.advice
 }
 
-live is_refused = hand.remark is none and reply.latest?.is_refusal == true
+live is_remark_a_refusal =
+  hand.obstruction is not none or (hand.remark is none and reply.latest?.is_refusal == true)
 
 pub view Toolbar() {
   <footer class="toolbar" class.has-bench={workshop.is_open}>
     // A dialog covers the page, so it shows the notice itself.
     if commands.panel is none { <Notice/> }
     if workshop.is_open { <Bench/> }
-    <p class="remark" class.refusal={hand.obstruction is not none or @is_refused} role="status">
+    <p class="remark" class.refusal={@is_remark_a_refusal} role="status">
       {hand.remark else reply.latest?.text else @advice}
     </p>
     <p class="sr-only" aria-live="polite">

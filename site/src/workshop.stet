@@ -1,15 +1,14 @@
 // The court that's being made.
 import storage
 import extra/undo
+import ./acts { Act }
 import ./address
 import ./brushes { Brush }
-import ./court { Move }
 import ./design { Change }
 import ./draft { Draft }
 import ./draft_text
 import ./hand
 import ./motion
-import ./sound
 
 // The draft has a slot of its own, so that nothing here can disturb a saved game.
 live slot = storage.slot("columns-that-fall-upward.draft", "", on.outside_change: take_up_saved())
@@ -22,11 +21,11 @@ var history = undo.History<Draft>.new()
 // What choosing a tile puts on it. With none, drums are toppled and raised as in the game.
 pub var brush: Brush? = none
 
-// Finish has been refused, and the moves haven't changed since.
-var is_refused = false
+// Whether to mark the tiles that are in the way, as from a refused Finish until the moves change.
+var is_marking = false
 
 // These follow the ground, so that paving them all is enough even after Undo or more rubble.
-pub live marked = if @is_refused { @draft.blocked_tiles() } else { [] }
+pub live marked = if @is_marking { @draft.blocked_tiles() } else { [] }
 
 pub live can_undo = @history.can_undo()
 pub live can_redo = @history.can_redo()
@@ -39,7 +38,7 @@ fn take_up_saved() {
   @name = kept_name
   if kept == @draft { return }
 
-  if kept.moves() != @draft.moves() { @is_refused = false }
+  if kept.moves() != @draft.moves() { @is_marking = false }
   @draft = Draft(kept.origin) catch _ { panic("a draft refused its own temple") }
   @history.clear()
   for step in kept.steps {
@@ -62,10 +61,10 @@ pub fn open() {
 
 pub fn close() {
   @is_open = false
-  @is_refused = false
+  @is_marking = false
 }
 
-pub fn mark_blocked_tiles() { @is_refused = true }
+pub fn mark_blocked_tiles() { @is_marking = true }
 
 pub fn pick(chosen: Brush?) { @brush = chosen }
 
@@ -75,26 +74,12 @@ pub fn build(change: Change) {
   changed_from(before)
 }
 
-pub fn make(move: Move) {
+// Returns false if there was nothing to do.
+pub fn carry_out(act: Act) -> Bool {
   before = copy @draft
-  @history.change(edit @draft, it => it.play(move))
+  if not acts.carry_out(act, edit @draft, edit @history) { return false }
   changed_from(before)
-}
-
-pub fn take_back() {
-  before = copy @draft
-  if @history.undo(edit @draft) { changed_from(before) }
-}
-
-pub fn redo() {
-  before = copy @draft
-  if @history.redo(edit @draft) { changed_from(before) }
-}
-
-pub fn start_over() {
-  before = copy @draft
-  @history.change(edit @draft, it => it.start_over())
-  changed_from(before)
+  true
 }
 
 pub fn rename(typed: Str) {
@@ -107,11 +92,9 @@ fn save() { @slot.set(draft_text.write(@draft, @name)) }
 fn changed_from(before: Draft) {
   save()
   if @draft.moves() != before.moves() {
-    @is_refused = false
+    @is_marking = false
     if not @draft.moves().is_empty() { @brush = none }
   }
 
-  move = @draft.move_from(before) else return motion.settle()
-  motion.show(move)
-  sound.of_move(move, motion.duration(move))
+  motion.follow(@draft.move_from(before))
 }
