@@ -9,9 +9,6 @@ import ./made
 import ./motion
 import ./saved
 
-// Whether to tell the player that their link named no court.
-pub var is_link_bad = address.is_bad
-
 // A link's court comes first, and then the one that was played last.
 pub var level: Level =
   address.linked_court else address.find_court(saved.progress.last) else levels.levels[0]
@@ -29,11 +26,6 @@ pub live is_won = @game.court.is_restored()
 
 pub live can_undo = @history.can_undo()
 pub live can_redo = @history.can_redo()
-
-pub fn end_notices() {
-  @is_link_bad = false
-  if saved.is_afresh { saved.end_notice() }
-}
 
 // Goes on from where this level was left, by making its moves again so that they can be undone.
 pub fn resume(next: Level) {
@@ -65,7 +57,6 @@ pub fn carry_out(act: Act) -> Bool {
 
   before = copy @game
   if not acts.carry_out(act, edit @game, edit @history) { return false }
-  @is_link_bad = false
   saved.record(@level.id, @game, @hinted_way)
   motion.follow(@game.step_from(before), is_winning: @is_won)
   true

@@ -17,7 +17,6 @@ pub fn record(id: Str, game: Game, hinted: [Move]) {
   @slot.change(it => {
     it.record(id, game)
     it.keep_hint(id, game, hinted)
-    it.is_afresh = false
   })
 }
 
@@ -25,15 +24,9 @@ pub fn keep_hint(id: Str, game: Game, way: [Move]) {
   @slot.change(it => it.keep_hint(id, game, way))
 }
 
-pub fn note_visit(id: Str) {
-  was_afresh = @is_afresh
-  @slot.change(it => {
-    it.is_afresh = was_afresh and (it.last == "" or it.last == id)
-    it.last = id
-  })
-}
+pub fn note_visit(id: Str) { @slot.change(it => it.last = id) }
 
-pub fn end_notice() { @slot.change(it => it.is_afresh = false) }
+pub fn set_afresh(is_afresh: Bool) { @slot.change(it => it.is_afresh = is_afresh) }
 
 pub fn list(id: Str) { @slot.change(it => it.list(id)) }
 

@@ -3,6 +3,7 @@
 import ./acts { Act }
 import ./levels { Level }
 import ./motion
+import ./notice
 import ./play
 import ./saved
 import ./workshop
@@ -27,6 +28,7 @@ pub live can_redo = if workshop.is_open { workshop.can_redo } else { play.can_re
 
 // A visit to the workshop opens no court, so it mustn't list the last one again.
 task start {
+  notice.hear(:loaded(play.level.id))
   if workshop.is_open { saved.note_visit(play.level.id) } else { play.resume(copy play.level) }
 }
 
@@ -34,19 +36,19 @@ pub fn is_playing(id: Str) -> Bool { id == play.level.id and not workshop.is_ope
 
 pub fn open_court(level: Level) {
   workshop.close()
-  play.end_notices()
   play.resume(level)
+  notice.hear(:opened)
 }
 
 pub fn open_workshop() {
-  play.end_notices()
   workshop.open()
+  notice.hear(:opened)
 }
 
 pub fn carry_out(act: Act) {
-  if not workshop.is_open {
-    _ = play.carry_out(act)
-  } else if workshop.carry_out(act) and act is :move(_) {
-    play.end_notices()
+  if workshop.is_open {
+    if workshop.carry_out(act) { notice.hear(:worked(act)) }
+  } else {
+    if play.carry_out(act) { notice.hear(:played) }
   }
 }
