@@ -78,9 +78,9 @@ pub fn run(wanted: Action) {
   match wanted {
     :step(direction) => hand.move_cursor(direction)
     :let_go => {}
-    :undo => scene.carry_out(:undo)
-    :redo => scene.carry_out(:redo)
-    :start_over => scene.carry_out(:start_over)
+    :undo => hand.attempt(:undo)
+    :redo => hand.attempt(:redo)
+    :start_over => hand.attempt(:start_over)
     :hint => if not workshop.is_open { hints.ask() }
     :copy_link => sharing.copy_link()
     :pick(brush) => workshop.pick(brush)

@@ -1,4 +1,5 @@
 // What the player is holding and pointing at, between one move and the next.
+import ./acts { Act }
 import ./aim
 import ./camera { Point }
 import ./court { Move, Refusal }
@@ -91,7 +92,7 @@ pub fn choose(spot: Spot) {
     let_go()
     if not was_held { @held = spot }
   } else if move_to(spot) is some(move) {
-    attempt(move)
+    attempt(:move(move))
   } else {
     let_go()
   }
@@ -134,7 +135,7 @@ pub fn end_press(event: PointerEvent) {
   ended = @press else return
   if ended.pointer != event.id { return }
   @press = none
-  if ended.move is some(move) { attempt(move) } else if @has_dragged { let_go() }
+  if ended.move is some(move) { attempt(:move(move)) } else if @has_dragged { let_go() }
 }
 
 pub fn cancel_press(event: PointerEvent) {
@@ -150,11 +151,12 @@ fn allowed_move_to(spot: Spot) -> Move? {
   if scene.court.refusal(move) is none { move } else { none }
 }
 
-fn attempt(move: Move) {
-  scene.carry_out(:move(move)) catch failure {
+// Only a move is ever refused.
+pub fn attempt(act: Act) {
+  scene.carry_out(act) catch failure {
     match failure {
       Objection(objection) => object(objection)
-      Refusal(_) => {
+      Refusal(_) => if act is :move(move) {
         @refused = move
         sound.of_refusal()
       }
