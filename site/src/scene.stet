@@ -1,30 +1,59 @@
 // What the board shows and the hand moves: the workshop's draft while that's open, or else the
 // game.
 import ./acts { Act }
+import ./court { Court, Move }
 import ./levels { Level }
 import ./motion
+import ./notation { Ruin }
 import ./notice
 import ./play
 import ./saved
 import ./workshop
 
-pub live ruin = if workshop.is_open { workshop.draft.temple } else { play.level.ruin }
-pub live court = if workshop.is_open { workshop.draft.court } else { play.game.court }
-pub live moves = if workshop.is_open { workshop.draft.moves() } else { play.game.moves }
+data Scene {
+  ruin: Ruin,
+  court: Court,
+  moves: List<Move>,
+  is_won: Bool,
+  can_undo: Bool,
+  can_redo: Bool,
+}
+
+live shown = if workshop.is_open {
+  Scene {
+    ruin: workshop.draft.temple,
+    court: workshop.draft.court,
+    moves: workshop.draft.moves(),
+    // Here a standing temple is there to be toppled.
+    is_won: false,
+    can_undo: workshop.can_undo,
+    can_redo: workshop.can_redo,
+  }
+} else {
+  Scene {
+    ruin: play.level.ruin,
+    court: play.game.court,
+    moves: play.game.moves,
+    is_won: play.is_won,
+    can_undo: play.can_undo,
+    can_redo: play.can_redo,
+  }
+}
+
+pub live ruin = @shown.ruin
+pub live court = @shown.court
+pub live moves = @shown.moves
+pub live is_won = @shown.is_won
+pub live can_undo = @shown.can_undo
+pub live can_redo = @shown.can_redo
 
 pub live brush = if workshop.is_open { workshop.brush } else { none }
 
 // Rubble, water or paving is chosen, so it's the floors that matter and not what stands on them.
 pub live is_laying_ground = @brush is some(brush) and brush.stone is none
 
-// In the workshop, a standing temple is there to be toppled.
-pub live is_won = play.is_won and not workshop.is_open
-
 // The temple is restored, and its last drum has come to rest.
 pub live is_crowned = @is_won and motion.flight is none
-
-pub live can_undo = if workshop.is_open { workshop.can_undo } else { play.can_undo }
-pub live can_redo = if workshop.is_open { workshop.can_redo } else { play.can_redo }
 
 // A visit to the workshop opens no court, so it mustn't list the last one again.
 task start {
