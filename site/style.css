@@ -6,6 +6,7 @@
   color-scheme: light;
   --ink: #2e2233;
   --paper: #fdf7ea;
+  --paper-line: 1px solid #e3d5b8;
   --font-heading: "Iowan Old Style", "Palatino Linotype", Palatino, Georgia, "Liberation Serif", serif;
 }
 

@@ -39,13 +39,43 @@ h2 { margin: 0; font: 2rem / 1.2 var(--font-heading); white-space: pre-wrap; ove
   .masthead:where(:not(.has-own-name)) { height: 0.75rem; padding-top: 0; translate: 0 1rem; pointer-events: none }
 }
 
-/* The toolbar goes beside the court on a phone that's on its side, and in any other window that's
-   wide enough for that and too short to have it below. The workshop's is larger than a game's. */
-@media (min-width: 29rem) and (((max-height: 30rem) and (min-aspect-ratio: 3 / 2)) or (max-height: 25.25rem)) {
+/* SMALL WINDOWS
+
+   The toolbar goes beside the court in a window that's wide enough for that and too short to have
+   it below. A media query can't use a variable, so this is where its lengths come from, at 16 pixels
+   to the rem. The heights were measured with the toolbar below a court of 200 pixels.
+
+   Wide enough
+     29rem     The court and its margins take 13.5rem, and a game's column takes 15.5rem.
+     32rem     The same, with the 18.5rem to which the workshop's column of 20rem can be squeezed.
+   Too short
+     25.25rem  The heading, the court and a game's toolbar.
+     28rem     The same in the workshop, with the bench on one line.
+     32rem     The same with the bench on two lines,
+     39rem     as it is up to this width, counting a scroll bar.
+     30rem     Or it's a phone on its side, at 3 / 2 or wider, where the court is larger this way.
+
+   So measure again if the heading, the toolbar or the bench changes size. These have to change
+   with them, and each says why:
+     bench.css    30rem, 32rem both ways, 39rem, and the workshop's column
+     board.css    32rem both ways
+     victory.css  32rem high, and a game's column
+     layout.tests 29rem and 32rem wide, as 464 and 512 pixels */
+
+/* A game. */
+@media (min-width: 29rem) and (
+  (max-height: 25.25rem)
+  or ((max-height: 30rem) and (min-aspect-ratio: 3 / 2))
+) {
   :global(body):not(:has(.workshop)) { --toolbar: beside }
 }
 
-@media (min-width: 32rem) and ((max-height: 28rem) or ((max-height: 30rem) and (min-aspect-ratio: 3 / 2)) or ((max-height: 32rem) and (max-width: 39rem))) {
+/* The workshop. */
+@media (min-width: 32rem) and (
+  (max-height: 28rem)
+  or ((max-height: 32rem) and (max-width: 39rem))
+  or ((max-height: 30rem) and (min-aspect-ratio: 3 / 2))
+) {
   :global(body):has(.workshop) { --toolbar: beside }
 }
 

@@ -67,7 +67,7 @@ view Earthquakes() {
 
   <h3>"Earthquakes"</h3>
   <div class="quakes">
-    <button class="plain quake" id="daily" on.click={commands.open(quake.of_day(@today))}>
+    <button class="plain offer" id="daily" on.click={commands.open(quake.of_day(@today))}>
       <Icon name={icons.sunrise}/>
       <span class="name">"Today's earthquake"</span>
       <small>
@@ -78,7 +78,7 @@ view Earthquakes() {
         }
       </small>
     </button>
-    <button class="plain quake" id="any-quake" on.click={commands.open_any_quake()}>
+    <button class="plain offer" id="any-quake" on.click={commands.open_any_quake()}>
       <Icon name={icons.dices}/>
       <span class="name">"Any earthquake"</span>
       <small>
@@ -91,7 +91,7 @@ view Earthquakes() {
 view MadeCourts() {
   <h3>"Made courts"</h3>
   <button
-    class="plain quake make"
+    class="plain offer make"
     aria-label="Make a court"
     autofocus={workshop.is_open}
     on.click={commands.open_workshop()}

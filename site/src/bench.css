@@ -1,9 +1,9 @@
-.bench { display: flex; flex-wrap: wrap; justify-content: space-between; gap: 0.25rem 1rem; width: 100%; padding-bottom: 0.4rem; border-bottom: 1px solid #e3d5b8 }
+.bench { display: flex; flex-wrap: wrap; justify-content: space-between; gap: 0.25rem 1rem; width: 100%; padding-bottom: 0.4rem; border-bottom: var(--paper-line) }
 
 .sizes { display: flex; flex: 0 1 22rem; justify-content: space-between }
 .stepper { display: grid; grid-template-columns: auto 1.5rem auto; place-items: center }
 .caption { grid-column: span 3; font-size: 0.65rem; font-weight: 700; line-height: 1.3; letter-spacing: 0.14em; text-transform: uppercase }
-.stepper button { width: 2rem; min-width: 0; height: 2rem; min-height: 0; padding: 0; border: 1px solid #e3d5b8; border-radius: 50% }
+.stepper button { width: 2rem; min-width: 0; height: 2rem; min-height: 0; padding: 0; border: var(--paper-line); border-radius: 50% }
 output { font: 1.35rem / 1 var(--font-heading); font-variant-numeric: lining-nums }
 
 .brushes { display: flex; flex: 0 1 26rem; gap: 0.125rem }
@@ -20,13 +20,17 @@ output { font: 1.35rem / 1 var(--font-heading); font-variant-numeric: lining-num
 .water path { fill: none; stroke: #c7ecea; stroke-width: 1.5 }
 .paving rect { fill: #e2c99b; stroke: #b5966a }
 
+/* The bench is smaller wherever toolbar.css stacks the toolbar, at 56rem, and on a phone that's on
+   its side, at 30rem. Its halves, of 17rem and 18rem, are why it needs two lines in a window of
+   up to 39rem. See SMALL WINDOWS in app.css. */
 @media (max-width: 56rem), (max-height: 30rem) {
   .sizes { flex: 1 1 17rem; justify-content: space-around }
   .brushes { flex: 1 1 18rem }
   .pick { height: 2.9rem; font-size: 0.7rem }
 }
 
-/* Beside the court in the narrowest windows, the bench has less than 17rem. */
+/* The bench is beside the court from 32rem wide and up to 32rem high. Until about 34rem its column
+   is squeezed below 20rem, and its brushes have less than their 18rem. See SMALL WINDOWS in app.css. */
 @media (max-height: 32rem) and (32rem <= width < 34rem) {
   .stepper { grid-template-columns: auto 1rem auto }
   .pick { flex: auto }

@@ -239,6 +239,7 @@ test "in any window the court has its room, and the page scrolls just enough to 
     if toolbar.x >= board.x + board.width {
       expect toolbar.y < heading.y + heading.height + 1.0
     } else {
+      // These widths are explained under SMALL WINDOWS in app.css.
       is_narrow = width < if address == "/?workshop" { 512 } else { 464 }
       expect board.height < 201.0 and (is_narrow or tab.count(css(".loss, .has-own-name")) > 0)
     }

@@ -30,6 +30,8 @@
 
 .tools :global(svg) { width: 1.25rem; height: 1.25rem }
 
+/* The remark goes above the buttons. bench.css changes at the same width, and the heights under
+   SMALL WINDOWS in app.css were measured with these sizes. */
 @media (max-width: 56rem) {
   .toolbar { flex-flow: column; align-items: stretch; gap: 0.25rem; margin-bottom: 0.5rem; padding: 0.5rem }
 

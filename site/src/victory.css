@@ -16,7 +16,9 @@ h3 { margin: 0.25rem 0 0; font: 1.6rem / 1.2 var(--font-heading) }
 p { margin: 0.25rem 0 0.9rem }
 .next-steps { display: flex; flex-wrap: wrap; justify-content: center; gap: 0.5rem }
 
-/* The court may have only 200 pixels each way. */
+/* The court may have only 200 pixels each way. 32rem is the tallest of the small windows. Beside a
+   game's column, the court is narrower than this card's 19rem until the window is about 35rem wide.
+   See SMALL WINDOWS in app.css. */
 @media (max-height: 32rem) and (max-width: 35rem) {
   .victory { padding: 0.5rem 0.25rem }
   .award { font-size: 1.5rem }
