@@ -1,6 +1,8 @@
 // Dragging needs a real layout, so these run in Chromium. Points are in the picture's own units.
 import test_tabs { css }
-import ./page_helpers { click_tiles, draws, drop, moves_made, open_page, pull, remark }
+import ./page_helpers {
+  click_tiles, draws, drop, floor_of, moves_made, open_page, pull, remark, text_of,
+}
 
 with test_tabs
 
@@ -30,6 +32,17 @@ test "a stack's top that's dragged toward the base topples it there, as the seco
   pull(tab, (365.0, -35.0), each((230.0, 10.0), (125.0, 35.0)))
   drop(tab)
   expect draws(tab, ". w1 w2 w3 wc")
+}
+
+test "the example in README.md restores the third court" {
+  tab = open_page("/?court=3", pace: :animated(5))
+  for (from, to) in [("d3", "b3"), ("b3", "b1"), ("b3", "b1")] {
+    pull(tab, floor_of(from), floor_of(to))
+    drop(tab)
+  }
+
+  expect text_of(tab, ".victory h3") == "Restored in 3 moves"
+  expect tab.count(css(".victory .earned")) == 3
 }
 
 test "a short push to the east isn't taken for a fall over the north edge" {
