@@ -195,7 +195,7 @@ pub proof fn any_move_rewinds(before: Court, move: Move) {
 }
 
 // A way that begins with a move restores the temple just if the rest of it does, after that move.
-proof fn goes_on(before: Court, move: Move, after: Court, rest: [Move]) {
+pub proof fn goes_on(before: Court, move: Move, after: Court, rest: [Move]) {
   require before.allows(move) and after.follows(before, move)
   claim restores(before, [move] + rest) == restores(after, rest)
 

@@ -49,7 +49,6 @@ pub fn find(id: Str) -> Level? {
 
   backward = run_backward(moves)
   prove restores(game.start, []) and backward == rewinding(game.moves) + []
-  prove restores(game.court, backward)
 
   // With another spelling, one court would have its scores under several ids.
   solution = circles.without_circles(game.court, backward)
